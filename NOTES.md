@@ -1,0 +1,14 @@
+# Notes
+
+## Open questions
+- **How does a helper show that it has started?** The spec doesn't say, but without a sign a helper that can't start would get every request blamed. So a helper has to print `ready` first.
+- **How often is "reliably"?** A request is harmful once it has failed alone twice, each time on a fresh helper. One failure could be bad luck, such as the system killing the helper for memory.
+- **In what order do answers come?** As they arrive, each with its number. The order of the input would hold every answer back while one suspect is retried.
+
+## Rules that must always hold
+1. Every request ends with exactly one answer or one recorded failure.
+2. An answer is a whole line, from a helper that had that request and hadn't answered it yet.
+3. A request is set aside as harmful only after failing alone on a fresh helper.
+4. A helper that sends an unknown or repeated reply number is given no more work.
+5. A request is never blamed for a helper that can't start, or for its neighbor's crash.
+6. No more helpers run than I asked for, and none is left running afterward.
