@@ -1,0 +1,95 @@
+// Every request that has been read, from then until its one ending is handed out to be printed.
+import ./helper { Strike }
+
+// How many times a request has to fail alone to be harmful.
+pub type StrikeLimit = Int where it >= 1
+
+// Why a request got no answer, through no fault of its own.
+pub type Excuse = no_helper | interrupted
+
+pub type Outcome = answered(List<u8>) | harmful(List<Strike>) | unserved(Excuse)
+pub data Ending { number: Int, request: List<u8>, outcome: Outcome }
+
+data Entry { request: List<u8>, strikes: List<Strike> = [] }
+
+spec fn is_justified(ending: Ending, limit: Int) -> Bool {
+  if ending.outcome is :harmful(strikes) {
+    strikes.size >= limit and every strike in strikes { strike.request == ending.number }
+  }
+}
+
+spec fn times_ended(endings: [Ending], number: Int) -> Int {
+  endings.count(ending => ending.number == number)
+}
+
+pub type Ledger {
+  pub readonly strike_limit: StrikeLimit,
+  // Requests are numbered from 1 up to this.
+  pub readonly request_count: Int = 0,
+  open: Map<Int, Entry> = Map(),
+  unreported: List<Ending> = [],
+  reported: ProofOnly<List<Ending>> = proof_only([]),
+}
+  claim @request_count >= 0
+  // A request is either open or has ended exactly once, and nothing else has an ending.
+  claim every number: Int {
+    times_ended(@reported, number) + times_ended(@unreported, number)
+      == if 1 <= number <= @request_count and not @open.has(number) { 1 } else { 0 }
+  }
+  claim every number, entry in @open {
+    1 <= number <= @request_count and every strike in entry.strikes { strike.request == number }
+  }
+  // A request is only harmful with enough strikes against that very request.
+  claim every ending in @unreported { is_justified(ending, @strike_limit) }
+
+pub fn Ledger.new(strike_limit: StrikeLimit) -> Ledger { Ledger { strike_limit } }
+
+pub fn Ledger.add(edit self, take request: List<u8>) {
+  claim @request_count == old @request_count + 1 and @open.has(@request_count)
+
+  @request_count += 1
+  @open[@request_count] = Entry { request }
+}
+
+pub fn Ledger.is_settled(self) -> Bool { @open.is_empty() }
+
+pub fn Ledger.request(self, number: Int) -> [u8] {
+  entry = @open.get(number) else panic("only an open request is sent")
+  entry.request
+}
+
+pub fn Ledger.answer(edit self, number: Int, take answer: List<u8>) {
+  entry = @open.swap_remove(number) else panic("only an open request is answered")
+  @unreported.push(Ending { number, request: entry.request, outcome: :answered(answer) })
+}
+
+pub fn Ledger.give_up(edit self, number: Int, excuse: Excuse) {
+  entry = @open.swap_remove(number) else panic("only an open request is given up")
+  @unreported.push(Ending { number, request: entry.request, outcome: :unserved(excuse) })
+}
+
+// Returns true if that was the request's last strike, which ends it as harmful.
+pub fn Ledger.add_strike(edit self, strike: Strike) -> Bool {
+  number = strike.request
+  var entry = @open.swap_remove(number) else panic("only an open request is on trial")
+  entry.strikes.push(strike)
+  if entry.strikes.size < @strike_limit {
+    @open[number] = entry
+    return false
+  }
+
+  @unreported.push(Ending { number, request: entry.request, outcome: :harmful(entry.strikes) })
+  true
+}
+
+// Returns the endings that haven't been returned before.
+pub fn Ledger.take_endings(edit self) -> List<Ending> {
+  claim @reported == old @reported + result
+  claim every ending in result { is_justified(ending, @strike_limit) }
+  claim if @is_settled() {
+    every number in 1..=@request_count { times_ended(@reported, number) == 1 }
+  }
+
+  @reported = proof_only(@reported + @unreported)
+  replace(edit @unreported, [])
+}
