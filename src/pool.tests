@@ -1,0 +1,120 @@
+// The pool's decisions, one story at a time.
+
+const usual = Policy { helpers: 1, depth: 2, strikes: 2, timeout: 10s, start_timeout: 60s }
+
+// Returns the orders as text, such as "start 0, send 1: 7 r".
+fn Pool.orders(edit self, now: Duration = 0s) -> Text {
+  described = @plan(now).map(order => match order {
+    :start(slot) => "start {slot}"
+    :send(slot, line) => "send {slot}: {line.trim().utf8_lossy()}"
+    :release(slot) => "release {slot}"
+    :kill(slot) => "kill {slot}"
+  })
+
+  described.join(", ")
+}
+
+fn Pool.endings(edit self) -> Text {
+  described = @take_endings().map(ending => match ending.outcome {
+    :answered(_) => "{ending.number} answered"
+    :harmful(_) => "{ending.number} harmful"
+    :unserved(excuse) => "{ending.number} {excuse.name}"
+  })
+
+  described.join(", ")
+}
+
+fn Pool.says(edit self, slot: Int, line: Str) { @hear(slot, protocol.parse(line), 0s) }
+
+// Fills a vacant slot, and returns the orders that follow once its helper is ready.
+fn Pool.replace_helper(edit self, slot: Int, now: Duration = 0s) -> Text {
+  expect @orders(now) == "start {slot}"
+  @says(slot, "ready")
+  @orders(now)
+}
+
+// A pool whose helpers are all ready, and which has yet to send these requests.
+fn warm_pool(policy: Policy, requests: Int) -> Pool {
+  var pool = Pool.new(policy)
+  _ = pool.plan(0s)
+  for slot in 0..policy.helpers { pool.says(slot, "ready") }
+  for _ in 0..requests { pool.submit("r".bytes) }
+  pool
+}
+
+test "requests go to the least busy helper, a few at a time" {
+  var pool = warm_pool(Policy { ..usual, helpers: 2 }, 5)
+  expect pool.orders() == "send 0: 1 r, send 1: 2 r, send 0: 3 r, send 1: 4 r"
+  expect not pool.wants_input()
+  pool.says(1, "4 four")
+  expect pool.orders() == "send 1: 5 r" and pool.endings() == "4 answered"
+  expect pool.wants_input()
+}
+
+test "after a crash each suspect gets a fresh helper to itself, ahead of the queue" {
+  var pool = warm_pool(usual, 3)
+  expect pool.orders() == "send 0: 1 r, send 0: 2 r"
+  pool.bury(0, has_read: true)
+  expect pool.replace_helper(0) == "send 0: 1 r"
+
+  // The first suspect is innocent, but its helper is no longer fresh enough for the second.
+  pool.says(0, "1 one")
+  expect pool.orders() == "release 0" and pool.orders() == ""
+  pool.bury(0, has_read: true)
+  for _ in 0..2 {
+    expect pool.replace_helper(0) == "send 0: 2 r"
+    pool.bury(0, has_read: true)
+  }
+
+  expect pool.endings() == "1 answered, 2 harmful"
+  expect pool.replace_helper(0) == "send 0: 3 r"
+}
+
+test "the helper that clears the last suspect stays on for ordinary work" {
+  var pool = warm_pool(Policy { ..usual, depth: 1 }, 2)
+  _ = pool.orders()
+  pool.bury(0, has_read: true)
+  expect pool.replace_helper(0) == "send 0: 1 r"
+  pool.says(0, "1 one")
+  expect pool.orders() == "send 0: 2 r"
+}
+
+test "a warm helper only makes way for suspects once the input is over" {
+  var pool = warm_pool(Policy { ..usual, helpers: 2 }, 3)
+  _ = pool.orders()
+  pool.says(1, "2 two")
+  pool.bury(0, has_read: true)
+  expect pool.orders() == "start 0"
+  pool.end_input()
+  expect pool.orders() == "release 1"
+}
+
+test "a helper that hangs is killed, and is only replaced when it's gone" {
+  var pool = warm_pool(usual, 1)
+  _ = pool.orders()
+  expect pool.orders(9s) == "" and pool.orders(10s) == "kill 0" and pool.orders(11s) == ""
+  pool.says(0, "1 too late")
+  expect pool.endings() == ""
+  pool.bury(0, has_read: true)
+  expect pool.replace_helper(0, 11s) == "send 0: 1 r"
+}
+
+test "a helper that sends an unknown or repeated number is killed, though it has room" {
+  var pool = warm_pool(usual, 3)
+  _ = pool.orders()
+  pool.says(0, "1 one")
+  pool.says(0, each("1 again", "3 not sent yet", "99 unknown"))
+  expect pool.orders() == "kill 0" and pool.endings() == "1 answered"
+}
+
+test "when all is answered the helpers are stopped, and none is started" {
+  var pool = warm_pool(Policy { ..usual, helpers: 2 }, 1)
+  _ = pool.orders()
+  pool.bury(0, has_read: true)
+  expect pool.orders() == "send 1: 1 r, start 0"
+  pool.says(1, "1 one")
+  pool.end_input()
+  expect pool.orders() == "kill 0, release 1" and not pool.is_finished()
+  for slot in 0..2 { pool.bury(slot, has_read: true) }
+  expect pool.orders() == "" and pool.is_finished()
+}
