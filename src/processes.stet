@@ -1,0 +1,99 @@
+// The helpers' processes, by slot: starting and stopping them, and the bytes on their pipes.
+import children { Children }
+import exec
+import tasks
+import ./feed { Feed }
+import ./pool { Order }
+import ./protocol { Lines }
+
+// How long a helper has to exit once its input is closed, and again between SIGTERM and SIGKILL.
+const grace = 1s
+
+pub type News = line(slot: Int, List<u8>) | gone(slot: Int, has_read: Bool)
+
+data Pipes { feed: Feed, output: Lines = Lines.new() }
+
+pub type Processes { command: Command, children: Children<Int>, pipes: Map<Int, Pipes> = Map() }
+
+pub fn helper_command(program: Setting, arguments: [Text]) -> Command {
+  exec.any_program(program, arguments)
+}
+
+// The feeds do the writing, so `children` needs no room for input.
+pub fn Processes.new(command: Command) -> Processes {
+  Processes { command, children: Children<Int>.new(max_queued_bytes: 0) }
+}
+
+pub fn Processes.obey(edit self, orders: [Order]) {
+  for order in orders {
+    match order {
+      :start(slot) => @start(slot)
+      :send(slot, line) => @pipes[slot].feed.add_line(line)
+      :release(slot) => {
+        @pipes[slot].feed.close()
+        @children.set_time_limit(slot, grace)
+      }
+      :kill(slot) => {
+        // A slot has no pipes if they couldn't be made.
+        if edit @pipes.get(slot) is some(pipes) { pipes.feed.freeze() }
+        @children.stop(slot)
+      }
+    }
+  }
+
+  for _, edit pipes in @pipes { pipes.feed.write_some() }
+}
+
+fn Processes.start(edit self, slot: Int) {
+  started = @open_and_start(slot) catch cause { exec.StartResult.failed(cause) }
+  if not @children.add(slot, started, stop: exec.StopOptions { grace }) {
+    panic("only a vacant slot is filled")
+  }
+}
+
+fn Processes.open_and_start(edit self, slot: Int) -> exec.StartResult {
+  feed = Feed.open()
+  options = exec.Start {
+    input: :conn(feed.reader.id()),
+    output: :pipe,
+    error: :inherit,
+    // Whatever a helper starts ends with it, and the terminal's Ctrl-C reaches only the pool.
+    group: :tree(0s),
+  }
+
+  @pipes[slot] = Pipes { feed }
+  exec.start(@command, options)
+}
+
+// Waits until there may be news, or room in a pipe that was full. Canceling it loses nothing.
+pub fn Processes.wait(edit self) {
+  full = @pipes.filter_map((_, pipes) => pipes.feed.pending_writer())
+  if full.is_empty() { return @children.wait() }
+
+  targets = full.map(writer => exec.Awaited.writable(writer))
+  tasks.cancel_when(
+    () => @children.wait(),
+    () => {
+      if Exec.wait_for_any(targets) is :unknown { _ = tasks.sleep(1ms) }
+    },
+  )
+}
+
+// Returns what `wait` found. A last line with no newline is dropped, as a crash may have cut it.
+pub fn Processes.take_news(edit self) -> List<News> {
+  var news = List<News>()
+  while @children.next() is some(event) {
+    match event {
+      :output(slot, chunk) => for line in take @pipes[slot].output.add(chunk) {
+        news.push(:line(slot, line))
+      }
+      :exited(slot, _) => {
+        has_read = @pipes.swap_remove(slot) is some(pipes) and pipes.feed.was_last_line_read()
+        news.push(:gone(slot, has_read))
+      }
+      :error(_, _) | :writable(_) => panic("only a helper's output is left to `children`")
+    }
+  }
+
+  news
+}
