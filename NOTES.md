@@ -12,3 +12,10 @@
 4. A helper that sends an unknown or repeated reply number is given no more work.
 5. A request is never blamed for a helper that can't start, or for its neighbor's crash.
 6. No more helpers run than I asked for, and none is left running afterward.
+
+## Other rules
+- A helper has failed to start if it ends before it says `ready`, or without reading anything while requests are waiting.
+- After a failed start, that place in the pool waits 0.5 s, doubling up to 30 s, and tries again for as long as the run lasts.
+- Queued requests fail as `no_helper` only while every place has used up `--start-tries`. Suspects fail sooner, once no fresh helper is on its way, so that working helpers aren't given up for ones that won't start.
+- Suspects go ahead of the queue. While more input may come, only the helper that has just cleared a suspect is replaced for the next one.
+- A helper is replaced only once it, and all that it started, is gone.

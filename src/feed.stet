@@ -1,5 +1,5 @@
 // The pipe to a helper's standard input. The pool keeps the reading end open too, so that when the
-// helper is gone it can see whether the helper ever read its last request.
+// helper is gone it can see whether the helper ever read a request.
 import exec
 import net
 
@@ -9,7 +9,7 @@ pub type Feed {
   // The bytes from `written` on didn't fit in the pipe yet.
   backlog: List<u8> = [],
   written: Int = 0,
-  last_line_size: Size = 0,
+  request_bytes: Int = 0,
   is_frozen: Bool = false,
 }
 
@@ -20,9 +20,9 @@ pub fn Feed.open() -> Feed {
   }
 }
 
-pub fn Feed.add_line(edit self, line: [u8]) {
+pub fn Feed.add_request(edit self, line: [u8]) {
   @backlog.extend(line)
-  @last_line_size = line.size
+  @request_bytes += line.size
 }
 
 // The end to wait on, if there's something to write.
@@ -52,11 +52,11 @@ pub fn Feed.freeze(edit self) { @is_frozen = true }
 
 pub fn Feed.close(edit self) { @writer = none }
 
-// Whether any of the last line was read. Call it once the helper is gone, since it empties the
-// pipe.
-pub fn Feed.was_last_line_read(take self) -> Bool {
+// Whether the helper read any byte of a request. This empties the pipe, so it's for a helper that's
+// gone.
+pub fn Feed.was_read(take self) -> Bool {
   var feed = self, unread = List<u8>()
   feed.close()
   while Net.read_some(feed.reader, edit unread, 1 << 16) is :ok(count) and count > 0 {}
-  unread.size + feed.backlog.size - feed.written < feed.last_line_size
+  unread.size + feed.backlog.size - feed.written < feed.request_bytes
 }

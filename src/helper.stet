@@ -108,7 +108,7 @@ pub fn Helper.dismiss_if_late(edit self, now: Duration, to_start: Duration, to_a
   if not @owed.is_empty() and waited >= to_answer { @dismiss(:hung) }
 }
 
-// What this helper's end counts against a request. `has_read` says whether it took any of its last
+// What this helper's end counts against a request. `has_read` says whether it took any of a
 // request out of the pipe: one that it never saw can't have harmed it.
 pub fn Helper.strike(self, has_read: Bool) -> Strike? {
   claim (result is not none) == (@stage is :on_trial and has_read)

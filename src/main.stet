@@ -12,6 +12,7 @@ data Options {
   depth: Count = 4,                // how many requests may be outstanding on each
   timeout: TimeLimit = 30s,        // how long a helper may take over one request
   start_timeout: TimeLimit = 60s,  // how long a helper may take to get ready
+  start_tries: Count = 3,          // how many failed starts in a row it takes to give up
   strikes: Count = 2,              // how many times a request has to fail alone to be harmful
   helper: cli.Setting,
   arguments: cli.Rest,
@@ -28,6 +29,7 @@ fn Options.policy(self) -> Policy {
     strikes: @strikes,
     timeout: @timeout,
     start_timeout: @start_timeout,
+    start_tries: @start_tries,
   }
 }
 

@@ -22,8 +22,10 @@ fn serve(line: Str) {
   }
 }
 
-fn fake_helper(_name: Str) -> u8 {
-  _ = tasks.sleep(2s)
+fn fake_helper(name: Str) -> u8 {
+  _ = tasks.sleep(if name == "never-ready" { 24h } else { 2s })
+  if name == "fails-to-start" { return 1 }
+  if name == "prints-a-banner" { Console.print("Helper 1.0") }
   {
     io.write_stdout("ready\n")
     io.each_stdin_line(line => serve(line.utf8_lossy()))
@@ -70,6 +72,16 @@ test "a request may be larger than a pipe" with scenarios {
   with_helper(() => {
     run = run_command("-n 1 helper", input: "{"a".repeat(200_000)}\nb\n")
     expect run.stdout == "1\tok\t{"A".repeat(200_000)}\n2\tok\tB\n"
+  })
+}
+
+// A simulated child takes in its input whether it reads or not, so test/run.sh has the helpers that
+// say they're ready and then read nothing.
+test "no request is blamed for a helper that can't start" with scenarios {
+  with_helper(() => {
+    name = each("fails-to-start", "never-ready", "prints-a-banner")
+    run = run_command("-n 2 --start-timeout 3s {name}", input: "a\nb\n")
+    expect results(run.stdout) == "1 failed no_helper, 2 failed no_helper" and run.exit_code == 1
   })
 }
 

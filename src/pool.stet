@@ -1,8 +1,11 @@
 // Decides which helper gets which request, and when one is started or stopped. It touches no
 // process and no clock: it's told what happened, and `plan` returns what to do about it.
 import ./helper { Helper }
-import ./ledger { Ending, Ledger }
+import ./ledger { Ending, Excuse, Ledger }
 import ./protocol { Message }
+
+const first_pause = 500ms
+const longest_pause = 30s
 
 pub type HelperCount = Int where 1 <= it <= 1024
 pub type Count = Int where it >= 1
@@ -14,6 +17,7 @@ pub data Policy {
   strikes: Count,
   timeout: TimeLimit,
   start_timeout: TimeLimit,
+  start_tries: Count,
 }
 
 // Something to do to the process in one of the pool's slots.
@@ -25,7 +29,13 @@ pub type Order =
 
 // A place for one helper. A dismissed helper keeps its slot until its process is gone, so the next
 // one never has to share a lock, a port or a license with it.
-data Slot { helper: Helper? = none, is_stopping: Bool = false }
+data Slot {
+  helper: Helper? = none,
+  is_stopping: Bool = false,
+  // How many helpers in a row have ended here before they were of any use.
+  false_starts: Int = 0,
+  next_start: Duration = 0s,
+}
 
 pub type Pool {
   policy: Policy,
@@ -65,19 +75,41 @@ pub fn Pool.hear(edit self, slot: Int, take message: Message, now: Duration) {
 
 // The slot's process is gone, and all its output has been heard. `has_read` is as for
 // `Helper.strike`.
-pub fn Pool.bury(edit self, slot: Int, has_read: Bool) {
+pub fn Pool.bury(edit self, slot: Int, has_read: Bool, now: Duration) {
   ended = @slots[slot].helper.take() else panic("only a slot with a helper has a process")
-  @slots[slot].is_stopping = false
-  if ended.strike(has_read) is some(strike) and @ledger.add_strike(strike) { return }
-  for number in ended.owed { @suspects.push_back(number) }
+  is_harmful = ended.strike(has_read) is some(strike) and @ledger.add_strike(strike)
+  if not is_harmful {
+    for number in ended.owed { @suspects.push_back(number) }
+  }
+
+  // A helper that says it's ready and then dies is no better than one that never says so. But one
+  // that nobody needed may just have quit for lack of work.
+  was_needed = @has_queued() or not @suspects.is_empty()
+  is_false_start = not has_read and (ended.stage is :starting or was_needed)
+  false_starts = if is_false_start { @slots[slot].false_starts + 1 } else { 0 }
+  pause = if has_read { 0s } else { pause_after(false_starts) }
+  @slots[slot] = Slot { false_starts, next_start: now + pause }
+}
+
+// How long to leave a slot vacant after a helper that read nothing, so that restarts can't spin.
+fn pause_after(false_starts: Int) -> Duration {
+  var pause = first_pause
+  for _ in 1..false_starts {
+    pause = pause * 2
+    if pause >= longest_pause { return longest_pause }
+  }
+
+  pause
 }
 
 pub fn Pool.plan(edit self, now: Duration) -> List<Order> {
   var orders = List<Order>()
   @dismiss_late_helpers(now)
   @start_trials(now, edit orders)
-  @retire_helpers()
+  @make_way_for_suspects()
   @share_out_queue(now, edit orders)
+  @give_up_without_helpers()
+  @retire_if_out_of_work()
   @stop_dismissed_helpers(edit orders)
   @fill_vacancies(now, edit orders)
   orders
@@ -104,23 +136,32 @@ fn Pool.start_trials(edit self, now: Duration, edit orders: List<Order>) {
   }
 }
 
-// Whether a fresh helper is on its way to this slot.
-fn Slot.expects_fresh_helper(self) -> Bool {
+// A slot that's down goes on trying to start a helper, but no request waits for it.
+fn Slot.is_down(self, start_tries: Int) -> Bool {
+  is_up = @helper is some(current) and current.stage is not :starting
+  not is_up and @false_starts >= start_tries
+}
+
+fn Slot.expects_fresh_helper(self, start_tries: Int) -> Bool {
+  if @is_down(start_tries) { return false }
   current = @helper else return true
   current.stage is :starting or current.dismissal is not none
 }
 
+fn Pool.count_expected_helpers(self) -> Int {
+  @slots.count(slot => slot.expects_fresh_helper(@policy.start_tries))
+}
+
 // Each suspect needs a fresh helper, so a used one has to make way. That's the one that has just
 // finished a trial. The others stay warm for the queue, unless nothing more can join it.
-fn Pool.retire_helpers(edit self) {
-  is_out_of_work = @is_out_of_work()
+fn Pool.make_way_for_suspects(edit self) {
   is_queue_over = @has_all_input and not @has_queued()
-  var shortfall = @suspects.size - @slots.count(slot => slot.expects_fresh_helper())
+  var shortfall = @suspects.size - @count_expected_helpers()
   for edit slot in @slots {
     edit current = slot.helper else continue
     if current.dismissal is not none or not current.owed.is_empty() { continue }
     can_make_way = current.stage is :cleared or (current.stage is :working and is_queue_over)
-    if is_out_of_work or (shortfall > 0 and can_make_way) {
+    if shortfall > 0 and can_make_way {
       current.dismiss(:retired)
       shortfall -= 1
     }
@@ -150,6 +191,31 @@ fn Pool.share_out_queue(edit self, now: Duration, edit orders: List<Order>) {
   }
 }
 
+fn Pool.give_up_without_helpers(edit self) {
+  // A helper on trial will make way for the next suspect, whichever way the trial ends.
+  has_trial = @slots.any(slot => slot.helper is some(current) and current.stage is :on_trial)
+  if not has_trial and @count_expected_helpers() == 0 { @give_up_suspects(:no_helper) }
+  if @slots.all(slot => slot.is_down(@policy.start_tries)) { @give_up_queue(:no_helper) }
+}
+
+fn Pool.give_up_suspects(edit self, excuse: Excuse) {
+  while @suspects.pop_front() is some(number) { @ledger.give_up(number, excuse) }
+}
+
+fn Pool.give_up_queue(edit self, excuse: Excuse) {
+  while @has_queued() {
+    @last_dequeued += 1
+    @ledger.give_up(@last_dequeued, excuse)
+  }
+}
+
+fn Pool.retire_if_out_of_work(edit self) {
+  if not @is_out_of_work() { return }
+  for edit slot in @slots {
+    if edit slot.helper is some(current) { current.dismiss(:retired) }
+  }
+}
+
 fn Pool.stop_dismissed_helpers(edit self, edit orders: List<Order>) {
   for index, edit slot in @slots {
     if slot.is_stopping { continue }
@@ -166,7 +232,7 @@ fn Pool.stop_dismissed_helpers(edit self, edit orders: List<Order>) {
 fn Pool.fill_vacancies(edit self, now: Duration, edit orders: List<Order>) {
   if @is_out_of_work() { return }
   for index, edit slot in @slots {
-    if slot.helper is not none { continue }
+    if slot.helper is not none or now < slot.next_start { continue }
     @last_serial += 1
     slot.helper = Helper.new(@last_serial, now)
     orders.push(:start(index))

@@ -1,6 +1,13 @@
 // The pool's decisions, one story at a time.
 
-const usual = Policy { helpers: 1, depth: 2, strikes: 2, timeout: 10s, start_timeout: 60s }
+const usual = Policy {
+  helpers: 1,
+  depth: 2,
+  strikes: 2,
+  timeout: 10s,
+  start_timeout: 60s,
+  start_tries: 3,
+}
 
 // Returns the orders as text, such as "start 0, send 1: 7 r".
 fn Pool.orders(edit self, now: Duration = 0s) -> Text {
@@ -25,6 +32,11 @@ fn Pool.endings(edit self) -> Text {
 }
 
 fn Pool.says(edit self, slot: Int, line: Str) { @hear(slot, protocol.parse(line), 0s) }
+
+// The slot's process ends, having read what it was sent.
+fn Pool.ends(edit self, slot: Int) { @bury(slot, true, 0s) }
+
+fn Pool.ends_without_reading(edit self, slot: Int, now: Duration) { @bury(slot, false, now) }
 
 // Fills a vacant slot, and returns the orders that follow once its helper is ready.
 fn Pool.replace_helper(edit self, slot: Int, now: Duration = 0s) -> Text {
@@ -54,16 +66,16 @@ test "requests go to the least busy helper, a few at a time" {
 test "after a crash each suspect gets a fresh helper to itself, ahead of the queue" {
   var pool = warm_pool(usual, 3)
   expect pool.orders() == "send 0: 1 r, send 0: 2 r"
-  pool.bury(0, has_read: true)
+  pool.ends(0)
   expect pool.replace_helper(0) == "send 0: 1 r"
 
   // The first suspect is innocent, but its helper is no longer fresh enough for the second.
   pool.says(0, "1 one")
   expect pool.orders() == "release 0" and pool.orders() == ""
-  pool.bury(0, has_read: true)
+  pool.ends(0)
   for _ in 0..2 {
     expect pool.replace_helper(0) == "send 0: 2 r"
-    pool.bury(0, has_read: true)
+    pool.ends(0)
   }
 
   expect pool.endings() == "1 answered, 2 harmful"
@@ -73,7 +85,7 @@ test "after a crash each suspect gets a fresh helper to itself, ahead of the que
 test "the helper that clears the last suspect stays on for ordinary work" {
   var pool = warm_pool(Policy { ..usual, depth: 1 }, 2)
   _ = pool.orders()
-  pool.bury(0, has_read: true)
+  pool.ends(0)
   expect pool.replace_helper(0) == "send 0: 1 r"
   pool.says(0, "1 one")
   expect pool.orders() == "send 0: 2 r"
@@ -83,7 +95,7 @@ test "a warm helper only makes way for suspects once the input is over" {
   var pool = warm_pool(Policy { ..usual, helpers: 2 }, 3)
   _ = pool.orders()
   pool.says(1, "2 two")
-  pool.bury(0, has_read: true)
+  pool.ends(0)
   expect pool.orders() == "start 0"
   pool.end_input()
   expect pool.orders() == "release 1"
@@ -95,7 +107,7 @@ test "a helper that hangs is killed, and is only replaced when it's gone" {
   expect pool.orders(9s) == "" and pool.orders(10s) == "kill 0" and pool.orders(11s) == ""
   pool.says(0, "1 too late")
   expect pool.endings() == ""
-  pool.bury(0, has_read: true)
+  pool.ends(0)
   expect pool.replace_helper(0, 11s) == "send 0: 1 r"
 }
 
@@ -110,11 +122,69 @@ test "a helper that sends an unknown or repeated number is killed, though it has
 test "when all is answered the helpers are stopped, and none is started" {
   var pool = warm_pool(Policy { ..usual, helpers: 2 }, 1)
   _ = pool.orders()
-  pool.bury(0, has_read: true)
+  pool.ends(0)
   expect pool.orders() == "send 1: 1 r, start 0"
   pool.says(1, "1 one")
   pool.end_input()
   expect pool.orders() == "kill 0, release 1" and not pool.is_finished()
-  for slot in 0..2 { pool.bury(slot, has_read: true) }
+  for slot in 0..2 { pool.ends(slot) }
   expect pool.orders() == "" and pool.is_finished()
+}
+
+test pause_after {
+  0         => 500ms
+  1         => 500ms
+  2         => 1s
+  6         => 16s
+  7         => 30s
+  1_000_000 => 30s
+}
+
+test "while no helper can start, requests fail without blame, and then the pool recovers" {
+  var pool = Pool.new(usual)
+  pool.submit("r".bytes)
+  for now in [0s, 500ms, 1500ms] {
+    expect pool.orders(now) == "start 0" and pool.endings() == ""
+    pool.ends_without_reading(0, now)
+    expect pool.orders(now + 499ms) == ""
+  }
+
+  expect pool.endings() == "1 no_helper"
+  expect pool.replace_helper(0, 1m) == ""
+  pool.submit("r".bytes)
+  expect pool.orders(1m) == "send 0: 2 r"
+}
+
+test "a helper that never gets ready is killed" {
+  var pool = Pool.new(usual)
+  expect pool.orders() == "start 0" and pool.orders(59s) == "" and pool.orders(60s) == "kill 0"
+}
+
+test "a request isn't blamed for helpers that die without reading it" {
+  var pool = warm_pool(usual, 1)
+  _ = pool.orders()
+  pool.ends(0)
+  for now in [1m, 2m, 3m] {
+    expect pool.replace_helper(0, now) == "send 0: 1 r"
+    pool.ends_without_reading(0, now)
+  }
+
+  expect pool.orders(3m) == "" and pool.endings() == "1 no_helper"
+}
+
+test "a helper that quits when it's idle hasn't failed to start" {
+  var pool = warm_pool(Policy { ..usual, start_tries: 1 }, 0)
+  pool.ends_without_reading(0, 0s)
+  pool.submit("r".bytes)
+  expect pool.orders() == "" and pool.replace_helper(0, 1s) == "send 0: 1 r"
+}
+
+test "when no fresh helper can start, the suspects fail and the warm helpers carry on" {
+  var pool = warm_pool(Policy { ..usual, helpers: 2, start_tries: 1 }, 2)
+  expect pool.orders() == "send 0: 1 r, send 1: 2 r"
+  pool.ends(0)
+  expect pool.orders() == "start 0"
+  pool.ends_without_reading(0, 0s)
+  pool.submit("r".bytes)
+  expect pool.orders() == "send 1: 3 r" and pool.endings() == "1 no_helper"
 }

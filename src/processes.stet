@@ -28,7 +28,7 @@ pub fn Processes.obey(edit self, orders: [Order]) {
   for order in orders {
     match order {
       :start(slot) => @start(slot)
-      :send(slot, line) => @pipes[slot].feed.add_line(line)
+      :send(slot, line) => @pipes[slot].feed.add_request(line)
       :release(slot) => {
         @pipes[slot].feed.close()
         @children.set_time_limit(slot, grace)
@@ -88,7 +88,7 @@ pub fn Processes.take_news(edit self) -> List<News> {
         news.push(:line(slot, line))
       }
       :exited(slot, _) => {
-        has_read = @pipes.swap_remove(slot) is some(pipes) and pipes.feed.was_last_line_read()
+        has_read = @pipes.swap_remove(slot) is some(pipes) and pipes.feed.was_read()
         news.push(:gone(slot, has_read))
       }
       :error(_, _) | :writable(_) => panic("only a helper's output is left to `children`")

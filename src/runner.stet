@@ -44,7 +44,7 @@ fn Runner.wait_and_listen(edit self) {
   for news in take @processes.take_news() {
     match news {
       :line(slot, line) => @pool.hear(slot, protocol.parse(line), now)
-      :gone(slot, has_read) => @pool.bury(slot, has_read)
+      :gone(slot, has_read) => @pool.bury(slot, has_read, now)
     }
   }
 

@@ -1,6 +1,28 @@
 #!/bin/sh
-# Tests the built program, $PROGRAM, with a real helper. It runs in an empty folder.
+# Tests the built program, $PROGRAM, with real helpers. It runs in an empty folder.
 set -eu
 
-printf 'a\nb\n' | "$PROGRAM" -n 1 sh -c 'echo ready; exec cat' > out
-printf '1\tok\ta\n2\tok\tb\n' | diff - out
+# run CODE ARGUMENT...: runs the pool on the file in, and checks its exit code.
+run() {
+  expected=$1
+  shift
+  code=0
+  "$PROGRAM" "$@" < in > out 2> err || code=$?
+  [ $code = "$expected" ] || { echo "$*: exited with $code: $(cat err)"; exit 1; }
+}
+
+# expect_results LINE...: the results in order, with spaces for tabs.
+expect_results() {
+  sort -n out | tr '\t' ' ' > sorted
+  printf '%s\n' "$@" | diff - sorted
+}
+
+printf 'a\nb\n' > in
+run 0 sh -c 'echo ready; exec cat'
+expect_results '1 ok a' '2 ok b'
+
+# A helper that says it's ready and then reads nothing gets no request blamed.
+for fate in 'exit 1' 'sleep 0.1; exit 1' 'sleep 60'; do
+  run 1 -n 2 --timeout 300ms sh -c "echo ready; $fate"
+  expect_results '1 failed no_helper' '2 failed no_helper'
+done
