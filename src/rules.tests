@@ -1,0 +1,188 @@
+// Sets the pool against helpers that misbehave at random, and checks the rules in NOTES.md from
+// the helpers' side. The bookkeeping here shares nothing with the pool's.
+import ./ledger { Ending }
+import ./pool { Order, Policy, Pool }
+
+type Place = first | second | third
+type Deed = behave | answer_newest | crash | repeat_a_number | invent_a_number | babble
+type Step = submit(is_poison: Bool) | act(Place, Deed) | all_behave | wait
+type Small = Int where 1 <= it <= 3
+
+data Process {
+  is_ready: Bool = false,
+  received: List<Int> = [],
+  unanswered: List<Int> = [],
+  has_suspect: Bool = false,
+  has_misbehaved: Bool = false,
+  is_stopping: Bool = false,
+}
+
+data Request {
+  is_poison: Bool,
+  was_sent: Bool = false,
+  was_answered: Bool = false,
+  lone_failures: Int = 0,
+  has_ended: Bool = false,
+}
+
+data World {
+  policy: Policy,
+  pool: Pool,
+  processes: Map<Int, Process> = Map(),
+  requests: Map<Int, Request> = Map(),
+  useless_helpers: Int = 0,
+  now: Duration = 0s,
+}
+
+fn World.check_order(edit self, order: Order) {
+  match order {
+    :start(slot) => {
+      expect not @processes.has(slot) and @processes.size < @policy.helpers
+      @processes[slot] = Process {}
+    }
+    :send(slot, line) => {
+      number = line.cut(' ').0.to_int() else panic("a request has a number")
+      edit process = @processes[slot]
+      edit request = @requests[number]
+      expect line == "{number} question {number}\n" and not request.has_ended
+      expect process.is_ready and not process.has_misbehaved and not process.is_stopping
+      expect process.unanswered.size < @policy.depth and not process.has_suspect
+      if request.was_sent { expect process.received.is_empty() }
+
+      process.has_suspect = request.was_sent
+      process.received.push(number)
+      process.unanswered.push(number)
+      request.was_sent = true
+    }
+    :release(slot) | :kill(slot) => @processes[slot].is_stopping = true
+  }
+}
+
+fn World.check_ending(edit self, ending: Ending) {
+  edit request = @requests[ending.number]
+  expect not request.has_ended and ending.request == "question {ending.number}"
+  request.has_ended = true
+  match ending.outcome {
+    :answered(answer) => expect request.was_answered and answer == "answer {ending.number}"
+    :harmful(_) => expect request.lone_failures >= @policy.strikes
+    :unserved(excuse) => expect excuse is :no_helper and @useless_helpers >= @policy.start_tries
+  }
+}
+
+fn World.follow_plan(edit self) {
+  for order in @pool.plan(@now) { @check_order(order) }
+  for ending in @pool.take_endings() { @check_ending(ending) }
+}
+
+fn World.end_process(edit self, slot: Int) {
+  process = @processes.swap_remove(slot) else panic("it's running")
+  if process.received is [only] and process.unanswered == [only] {
+    @requests[only].lone_failures += 1
+  }
+
+  if process.received.is_empty() { @useless_helpers += 1 }
+  @pool.bury(slot, not process.received.is_empty(), @now)
+}
+
+fn World.answer(edit self, slot: Int, number: Int) {
+  if @requests[number].is_poison { return @end_process(slot) }
+  edit process = @processes[slot]
+  process.unanswered.retain(other => other != number)
+  if not process.has_misbehaved and not process.is_stopping {
+    process.has_suspect = false
+    @requests[number].was_answered = true
+  }
+
+  @pool.hear(slot, :reply(number, copy "answer {number}".bytes), @now)
+}
+
+fn World.act(edit self, slot: Int, deed: Deed) {
+  process = copy (@processes.get(slot) else return)
+  match deed {
+    :behave if process.is_stopping => @end_process(slot)
+    :behave if not process.is_ready => {
+      @processes[slot].is_ready = true
+      @pool.hear(slot, :ready, @now)
+    }
+    :behave => if process.unanswered.first() is some(number) { @answer(slot, number) }
+    :answer_newest => if not process.is_stopping and process.unanswered.last() is some(number) {
+      @answer(slot, number)
+    }
+    :crash => @end_process(slot)
+    :repeat_a_number => {
+      number = process.received.first_where(each => not process.unanswered.has(each)) else return
+      @processes[slot].has_misbehaved = true
+      @pool.hear(slot, :reply(number, copy "repeated".bytes), @now)
+    }
+    :invent_a_number => {
+      // This is often a number that another helper owes.
+      number = (process.received.max() else 0) + 1
+      @processes[slot].has_misbehaved = true
+      @pool.hear(slot, :reply(number, copy "invented".bytes), @now)
+    }
+    :babble => {
+      @processes[slot].has_misbehaved = true
+      @pool.hear(slot, :nonsense, @now)
+    }
+  }
+}
+
+fn World.take_step(edit self, step: Step) {
+  match step {
+    :submit(is_poison) => {
+      number = @requests.size + 1
+      @requests[number] = Request { is_poison }
+      @pool.submit(copy "question {number}".bytes)
+    }
+    :act(place, deed) => @act(Int(place), deed)
+    :all_behave => for slot in 0..@policy.helpers { @act(slot, :behave) }
+    :wait => @now += 40m
+  }
+
+  @follow_plan()
+}
+
+// Lets the helpers behave until every request has ended, or far longer than that should take.
+fn World.calm_down(edit self) {
+  for _ in 0..100 + 30 * @requests.size {
+    @now += 1s
+    @take_step(:all_behave)
+  }
+
+  expect @requests.all((_, request) => request.has_ended)
+}
+
+fn world(helpers: Small, depth: Small, strikes: Small, start_tries: Small) -> World {
+  policy = Policy { helpers, depth, strikes, start_tries, timeout: 1h, start_timeout: 1h }
+  var made = World { policy, pool: Pool.new(policy) }
+  made.follow_plan()
+  made
+}
+
+test "the rules hold whatever the helpers do" (
+  sizes: (Small, Small, Small, Small),
+  poisons: List<Bool>,
+  steps: List<Step>,
+  is_batch: Bool,
+) {
+  var trial = world(sizes.0, sizes.1, sizes.2, sizes.3)
+  for is_poison in poisons { trial.take_step(:submit(is_poison)) }
+  for step in steps { trial.take_step(step) }
+
+  // A caller may be waiting for its answers before it sends more.
+  if not is_batch { trial.calm_down() }
+  trial.pool.end_input()
+  trial.calm_down()
+  expect trial.pool.is_finished() and trial.processes.is_empty()
+}
+
+test "with sound helpers, exactly the poisonous requests go unanswered" (
+  sizes: (Small, Small, Small, Small),
+  poisons: List<Bool>,
+) {
+  var trial = world(sizes.0, sizes.1, sizes.2, sizes.3)
+  for is_poison in poisons { trial.take_step(:submit(is_poison)) }
+  trial.calm_down()
+  expect trial.requests.all((_, request) => request.was_answered != request.is_poison)
+  expect trial.useless_helpers == 0
+}
