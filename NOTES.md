@@ -19,3 +19,4 @@
 - Queued requests fail as `no_helper` only while every place has used up `--start-tries`. Suspects fail sooner, once no fresh helper is on its way, so that working helpers aren't given up for ones that won't start.
 - Suspects go ahead of the queue. While more input may come, only the helper that has just cleared a suspect is replaced for the next one.
 - A helper is replaced only once it, and all that it started, is gone.
+- A line becomes a request once it has been read whole. Input that a signal or an error leaves unread gets no result.

@@ -93,3 +93,12 @@ pub fn Ledger.take_endings(edit self) -> List<Ending> {
   @reported = proof_only(@reported + @unreported)
   replace(edit @unreported, [])
 }
+
+// Ends whatever is still open as interrupted, and returns the last endings.
+pub fn Ledger.close(edit self) -> List<Ending> {
+  claim @reported == old @reported + result and @request_count == old @request_count
+  claim every number in 1..=@request_count { times_ended(@reported, number) == 1 }
+
+  for number in @open.keys().sorted() { @give_up(number, :interrupted) }
+  @take_endings()
+}

@@ -2,9 +2,14 @@
 import cli
 import exec
 import io
+import sockets
 import ./pool { Count, HelperCount, Policy, TimeLimit }
 import ./processes
+import ./reporter { Reporter }
 import ./runner
+
+// After a signal, how long the last results may wait for a reader.
+const time_to_stop = 30s
 
 // Keeps copies of a helper running, and has them answer the lines of standard input.
 data Options {
@@ -40,9 +45,12 @@ fn main() -> u8 {
     return io.report(2, "warmpool: can't run {options.helper.text()}: {e}")
   }
 
-  failure_count = runner.run(options.policy(), command) catch e {
-    return io.report(3, "warmpool: {e}")
-  }
+  var reporter = Reporter.new()
+  (_, received) = sockets.until_signal([:int, :term, :hup], time_to_stop, () => {
+    runner.run(options.policy(), command, edit reporter)
+  })
 
-  if failure_count == 0 { 0 } else { 1 }
+  if received is some(signal) { Signals.exit_with_signal(signal) }
+  if reporter.trouble is some(e) { return io.report(3, "warmpool: {e}") }
+  if reporter.failure_count == 0 { 0 } else { 1 }
 }

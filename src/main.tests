@@ -1,7 +1,8 @@
 // These tests run the real main on a simulated machine, with a simulated helper.
 import io
 import tasks
-import server/scenarios { CommandResult, run_command }
+import unix
+import server/scenarios { CommandResult, becomes_true, run_command, start_command, wait }
 
 type Crash {}
 
@@ -82,6 +83,42 @@ test "no request is blamed for a helper that can't start" with scenarios {
     name = each("fails-to-start", "never-ready", "prints-a-banner")
     run = run_command("-n 2 --start-timeout 3s {name}", input: "a\nb\n")
     expect results(run.stdout) == "1 failed no_helper, 2 failed no_helper" and run.exit_code == 1
+  })
+}
+
+test "an answer is printed while the input is still open" with scenarios {
+  with_helper(() => {
+    process = start_command("helper")
+    process.type_text("a\n")
+    expect becomes_true(3s, () => process.stdout() == "1\tok\tA\n")
+
+    // The helpers are warm now.
+    process.type_text("b\n")
+    expect becomes_true(100ms, () => process.stdout().ends_with("2\tok\tB\n"))
+    process.close_input()
+    expect process.wait_for_exit(3s) == 0 and Exec.calls.size == 4
+  })
+}
+
+test "a signal ends each unanswered request as interrupted" with scenarios {
+  with_helper(() => {
+    process = start_command("-n 1 --depth 2 helper")
+    process.type_text("a\nhang\nsent\nqueued\n")
+    wait(5s)
+    signal: unix.SignalKind = each(:int, :term, :hup)
+    process.signal(signal)
+    expect process.wait_for_exit(5s) == 128 + signal.number
+    expect results(process.stdout())
+      == "1 ok A, 2 failed interrupted, 3 failed interrupted, 4 failed interrupted"
+  })
+}
+
+test "a reader that goes away ends the run" with scenarios {
+  with_helper(() => {
+    process = start_command("helper")
+    process.close_output()
+    process.type_text("a\n")
+    expect process.wait_for_exit(10s) == 3
   })
 }
 

@@ -1,7 +1,7 @@
 // Decides which helper gets which request, and when one is started or stopped. It touches no
 // process and no clock: it's told what happened, and `plan` returns what to do about it.
 import ./helper { Helper }
-import ./ledger { Ending, Excuse, Ledger }
+import ./ledger { Ending, Ledger }
 import ./protocol { Message }
 
 const first_pause = 500ms
@@ -65,6 +65,12 @@ pub fn Pool.is_finished(self) -> Bool {
 }
 
 pub fn Pool.take_endings(edit self) -> List<Ending> { @ledger.take_endings() }
+
+// Returns the last endings. Requests that haven't ended yet are interrupted.
+pub fn Pool.close(take self) -> List<Ending> {
+  var pool = self
+  pool.ledger.close()
+}
 
 pub fn Pool.hear(edit self, slot: Int, take message: Message, now: Duration) {
   edit speaker = @slots[slot].helper else panic("only a slot with a helper has output")
@@ -194,18 +200,14 @@ fn Pool.share_out_queue(edit self, now: Duration, edit orders: List<Order>) {
 fn Pool.give_up_without_helpers(edit self) {
   // A helper on trial will make way for the next suspect, whichever way the trial ends.
   has_trial = @slots.any(slot => slot.helper is some(current) and current.stage is :on_trial)
-  if not has_trial and @count_expected_helpers() == 0 { @give_up_suspects(:no_helper) }
-  if @slots.all(slot => slot.is_down(@policy.start_tries)) { @give_up_queue(:no_helper) }
-}
+  if not has_trial and @count_expected_helpers() == 0 {
+    while @suspects.pop_front() is some(number) { @ledger.give_up(number, :no_helper) }
+  }
 
-fn Pool.give_up_suspects(edit self, excuse: Excuse) {
-  while @suspects.pop_front() is some(number) { @ledger.give_up(number, excuse) }
-}
-
-fn Pool.give_up_queue(edit self, excuse: Excuse) {
+  if not @slots.all(slot => slot.is_down(@policy.start_tries)) { return }
   while @has_queued() {
     @last_dequeued += 1
-    @ledger.give_up(@last_dequeued, excuse)
+    @ledger.give_up(@last_dequeued, :no_helper)
   }
 }
 

@@ -97,3 +97,5 @@ pub fn Processes.take_news(edit self) -> List<News> {
 
   news
 }
+
+pub fn Processes.stop_all(edit self) { @children.stop_all() }

@@ -1,35 +1,36 @@
 // The event loop, which joins the input, the pool, the processes and the output.
 import io
 import tasks
-import ./ledger { Ending }
 import ./pool { Policy, Pool }
 import ./processes { Processes }
 import ./protocol { Lines }
+import ./reporter { Reporter }
 
 // The longest that a round waits, and so how late a time limit may be noticed.
 const tick = 100ms
 
-type Runner {
-  pool: Pool,
-  processes: Processes,
-  input: Lines = Lines.new(),
-  began: MonotonicTime,
-  failure_count: Int = 0,
-}
+type Runner { pool: Pool, processes: Processes, input: Lines = Lines.new(), began: MonotonicTime }
 
-// Serves the requests on standard input, and returns how many of them failed.
-pub fn run(policy: Policy, command: Command) -> Int {
+// Serves the requests on standard input until they're over, the task is canceled or something
+// can't be read or written. However it stops, each request that it has read is reported.
+pub fn run(policy: Policy, command: Command, edit reporter: Reporter) {
   var runner = Runner {
     pool: Pool.new(policy),
     processes: Processes.new(command),
     began: Clock.monotonic(),
   }
 
-  loop {
-    runner.processes.obey(runner.pool.plan(runner.now()))
-    runner.report()
-    if runner.pool.is_finished() { return runner.failure_count }
-    runner.wait_and_listen()
+  runner.serve(edit reporter) catch e { reporter.note_trouble(e) }
+  reporter.report((take runner.pool).close())
+  runner.processes.stop_all()
+}
+
+fn Runner.serve(edit self, edit reporter: Reporter) {
+  while not tasks.is_canceled() {
+    @processes.obey(@pool.plan(@now()))
+    reporter.report(@pool.take_endings())
+    if @pool.is_finished() or reporter.trouble is not none { return }
+    @wait_and_listen()
   }
 }
 
@@ -67,20 +68,5 @@ fn Runner.accept_input(edit self, read: Stdin.read) {
     :timed_out | :canceled => {}
     :failed(reason) => fail io.Error { path: "standard input", reason }
     :malformed => fail io.Error { path: "standard input", reason: :other }
-  }
-}
-
-fn Runner.report(edit self) {
-  endings = @pool.take_endings()
-  if endings.is_empty() { return }
-  @failure_count += endings.count(ending => ending.outcome is not :answered(_))
-  io.write_stdout(endings.flat_map(ending => result_line(ending)))
-}
-
-fn result_line(ending: Ending) -> List<u8> {
-  match ending.outcome {
-    :answered(answer) => concat(["{ending.number}\tok\t", answer, "\n"])
-    :harmful(_) => concat(["{ending.number}\tfailed\tharmful\n"])
-    :unserved(excuse) => concat(["{ending.number}\tfailed\t{excuse.name}\n"])
   }
 }
