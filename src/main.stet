@@ -1,5 +1,6 @@
 // warmpool [OPTION...] HELPER [ARGUMENT...] < requests > results
 import cli
+import error
 import exec
 import io
 import sockets
@@ -19,6 +20,7 @@ data Options {
   start_timeout: TimeLimit = 60s,  // how long a helper may take to get ready
   start_tries: Count = 3,          // how many failed starts in a row it takes to give up
   strikes: Count = 2,              // how many times a request has to fail alone to be harmful
+  harmful: cli.File?,              // where to add the harmful requests (default harmful.txt)
   helper: cli.Setting,
   arguments: cli.Rest,
 }
@@ -38,6 +40,21 @@ fn Options.policy(self) -> Policy {
   }
 }
 
+fn open_reporter(options: Options) -> Reporter {
+  harmful_file: Path = if options.harmful is some(file) { file.path() } else { "harmful.txt" }
+
+  // Each harmful request would be read again as soon as it was added, without end.
+  if is_standard_input(harmful_file) {
+    fail error.other("the input is the file of harmful requests, so name another with --harmful")
+  }
+
+  Reporter.open(harmful_file)
+}
+
+fn is_standard_input(path: Path) -> Bool {
+  Stdin.stat_file() is :ok(input) and io.stat(path) is some(file) and file.is_same_file(input)
+}
+
 fn main() -> u8 {
   options = cli.read<Options>("warmpool") catch e { return cli.report(e) }
   command = processes.helper_command(options.helper.setting(), options.arguments.texts())
@@ -45,7 +62,7 @@ fn main() -> u8 {
     return io.report(2, "warmpool: can't run {options.helper.text()}: {e}")
   }
 
-  var reporter = Reporter.new()
+  var reporter = open_reporter(options) catch e { return io.report(2, "warmpool: {e}") }
   (_, received) = sockets.until_signal([:int, :term, :hup], time_to_stop, () => {
     runner.run(options.policy(), command, edit reporter)
   })

@@ -2,7 +2,9 @@
 import io
 import tasks
 import unix
-import server/scenarios { CommandResult, becomes_true, run_command, start_command, wait }
+import server/scenarios {
+  CommandResult, becomes_true, read_file, run_command, set_disk_fault, start_command, wait,
+}
 
 type Crash {}
 
@@ -57,7 +59,7 @@ test "a request that always fails is harmful, and its neighbors are answered" wi
     poison = each("crash", "hang", "stray", "half")
     run = run_command("-n 2 --timeout 1s helper", input: "a\nb\n{poison}\nc\nd\ne\n")
     expect results(run.stdout) == "1 ok A, 2 ok B, 3 failed harmful, 4 ok C, 5 ok D, 6 ok E"
-    expect run.exit_code == 1
+    expect run.exit_code == 1 and read_file("harmful.txt") == "{poison}\n"
   })
 }
 
@@ -119,6 +121,31 @@ test "a reader that goes away ends the run" with scenarios {
     process.close_output()
     process.type_text("a\n")
     expect process.wait_for_exit(10s) == 3
+  })
+}
+
+test "the file of harmful requests is added to, and never emptied" with scenarios {
+  with_helper(() => {
+    for input in ["crash\n", "a\n", "half\n"] { _ = run_command("--harmful bad helper", input) }
+    expect read_file("bad") == "crash\nhalf\n" and read_file("harmful.txt") is none
+  })
+}
+
+test "a file that can't be written stops the run before any helper starts" with scenarios {
+  with_helper(() => {
+    run = run_command("--harmful nowhere/bad helper", input: "a\n")
+    expect run.exit_code == 2 and run.stderr.contains("nowhere/bad") and Exec.calls.is_empty()
+  })
+}
+
+test "when the disk fills, the run stops and every request is still reported" with scenarios {
+  with_helper(() => {
+    process = start_command("-n 1 --depth 1 helper")
+    wait(1s)
+    set_disk_fault(:full)
+    process.type_text("crash\na\n")
+    expect process.wait_for_exit(1m) == 3
+    expect results(process.stdout()) == "1 failed harmful, 2 failed interrupted"
   })
 }
 

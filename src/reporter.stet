@@ -1,9 +1,10 @@
-// What the user gets: a line on standard output for each request.
+// What the user gets: a line on standard output for each request, and a file of the harmful ones.
 import io
 import tasks
 import ./ledger { Ending }
 
 pub type Reporter {
+  harmful_file: Path,
   pub readonly failure_count: Int = 0,
   // The first thing that couldn't be read or written, which ends the run.
   pub readonly trouble: io.Error? = none,
@@ -11,7 +12,11 @@ pub type Reporter {
   is_output_broken: Bool = false,
 }
 
-pub fn Reporter.new() -> Reporter { Reporter {} }
+// Makes the file if it's missing, so that one that can't be written is found before any work.
+pub fn Reporter.open(harmful_file: Path) -> Reporter {
+  io.append_lines(harmful_file, [])
+  Reporter { harmful_file }
+}
 
 pub fn Reporter.note_trouble(edit self, trouble: io.Error) {
   if @trouble is none { @trouble = trouble }
@@ -21,7 +26,27 @@ pub fn Reporter.note_trouble(edit self, trouble: io.Error) {
 pub fn Reporter.report(edit self, endings: [Ending]) {
   if endings.is_empty() { return }
   @failure_count += endings.count(ending => ending.outcome is not :answered(_))
-  tasks.uncanceled(forever, () => @print(endings))
+  tasks.uncanceled(forever, () => {
+    // Whoever sees "harmful" in the output can count on finding that request in the file.
+    @save_harmful(endings)
+    @print(endings)
+  })
+}
+
+fn Reporter.save_harmful(edit self, endings: [Ending]) {
+  lines = harmful_lines(endings)
+  if lines.is_empty() { return }
+  io.append_lines(@harmful_file, lines) catch e { @note_trouble(e) }
+}
+
+// The requests are saved as they came, so the file can be the input of another run.
+fn harmful_lines(endings: [Ending]) -> List<u8> {
+  var lines = List<u8>()
+  for ending in endings {
+    if ending.outcome is :harmful(_) { lines.extend(concat([ending.request, "\n"])) }
+  }
+
+  lines
 }
 
 fn Reporter.print(edit self, endings: [Ending]) {

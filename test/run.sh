@@ -26,3 +26,10 @@ for fate in 'exit 1' 'sleep 0.1; exit 1' 'sleep 60'; do
   run 1 -n 2 --timeout 300ms sh -c "echo ready; $fate"
   expect_results '1 failed no_helper' '2 failed no_helper'
 done
+
+# The file of harmful requests can be run again, but not into itself.
+dies_at_once='echo ready; read -r line; kill -SEGV $$'
+run 1 sh -c "$dies_at_once"
+sort harmful.txt | diff in -
+run 2 --harmful in sh -c "$dies_at_once"
+grep -q 'the input is the file of harmful requests' err
