@@ -4,6 +4,7 @@ import error
 import exec
 import io
 import sockets
+import system
 import ./pool { Count, HelperCount, Policy, TimeLimit }
 import ./processes
 import ./reporter { Reporter }
@@ -21,6 +22,7 @@ data Options {
   start_tries: Count = 3,          // how many failed starts in a row it takes to give up
   strikes: Count = 2,              // how many times a request has to fail alone to be harmful
   harmful: cli.File?,              // where to add the harmful requests (default harmful.txt)
+  history: cli.File?,              // where to add the history of replacements (default history.log)
   helper: cli.Setting,
   arguments: cli.Rest,
 }
@@ -42,13 +44,18 @@ fn Options.policy(self) -> Policy {
 
 fn open_reporter(options: Options) -> Reporter {
   harmful_file: Path = if options.harmful is some(file) { file.path() } else { "harmful.txt" }
+  history_file: Path = if options.history is some(file) { file.path() } else { "history.log" }
 
-  // Each harmful request would be read again as soon as it was added, without end.
+  // Whatever was added to the input would be read as another request, without end.
   if is_standard_input(harmful_file) {
     fail error.other("the input is the file of harmful requests, so name another with --harmful")
   }
 
-  Reporter.open(harmful_file)
+  if is_standard_input(history_file) {
+    fail error.other("the input is the history file, so name another with --history")
+  }
+
+  Reporter.open(harmful_file, history_file)
 }
 
 fn is_standard_input(path: Path) -> Bool {
@@ -69,5 +76,7 @@ fn main() -> u8 {
 
   if received is some(signal) { Signals.exit_with_signal(signal) }
   if reporter.trouble is some(e) { return io.report(3, "warmpool: {e}") }
-  if reporter.failure_count == 0 { 0 } else { 1 }
+  if reporter.failure_count == 0 { return 0 }
+  failures = reporter.failure_count.with_noun("request", "requests")
+  io.report(1, "warmpool: {system.unquoted_line(failures)} failed, and the history says why")
 }

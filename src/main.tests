@@ -46,6 +46,12 @@ fn with_helper(scene: fn()) {
 // The results in order, with spaces for tabs, as in "1 ok A, 2 failed harmful".
 fn results(stdout: Str) -> Text { stdout.replace("\t", " ").lines().sorted().join(", ") }
 
+// The history's lines, without their times.
+fn history() -> Text {
+  saved = read_file("history.log") else panic("each run writes a history")
+  saved.lines().filter_map(line => line.cut(' ').1).join("\n")
+}
+
 test "each line is a request, even a blank one or one with no newline" with scenarios {
   with_helper(() => {
     expect run_command("-n 1 helper", input: "a b\n\nc")
@@ -133,19 +139,54 @@ test "the file of harmful requests is added to, and never emptied" with scenario
 
 test "a file that can't be written stops the run before any helper starts" with scenarios {
   with_helper(() => {
-    run = run_command("--harmful nowhere/bad helper", input: "a\n")
+    run = run_command("{each("--harmful", "--history")} nowhere/bad helper", input: "a\n")
     expect run.exit_code == 2 and run.stderr.contains("nowhere/bad") and Exec.calls.is_empty()
   })
 }
 
 test "when the disk fills, the run stops and every request is still reported" with scenarios {
   with_helper(() => {
-    process = start_command("-n 1 --depth 1 helper")
+    // The history is the first to need room, unless it's thrown away.
+    (option, first) = each(("", "interrupted"), ("--history /dev/null", "harmful"))
+    process = start_command("-n 1 --depth 1 {option} helper")
     wait(1s)
     set_disk_fault(:full)
     process.type_text("crash\na\n")
     expect process.wait_for_exit(1m) == 3
-    expect results(process.stdout()) == "1 failed harmful, 2 failed interrupted"
+    expect results(process.stdout()) == "1 failed {first}, 2 failed interrupted"
+  })
+}
+
+test "the history tells of each replacement" with scenarios {
+  with_helper(() => {
+    expect run_command("-n 1 helper", input: "a\ncrash\nb\n").stderr
+      == "warmpool: 1 request failed, and the history says why\n"
+    expect history() == """
+      a run began
+      helper 1 started
+      helper 1 exited with code 1 after 1 answer; suspects: 2 3
+      helper 2 started in place of 1
+      helper 2 exited with code 1 after 0 answers; request 2 failed alone
+      helper 3 started in place of 2
+      helper 3 was retired after 1 answer
+      helper 4 started in place of 3
+      helper 4 exited with code 1 after 0 answers; request 2 failed alone
+      """
+  })
+}
+
+table Fault | arguments: Str    | request: Str | told: Str {
+  hang      | "helper"          | "hang"       | "helper 1 hung after 0 answers; suspects: 1"
+  twice     | "helper"          | "twice"      | "helper 1 sent the unknown or repeated number 1 after 1 answer"
+  slow      | "never-ready"     | "a"          | "helper 1 ran out of time before it was ready"
+  banner    | "prints-a-banner" | "a"          | "helper 1 broke the protocol before it was ready"
+}
+
+test "the history says why a helper was dismissed" with scenarios {
+  with_helper(() => {
+    fault = each(Fault.all)
+    _ = run_command("-n 1 --timeout 1s --start-timeout 3s {fault.arguments}", "{fault.request}\n")
+    expect history().lines()[2] == fault.told
   })
 }
 

@@ -1,6 +1,6 @@
 // Decides which helper gets which request, and when one is started or stopped. It touches no
 // process and no clock: it's told what happened, and `plan` returns what to do about it.
-import ./helper { Helper }
+import ./helper { Helper, Strike }
 import ./ledger { Ending, Ledger }
 import ./protocol { Message }
 
@@ -22,10 +22,13 @@ pub data Policy {
 
 // Something to do to the process in one of the pool's slots.
 pub type Order =
-  | start(slot: Int)
+  | start(slot: Int, serial: Int)
   | send(slot: Int, line: List<u8>)
   | release(slot: Int)  // Ask it to exit.
   | kill(slot: Int)
+
+// A helper as it was when it ended, and what that counted against a request.
+pub data Burial { helper: Helper, strike: Strike? }
 
 // A place for one helper. A dismissed helper keeps its slot until its process is gone, so the next
 // one never has to share a lock, a port or a license with it.
@@ -81,9 +84,10 @@ pub fn Pool.hear(edit self, slot: Int, take message: Message, now: Duration) {
 
 // The slot's process is gone, and all its output has been heard. `has_read` is as for
 // `Helper.strike`.
-pub fn Pool.bury(edit self, slot: Int, has_read: Bool, now: Duration) {
+pub fn Pool.bury(edit self, slot: Int, has_read: Bool, now: Duration) -> Burial {
   ended = @slots[slot].helper.take() else panic("only a slot with a helper has a process")
-  is_harmful = ended.strike(has_read) is some(strike) and @ledger.add_strike(strike)
+  strike = ended.strike(has_read)
+  is_harmful = strike is some(evidence) and @ledger.add_strike(evidence)
   if not is_harmful {
     for number in ended.owed { @suspects.push_back(number) }
   }
@@ -95,6 +99,7 @@ pub fn Pool.bury(edit self, slot: Int, has_read: Bool, now: Duration) {
   false_starts = if is_false_start { @slots[slot].false_starts + 1 } else { 0 }
   pause = if has_read { 0s } else { pause_after(false_starts) }
   @slots[slot] = Slot { false_starts, next_start: now + pause }
+  Burial { helper: ended, strike }
 }
 
 // How long to leave a slot vacant after a helper that read nothing, so that restarts can't spin.
@@ -237,6 +242,6 @@ fn Pool.fill_vacancies(edit self, now: Duration, edit orders: List<Order>) {
     if slot.helper is not none or now < slot.next_start { continue }
     @last_serial += 1
     slot.helper = Helper.new(@last_serial, now)
-    orders.push(:start(index))
+    orders.push(:start(index, @last_serial))
   }
 }

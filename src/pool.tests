@@ -12,7 +12,7 @@ const usual = Policy {
 // Returns the orders as text, such as "start 0, send 1: 7 r".
 fn Pool.orders(edit self, now: Duration = 0s) -> Text {
   described = @plan(now).map(order => match order {
-    :start(slot) => "start {slot}"
+    :start(slot, _) => "start {slot}"
     :send(slot, line) => "send {slot}: {line.trim().utf8_lossy()}"
     :release(slot) => "release {slot}"
     :kill(slot) => "kill {slot}"
@@ -34,9 +34,9 @@ fn Pool.endings(edit self) -> Text {
 fn Pool.says(edit self, slot: Int, line: Str) { @hear(slot, protocol.parse(line), 0s) }
 
 // The slot's process ends, having read what it was sent.
-fn Pool.ends(edit self, slot: Int) { @bury(slot, true, 0s) }
+fn Pool.ends(edit self, slot: Int) { _ = @bury(slot, true, 0s) }
 
-fn Pool.ends_without_reading(edit self, slot: Int, now: Duration) { @bury(slot, false, now) }
+fn Pool.ends_without_reading(edit self, slot: Int, now: Duration) { _ = @bury(slot, false, now) }
 
 // Fills a vacant slot, and returns the orders that follow once its helper is ready.
 fn Pool.replace_helper(edit self, slot: Int, now: Duration = 0s) -> Text {

@@ -9,7 +9,7 @@ import ./protocol { Lines }
 // How long a helper has to exit once its input is closed, and again between SIGTERM and SIGKILL.
 const grace = 1s
 
-pub type News = line(slot: Int, List<u8>) | gone(slot: Int, has_read: Bool)
+pub type News = line(slot: Int, List<u8>) | gone(slot: Int, exec.ExitStatus, has_read: Bool)
 
 data Pipes { feed: Feed, output: Lines = Lines.new() }
 
@@ -27,7 +27,7 @@ pub fn Processes.new(command: Command) -> Processes {
 pub fn Processes.obey(edit self, orders: [Order]) {
   for order in orders {
     match order {
-      :start(slot) => @start(slot)
+      :start(slot, _) => @start(slot)
       :send(slot, line) => @pipes[slot].feed.add_request(line)
       :release(slot) => {
         @pipes[slot].feed.close()
@@ -87,9 +87,9 @@ pub fn Processes.take_news(edit self) -> List<News> {
       :output(slot, chunk) => for line in take @pipes[slot].output.add(chunk) {
         news.push(:line(slot, line))
       }
-      :exited(slot, _) => {
+      :exited(slot, result) => {
         has_read = @pipes.swap_remove(slot) is some(pipes) and pipes.feed.was_read()
-        news.push(:gone(slot, has_read))
+        news.push(:gone(slot, result.status, has_read))
       }
       :error(_, _) | :writable(_) => panic("only a helper's output is left to `children`")
     }

@@ -1,10 +1,15 @@
-// What the user gets: a line on standard output for each request, and a file of the harmful ones.
+// What the user gets: a line on standard output for each request, a file of the harmful ones, and
+// the history.
 import io
 import tasks
+import time
+import ./history { History }
 import ./ledger { Ending }
 
 pub type Reporter {
   harmful_file: Path,
+  history_file: Path,
+  pub history: History = History.new(),
   pub readonly failure_count: Int = 0,
   // The first thing that couldn't be read or written, which ends the run.
   pub readonly trouble: io.Error? = none,
@@ -12,10 +17,11 @@ pub type Reporter {
   is_output_broken: Bool = false,
 }
 
-// Makes the file if it's missing, so that one that can't be written is found before any work.
-pub fn Reporter.open(harmful_file: Path) -> Reporter {
+// Makes the files if they're missing, so that one that can't be written is found before any work.
+pub fn Reporter.open(harmful_file: Path, history_file: Path) -> Reporter {
   io.append_lines(harmful_file, [])
-  Reporter { harmful_file }
+  io.append_lines(history_file, with_time(["a run began"]))
+  Reporter { harmful_file, history_file }
 }
 
 pub fn Reporter.note_trouble(edit self, trouble: io.Error) {
@@ -24,11 +30,13 @@ pub fn Reporter.note_trouble(edit self, trouble: io.Error) {
 
 // An ending is only handed out once, so a signal mustn't cut this short.
 pub fn Reporter.report(edit self, endings: [Ending]) {
-  if endings.is_empty() { return }
+  lines = @history.take_lines()
+  if endings.is_empty() and lines.is_empty() { return }
   @failure_count += endings.count(ending => ending.outcome is not :answered(_))
   tasks.uncanceled(forever, () => {
     // Whoever sees "harmful" in the output can count on finding that request in the file.
     @save_harmful(endings)
+    @save_history(lines)
     @print(endings)
   })
 }
@@ -49,8 +57,18 @@ fn harmful_lines(endings: [Ending]) -> List<u8> {
   lines
 }
 
+fn Reporter.save_history(edit self, lines: [Text]) {
+  if lines.is_empty() { return }
+  io.append_lines(@history_file, with_time(lines)) catch e { @note_trouble(e) }
+}
+
+fn with_time(lines: [Text]) -> Text {
+  stamp = time.format_ms(Clock.now())
+  lines.map(line => "{stamp} {line}\n").join("")
+}
+
 fn Reporter.print(edit self, endings: [Ending]) {
-  if @is_output_broken { return }
+  if endings.is_empty() or @is_output_broken { return }
   io.write_stdout(endings.flat_map(ending => result_line(ending))) catch e {
     @is_output_broken = true
     @note_trouble(e)

@@ -36,7 +36,7 @@ data World {
 
 fn World.check_order(edit self, order: Order) {
   match order {
-    :start(slot) => {
+    :start(slot, _) => {
       expect not @processes.has(slot) and @processes.size < @policy.helpers
       @processes[slot] = Process {}
     }
@@ -81,7 +81,7 @@ fn World.end_process(edit self, slot: Int) {
   }
 
   if process.received.is_empty() { @useless_helpers += 1 }
-  @pool.bury(slot, not process.received.is_empty(), @now)
+  _ = @pool.bury(slot, not process.received.is_empty(), @now)
 }
 
 fn World.answer(edit self, slot: Int, number: Int) {

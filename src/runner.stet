@@ -1,6 +1,7 @@
 // The event loop, which joins the input, the pool, the processes and the output.
 import io
 import tasks
+import ./history { History }
 import ./pool { Policy, Pool }
 import ./processes { Processes }
 import ./protocol { Lines }
@@ -27,16 +28,21 @@ pub fn run(policy: Policy, command: Command, edit reporter: Reporter) {
 
 fn Runner.serve(edit self, edit reporter: Reporter) {
   while not tasks.is_canceled() {
-    @processes.obey(@pool.plan(@now()))
+    orders = @pool.plan(@now())
+    @processes.obey(orders)
+    for order in orders {
+      if order is :start(slot, serial) { reporter.history.note_start(slot, serial) }
+    }
+
     reporter.report(@pool.take_endings())
     if @pool.is_finished() or reporter.trouble is not none { return }
-    @wait_and_listen()
+    @wait_and_listen(edit reporter.history)
   }
 }
 
 fn Runner.now(self) -> Duration { Clock.monotonic() - @began }
 
-fn Runner.wait_and_listen(edit self) {
+fn Runner.wait_and_listen(edit self, edit history: History) {
   wants_input = @pool.wants_input()
   (_, input) =
     tasks.race(() => @processes.wait(), () => tasks.limit_waits(tick, () => read_if(wants_input)))
@@ -45,7 +51,7 @@ fn Runner.wait_and_listen(edit self) {
   for news in take @processes.take_news() {
     match news {
       :line(slot, line) => @pool.hear(slot, protocol.parse(line), now)
-      :gone(slot, has_read) => @pool.bury(slot, has_read, now)
+      :gone(slot, status, has_read) => history.note_end(@pool.bury(slot, has_read, now), status)
     }
   }
 

@@ -1,0 +1,68 @@
+// Words the history of replacements: which helper took over from which, and why.
+import exec
+import ./helper { Dismissal }
+import ./pool { Burial }
+
+pub type History {
+  // The serial number of each slot's latest helper.
+  occupants: Map<Int, Int> = Map(),
+  unsaved: List<Text> = [],
+}
+
+pub fn History.new() -> History { History {} }
+
+pub fn History.take_lines(edit self) -> List<Text> { replace(edit @unsaved, []) }
+
+pub fn History.note_start(edit self, slot: Int, serial: Int) {
+  replacing = if @occupants.get(slot) is some(previous) { " in place of {previous}" } else { "" }
+  @unsaved.push("helper {serial} started{replacing}")
+  @occupants[slot] = serial
+}
+
+pub fn History.note_end(edit self, burial: Burial, status: exec.ExitStatus) {
+  ended = burial.helper
+  how = if ended.dismissal is some(reason) {
+    describe_dismissal(reason)
+  } else {
+    describe_exit(status)
+  }
+
+  when = if ended.stage is :starting {
+    "before it was ready"
+  } else {
+    "after {ended.answer_count.with_noun("answer", "answers")}"
+  }
+
+  @unsaved.push("helper {ended.serial} {how} {when}{describe_unanswered(burial)}")
+}
+
+fn describe_dismissal(reason: Dismissal) -> Text {
+  match reason {
+    :never_ready => "ran out of time"
+    :hung => "hung"
+    :wrong_number(number) => "sent the unknown or repeated number {number}"
+    :nonsense => "broke the protocol"
+    :retired => "was retired"
+  }
+}
+
+fn describe_exit(status: exec.ExitStatus) -> Text {
+  match status {
+    :exited(code) => "exited with code {code}"
+    :killed(signal) => "was killed by signal {signal}"
+    :failed(cause) => "couldn't be run ({cause})"
+    :not_runnable => "couldn't be run (it isn't a program)"
+    :needs_terminal => "was stopped for using the terminal"
+    :timed_out | :too_large | :canceled => "was stopped"
+  }
+}
+
+fn describe_unanswered(burial: Burial) -> Text {
+  owed = burial.helper.owed
+  if burial.strike is some(strike) { return "; request {strike.request} failed alone" }
+  if owed.is_empty() { return "" }
+  if burial.helper.stage is :on_trial { return "; it never read request {owed[0]}" }
+  "; suspects: {list_numbers(owed)}"
+}
+
+fn list_numbers(numbers: [Int]) -> Text { numbers.map(number => "{number}").join(" ") }
