@@ -1,11 +1,15 @@
-// Words the history of replacements: which helper took over from which, and why.
+// Words the history of replacements: which helper took over from which, why, and whose fault
+// that was.
 import exec
 import ./helper { Dismissal }
+import ./inquiry { Inquiries, Verdict }
+import ./ledger { Ending }
 import ./pool { Burial }
 
 pub type History {
   // The serial number of each slot's latest helper.
   occupants: Map<Int, Int> = Map(),
+  inquiries: Inquiries = Inquiries.new(),
   unsaved: List<Text> = [],
 }
 
@@ -34,6 +38,36 @@ pub fn History.note_end(edit self, burial: Burial, status: exec.ExitStatus) {
   }
 
   @unsaved.push("helper {ended.serial} {how} {when}{describe_unanswered(burial)}")
+
+  // A trial is part of the inquiry into an earlier helper.
+  if ended.dismissal is some(:retired) or ended.stage is :on_trial { return }
+  if @inquiries.begin(ended.serial, ended.owed) is some(verdict) {
+    @note_verdict(ended.serial, verdict)
+  }
+}
+
+pub fn History.note_ending(edit self, ending: Ending) {
+  if not @inquiries.suspects(ending.number) { return }
+  fate = match ending.outcome {
+    :answered(_) => "was answered alone"
+    :harmful(strikes) => {
+      "is harmful: it failed alone on {name_all("helper", strikes.map(strike => strike.helper))}"
+    }
+    :unserved(_) => "couldn't be retried"
+  }
+
+  @unsaved.push("request {ending.number} {fate}")
+  if @inquiries.note(ending) is some((serial, verdict)) { @note_verdict(serial, verdict) }
+}
+
+fn History.note_verdict(edit self, serial: Int, verdict: Verdict) {
+  finding = match verdict {
+    :helper_at_fault => "its own fault"
+    :requests_at_fault(culprits) => "the fault of {name_all("request", culprits)}"
+    :undecided => "undecided"
+  }
+
+  @unsaved.push("verdict on helper {serial}: {finding}")
 }
 
 fn describe_dismissal(reason: Dismissal) -> Text {
@@ -62,7 +96,11 @@ fn describe_unanswered(burial: Burial) -> Text {
   if burial.strike is some(strike) { return "; request {strike.request} failed alone" }
   if owed.is_empty() { return "" }
   if burial.helper.stage is :on_trial { return "; it never read request {owed[0]}" }
-  "; suspects: {list_numbers(owed)}"
+  "; it owed {name_all("request", owed)}"
 }
 
-fn list_numbers(numbers: [Int]) -> Text { numbers.map(number => "{number}").join(" ") }
+// As in "request 4" or "requests 4, 7".
+fn name_all(noun: Str, numbers: [Int]) -> Text {
+  plural = if numbers.size == 1 { "" } else { "s" }
+  "{noun}{plural} {numbers.map(number => "{number}").join(", ")}"
+}

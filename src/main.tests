@@ -29,9 +29,14 @@ fn fake_helper(name: Str) -> u8 {
   _ = tasks.sleep(if name == "never-ready" { 24h } else { 2s })
   if name == "fails-to-start" { return 1 }
   if name == "prints-a-banner" { Console.print("Helper 1.0") }
+  var served = 0
   {
     io.write_stdout("ready\n")
-    io.each_stdin_line(line => serve(line.utf8_lossy()))
+    io.each_stdin_line(line => {
+      served += 1
+      if name == "wears-out" and served == 3 { fail Crash {} }
+      serve(line.utf8_lossy())
+    })
   } catch _ {
     return 1
   }
@@ -164,19 +169,32 @@ test "the history tells of each replacement" with scenarios {
     expect history() == """
       a run began
       helper 1 started
-      helper 1 exited with code 1 after 1 answer; suspects: 2 3
+      helper 1 exited with code 1 after 1 answer; it owed requests 2, 3
       helper 2 started in place of 1
       helper 2 exited with code 1 after 0 answers; request 2 failed alone
       helper 3 started in place of 2
+      request 3 was answered alone
       helper 3 was retired after 1 answer
       helper 4 started in place of 3
       helper 4 exited with code 1 after 0 answers; request 2 failed alone
+      request 2 is harmful: it failed alone on helpers 2, 4
+      verdict on helper 1: the fault of request 2
       """
   })
 }
 
+test "a crash that no request repeats is the helper's fault" with scenarios {
+  with_helper(() => {
+    run = run_command("-n 1 wears-out", input: "a\nb\nc\nd\n")
+    expect results(run.stdout) == "1 ok A, 2 ok B, 3 ok C, 4 ok D" and run.exit_code == 0
+    expect history().lines().filter(line => line.starts_with("verdict"))
+      == ["verdict on helper 1: its own fault"]
+    expect read_file("harmful.txt") == ""
+  })
+}
+
 table Fault | arguments: Str    | request: Str | told: Str {
-  hang      | "helper"          | "hang"       | "helper 1 hung after 0 answers; suspects: 1"
+  hang      | "helper"          | "hang"       | "helper 1 hung after 0 answers; it owed request 1"
   twice     | "helper"          | "twice"      | "helper 1 sent the unknown or repeated number 1 after 1 answer"
   slow      | "never-ready"     | "a"          | "helper 1 ran out of time before it was ready"
   banner    | "prints-a-banner" | "a"          | "helper 1 broke the protocol before it was ready"

@@ -30,6 +30,7 @@ pub fn Reporter.note_trouble(edit self, trouble: io.Error) {
 
 // An ending is only handed out once, so a signal mustn't cut this short.
 pub fn Reporter.report(edit self, endings: [Ending]) {
+  for ending in endings { @history.note_ending(ending) }
   lines = @history.take_lines()
   if endings.is_empty() and lines.is_empty() { return }
   @failure_count += endings.count(ending => ending.outcome is not :answered(_))
