@@ -20,3 +20,4 @@
 - Suspects go ahead of the queue. While more input may come, only the helper that has just cleared a suspect is replaced for the next one.
 - A helper is replaced only once it, and all that it started, is gone.
 - A line becomes a request once it has been read whole. Input that a signal or an error leaves unread gets no result.
+- A request's `--timeout` starts when it becomes its helper's oldest unanswered one. Time in which the pool is suspended, or waits for its own output, doesn't count, and a limit may be noticed 0.1 s late.

@@ -6,11 +6,9 @@ import ./pool { Policy, Pool }
 import ./processes { Processes }
 import ./protocol { Lines }
 import ./reporter { Reporter }
+import ./stopwatch { Stopwatch, tick }
 
-// The longest that a round waits, and so how late a time limit may be noticed.
-const tick = 100ms
-
-type Runner { pool: Pool, processes: Processes, input: Lines = Lines.new(), began: MonotonicTime }
+type Runner { pool: Pool, processes: Processes, input: Lines = Lines.new(), watch: Stopwatch }
 
 // Serves the requests on standard input until they're over, the task is canceled or something
 // can't be read or written. However it stops, each request that it has read is reported.
@@ -18,7 +16,7 @@ pub fn run(policy: Policy, command: Command, edit reporter: Reporter) {
   var runner = Runner {
     pool: Pool.new(policy),
     processes: Processes.new(command),
-    began: Clock.monotonic(),
+    watch: Stopwatch.new(Clock.monotonic()),
   }
 
   runner.serve(edit reporter) catch e { reporter.note_trouble(e) }
@@ -28,26 +26,28 @@ pub fn run(policy: Policy, command: Command, edit reporter: Reporter) {
 
 fn Runner.serve(edit self, edit reporter: Reporter) {
   while not tasks.is_canceled() {
-    orders = @pool.plan(@now())
+    orders = @pool.plan(@watch.elapsed)
     @processes.obey(orders)
     for order in orders {
       if order is :start(slot, serial) { reporter.history.note_start(slot, serial) }
     }
 
+    // Reporting may wait for a slow reader or a slow disk, which is no helper's fault.
+    @watch.advance_to(Clock.monotonic())
     reporter.report(@pool.take_endings())
+    @watch.skip_to(Clock.monotonic())
     if @pool.is_finished() or reporter.trouble is not none { return }
     @wait_and_listen(edit reporter.history)
   }
 }
-
-fn Runner.now(self) -> Duration { Clock.monotonic() - @began }
 
 fn Runner.wait_and_listen(edit self, edit history: History) {
   wants_input = @pool.wants_input()
   (_, input) =
     tasks.race(() => @processes.wait(), () => tasks.limit_waits(tick, () => read_if(wants_input)))
 
-  now = @now()
+  @watch.advance_to(Clock.monotonic())
+  now = @watch.elapsed
   for news in take @processes.take_news() {
     match news {
       :line(slot, line) => @pool.hear(slot, protocol.parse(line), now)

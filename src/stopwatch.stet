@@ -1,0 +1,29 @@
+// The time that helpers are held to. It runs only while the pool is listening, since a helper whose
+// pipe is full can't answer until the pool reads.
+
+// The longest that a round of the event loop waits, and so how late a time limit may be noticed.
+pub const tick = 100ms
+
+pub type Stopwatch { pub readonly elapsed: Duration = 0s, last_reading: MonotonicTime }
+
+pub fn Stopwatch.new(now: MonotonicTime) -> Stopwatch { Stopwatch { last_reading: now } }
+
+// A gap much longer than a tick means that the pool was suspended or starved, so it counts for
+// less.
+pub fn Stopwatch.advance_to(edit self, now: MonotonicTime) {
+  @elapsed += min(now - @last_reading, tick * 2)
+  @last_reading = now
+}
+
+pub fn Stopwatch.skip_to(edit self, now: MonotonicTime) { @last_reading = now }
+
+test "skipped time isn't counted, and a long gap counts as a short one" {
+  began = Clock.monotonic()
+  var watch = Stopwatch.new(began)
+  watch.advance_to(began + 100ms)
+  watch.skip_to(began + 1m)
+  watch.advance_to(began + 1m + 50ms)
+  expect watch.elapsed == 150ms
+  watch.advance_to(began + 1h)
+  expect watch.elapsed == 350ms
+}
