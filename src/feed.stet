@@ -20,6 +20,9 @@ pub fn Feed.open() -> Feed {
   }
 }
 
+// It has to come before any request. Reading it doesn't count for `was_read`.
+pub fn Feed.add_warm_up(edit self, line: [u8]) { @backlog.extend(line) }
+
 pub fn Feed.add_request(edit self, line: [u8]) {
   @backlog.extend(line)
   @request_bytes += line.size

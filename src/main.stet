@@ -6,7 +6,7 @@ import io
 import sockets
 import system
 import ./pool { Count, HelperCount, Policy, TimeLimit }
-import ./processes
+import ./processes { Recipe }
 import ./reporter { Reporter }
 import ./runner
 
@@ -21,14 +21,20 @@ data Options {
   start_timeout: TimeLimit = 60s,  // how long a helper may take to get ready
   start_tries: Count = 3,          // how many failed starts in a row it takes to give up
   strikes: Count = 2,              // how many times a request has to fail alone to be harmful
+  warm_up: Line?,                  // a harmless request, whose answer shows that a helper is ready
   harmful: cli.File?,              // where to add the harmful requests (default harmful.txt)
   history: cli.File?,              // where to add the history of replacements (default history.log)
   helper: cli.Setting,
   arguments: cli.Rest,
 }
 
+type Line = Text where not it.contains("\n"), "has to be one line"
+
 Options is cli.Cli {
-  helpers as "-n --helpers", helper as "HELPER", arguments as "ARGUMENT"
+  helpers as "-n --helpers",
+  warm_up as "--warm-up REQUEST",
+  helper as "HELPER",
+  arguments as "ARGUMENT"
 }
 
 fn Options.policy(self) -> Policy {
@@ -69,9 +75,10 @@ fn main() -> u8 {
     return io.report(2, "warmpool: can't run {options.helper.text()}: {e}")
   }
 
+  recipe = Recipe { command, warm_up: options.warm_up.map(text => system.raw_name_bytes(text)) }
   var reporter = open_reporter(options) catch e { return io.report(2, "warmpool: {e}") }
   (_, received) = sockets.until_signal([:int, :term, :hup], time_to_stop, () => {
-    runner.run(options.policy(), command, edit reporter)
+    runner.run(options.policy(), recipe, edit reporter)
   })
 
   if received is some(signal) { Signals.exit_with_signal(signal) }

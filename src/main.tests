@@ -31,9 +31,10 @@ fn fake_helper(name: Str) -> u8 {
   if name == "prints-a-banner" { Console.print("Helper 1.0") }
   var served = 0
   {
-    io.write_stdout("ready\n")
+    if name != "silent" { io.write_stdout("ready\n") }
     io.each_stdin_line(line => {
       served += 1
+      if name == "answers-nothing" { fail Crash {} }
       if name == "wears-out" and served == 3 { fail Crash {} }
       serve(line.utf8_lossy())
     })
@@ -193,6 +194,20 @@ test "a crash that no request repeats is the helper's fault" with scenarios {
   })
 }
 
+test "a warm-up stands in for the ready line, and its answer isn't printed" with scenarios {
+  with_helper(() => {
+    run = run_command("-n 1 --warm-up ping {each("silent", "helper")}", input: "a\ncrash\n")
+    expect results(run.stdout) == "1 ok A, 2 failed harmful"
+  })
+}
+
+test "a warm-up shows up a helper that dies of any request" with scenarios {
+  with_helper(() => {
+    run = run_command("--warm-up ping answers-nothing", input: "a\n")
+    expect results(run.stdout) == "1 failed no_helper" and read_file("harmful.txt") == ""
+  })
+}
+
 table Fault | arguments: Str    | request: Str | told: Str {
   hang      | "helper"          | "hang"       | "helper 1 hung after 0 answers; it owed request 1"
   twice     | "helper"          | "twice"      | "helper 1 sent the unknown or repeated number 1 after 1 answer"
@@ -211,7 +226,13 @@ test "the history says why a helper was dismissed" with scenarios {
 test "a wrong command line exits with 2" with scenarios {
   with_helper(() => {
     expect run_command(
-      each("", "-n 0 helper", "--strikes 0 helper", "--timeout 0s helper")
+      each(
+        "",
+        "-n 0 helper",
+        "--strikes 0 helper",
+        "--warm-up 'a\nb' helper",
+        "--timeout 0s helper",
+      )
     ).exit_code == 2
     Exec.only_scripts = true
     expect run_command("helper") == CommandResult {

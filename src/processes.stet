@@ -4,24 +4,27 @@ import exec
 import tasks
 import ./feed { Feed }
 import ./pool { Order }
-import ./protocol { Lines }
+import ./protocol { Lines, Message }
 
 // How long a helper has to exit once its input is closed, and again between SIGTERM and SIGKILL.
 const grace = 1s
 
-pub type News = line(slot: Int, List<u8>) | gone(slot: Int, exec.ExitStatus, has_read: Bool)
+// How to run the helper.
+pub data Recipe { command: Command, warm_up: List<u8>? }
+
+pub type News = message(slot: Int, Message) | gone(slot: Int, exec.ExitStatus, has_read: Bool)
 
 data Pipes { feed: Feed, output: Lines = Lines.new() }
 
-pub type Processes { command: Command, children: Children<Int>, pipes: Map<Int, Pipes> = Map() }
+pub type Processes { recipe: Recipe, children: Children<Int>, pipes: Map<Int, Pipes> = Map() }
 
 pub fn helper_command(program: Setting, arguments: [Text]) -> Command {
   exec.any_program(program, arguments)
 }
 
 // The feeds do the writing, so `children` needs no room for input.
-pub fn Processes.new(command: Command) -> Processes {
-  Processes { command, children: Children<Int>.new(max_queued_bytes: 0) }
+pub fn Processes.new(recipe: Recipe) -> Processes {
+  Processes { recipe, children: Children<Int>.new(max_queued_bytes: 0) }
 }
 
 pub fn Processes.obey(edit self, orders: [Order]) {
@@ -52,7 +55,11 @@ fn Processes.start(edit self, slot: Int) {
 }
 
 fn Processes.open_and_start(edit self, slot: Int) -> exec.StartResult {
-  feed = Feed.open()
+  var feed = Feed.open()
+  if @recipe.warm_up is some(request) {
+    feed.add_warm_up(protocol.request_line(protocol.warm_up_number, request))
+  }
+
   options = exec.Start {
     input: :conn(feed.reader.id()),
     output: :pipe,
@@ -62,7 +69,7 @@ fn Processes.open_and_start(edit self, slot: Int) -> exec.StartResult {
   }
 
   @pipes[slot] = Pipes { feed }
-  exec.start(@command, options)
+  exec.start(@recipe.command, options)
 }
 
 // Waits until there may be news, or room in a pipe that was full. Canceling it loses nothing.
@@ -85,7 +92,7 @@ pub fn Processes.take_news(edit self) -> List<News> {
   while @children.next() is some(event) {
     match event {
       :output(slot, chunk) => for line in take @pipes[slot].output.add(chunk) {
-        news.push(:line(slot, line))
+        if @recipe.parse(line) is some(message) { news.push(:message(slot, message)) }
       }
       :exited(slot, result) => {
         has_read = @pipes.swap_remove(slot) is some(pipes) and pipes.feed.was_read()
@@ -96,6 +103,10 @@ pub fn Processes.take_news(edit self) -> List<News> {
   }
 
   news
+}
+
+fn Recipe.parse(self, line: [u8]) -> Message? {
+  if @warm_up is none { protocol.parse(line) } else { protocol.parse_with_warm_up(line) }
 }
 
 pub fn Processes.stop_all(edit self) { @children.stop_all() }

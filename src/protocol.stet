@@ -13,6 +13,19 @@ pub fn parse(line: [u8]) -> Message {
   :reply(number, copy (answer else []))
 }
 
+// Real requests are numbered from 1.
+pub const warm_up_number = 0
+
+// Like `parse`, for a helper that's sent a warm-up request. Only its answer to that shows it to be
+// ready, so the line "ready" gives none.
+pub fn parse_with_warm_up(line: [u8]) -> Message? {
+  match parse(line) {
+    :ready => none
+    :reply(number, _) if number == warm_up_number => :ready
+    other => other
+  }
+}
+
 // Cuts a stream into lines as its chunks arrive.
 pub type Lines { pub readonly unfinished: List<u8> = [] }
 

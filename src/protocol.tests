@@ -12,6 +12,13 @@ test parse {
   "18446744073709551617 big" => :nonsense
 }
 
+test parse_with_warm_up {
+  "ready"  => none
+  "0 pong" => :ready
+  "1"      => :reply(1, [])
+  "pong"   => :nonsense
+}
+
 test "a helper that echoes a request has answered it" (number: u32, request: List<u8>) {
   line = request_line(number, request)
   expect line.last() == '\n'

@@ -3,7 +3,7 @@ import io
 import tasks
 import ./history { History }
 import ./pool { Policy, Pool }
-import ./processes { Processes }
+import ./processes { Processes, Recipe }
 import ./protocol { Lines }
 import ./reporter { Reporter }
 import ./stopwatch { Stopwatch, tick }
@@ -12,10 +12,10 @@ type Runner { pool: Pool, processes: Processes, input: Lines = Lines.new(), watc
 
 // Serves the requests on standard input until they're over, the task is canceled or something
 // can't be read or written. However it stops, each request that it has read is reported.
-pub fn run(policy: Policy, command: Command, edit reporter: Reporter) {
+pub fn run(policy: Policy, recipe: Recipe, edit reporter: Reporter) {
   var runner = Runner {
     pool: Pool.new(policy),
-    processes: Processes.new(command),
+    processes: Processes.new(recipe),
     watch: Stopwatch.new(Clock.monotonic()),
   }
 
@@ -50,7 +50,7 @@ fn Runner.wait_and_listen(edit self, edit history: History) {
   now = @watch.elapsed
   for news in take @processes.take_news() {
     match news {
-      :line(slot, line) => @pool.hear(slot, protocol.parse(line), now)
+      :message(slot, message) => @pool.hear(slot, message, now)
       :gone(slot, status, has_read) => history.note_end(@pool.bury(slot, has_read, now), status)
     }
   }

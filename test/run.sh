@@ -27,6 +27,10 @@ for fate in 'exit 1' 'sleep 0.1; exit 1' 'sleep 60'; do
   expect_results '1 failed no_helper' '2 failed no_helper'
 done
 
+# Nor does one that only answers its warm-up.
+run 1 -n 2 --warm-up ping sh -c 'read -r line; echo "$line"; sleep 0.1'
+expect_results '1 failed no_helper' '2 failed no_helper'
+
 # The file of harmful requests can be run again, but not into itself.
 dies_at_once='echo ready; read -r line; kill -SEGV $$'
 run 1 sh -c "$dies_at_once"
