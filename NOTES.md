@@ -4,6 +4,7 @@
 - **How does a helper show that it has started?** The spec doesn't say, but without a sign a helper that can't start would get every request blamed. So a helper has to print `ready` first, or answer the `--warm-up` request. One that has had only its warm-up counts as fresh.
 - **What about a helper that gets ready, and then dies of every request?** That looks just like an input in which every request is harmful, and is reported so, unless `--warm-up` gives a request that's known to be good.
 - **How often is "reliably"?** A request is harmful once it has failed alone twice, each time on a fresh helper. One failure could be bad luck, such as the system killing the helper for memory.
+- **May a reply be any length?** The spec gives no limit, but a helper that prints without end would use up the pool's memory and lose every request. So a line over `--max-reply`, 256 MiB unless it's raised, counts as the helper failing.
 - **In what order do answers come?** As they arrive, each with its number. The order of the input would hold every answer back while one suspect is retried.
 
 ## Rules that must always hold

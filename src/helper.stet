@@ -14,6 +14,7 @@ pub type Dismissal =
   | hung
   | wrong_number(Int)  // The number was unknown or repeated.
   | nonsense
+  | overlong_line
   | retired  // It did nothing wrong.
 
 // Evidence that a request failed alone on a fresh helper. Only `Helper.strike` makes one.
@@ -92,6 +93,7 @@ pub fn Helper.hear(edit self, message: Message, now: Duration) -> Bool {
     :reply(number, _) => @dismissal = :wrong_number(number)
     :ready if @stage is :starting => @stage = :fresh
     :ready | :nonsense => @dismissal = :nonsense
+    :overlong_line => @dismissal = :overlong_line
   }
 
   false

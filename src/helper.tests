@@ -44,6 +44,11 @@ test "a line that isn't a reply dismisses a helper" {
   expect helper.dismissal == :nonsense
 }
 
+test "so does a line that's too long" {
+  var helper = owing([1])
+  expect not helper.hear(:overlong_line, 0s) and helper.dismissal == :overlong_line
+}
+
 test "starting has a time limit of its own, and idling has none" {
   var starting = Helper.new(1, 5s), idle = fresh()
   expect not starting.is_late(64s) and starting.is_late(65s)

@@ -76,6 +76,7 @@ fn describe_dismissal(reason: Dismissal) -> Text {
     :hung => "hung"
     :wrong_number(number) => "sent the unknown or repeated number {number}"
     :nonsense => "broke the protocol"
+    :overlong_line => "sent a line that was too long"
     :retired => "was retired"
   }
 }

@@ -21,6 +21,7 @@ data Options {
   start_timeout: TimeLimit = 60s,  // how long a helper may take to get ready
   start_tries: Count = 3,          // how many failed starts in a row it takes to give up
   strikes: Count = 2,              // how many times a request has to fail alone to be harmful
+  max_reply: Megabytes = 256,      // the longest line that a helper may send, in MiB
   warm_up: Line?,                  // a harmless request, whose answer shows that a helper is ready
   harmful: cli.File?,              // where to add the harmful requests (default harmful.txt)
   history: cli.File?,              // where to add the history of replacements (default history.log)
@@ -28,13 +29,12 @@ data Options {
   arguments: cli.Rest,
 }
 
+type Megabytes = Int where 1 <= it <= 1 << 30
 type Line = Text where not it.contains("\n"), "has to be one line"
 
 Options is cli.Cli {
-  helpers as "-n --helpers",
-  warm_up as "--warm-up REQUEST",
-  helper as "HELPER",
-  arguments as "ARGUMENT"
+  helpers as "-n --helpers", max_reply as "--max-reply MIB"
+  warm_up as "--warm-up REQUEST", helper as "HELPER", arguments as "ARGUMENT"
 }
 
 fn Options.policy(self) -> Policy {
@@ -75,7 +75,12 @@ fn main() -> u8 {
     return io.report(2, "warmpool: can't run {options.helper.text()}: {e}")
   }
 
-  recipe = Recipe { command, warm_up: options.warm_up.map(text => system.raw_name_bytes(text)) }
+  recipe = Recipe {
+    command,
+    warm_up: options.warm_up.map(text => system.raw_name_bytes(text)),
+    max_line_bytes: options.max_reply << 20,
+  }
+
   var reporter = open_reporter(options) catch e { return io.report(2, "warmpool: {e}") }
   (_, received) = sockets.until_signal([:int, :term, :hup], time_to_stop, () => {
     runner.run(options.policy(), recipe, edit reporter)

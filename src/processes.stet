@@ -10,7 +10,7 @@ import ./protocol { Lines, Message }
 const grace = 1s
 
 // How to run the helper.
-pub data Recipe { command: Command, warm_up: List<u8>? }
+pub data Recipe { command: Command, warm_up: List<u8>?, max_line_bytes: Int }
 
 pub type News = message(slot: Int, Message) | gone(slot: Int, exec.ExitStatus, has_read: Bool)
 
@@ -91,9 +91,7 @@ pub fn Processes.take_news(edit self) -> List<News> {
   var news = List<News>()
   while @children.next() is some(event) {
     match event {
-      :output(slot, chunk) => for line in take @pipes[slot].output.add(chunk) {
-        if @recipe.parse(line) is some(message) { news.push(:message(slot, message)) }
-      }
+      :output(slot, chunk) => @read_output(slot, chunk, edit news)
       :exited(slot, result) => {
         has_read = @pipes.swap_remove(slot) is some(pipes) and pipes.feed.was_read()
         news.push(:gone(slot, result.status, has_read))
@@ -105,7 +103,22 @@ pub fn Processes.take_news(edit self) -> List<News> {
   news
 }
 
+fn Processes.read_output(edit self, slot: Int, chunk: [u8], edit news: List<News>) {
+  edit output = @pipes[slot].output
+  for line in output.add(chunk) {
+    if @recipe.parse(line) is some(message) { news.push(:message(slot, message)) }
+  }
+
+  // A line that never ends would use up the pool's memory. The helper is dismissed for it, so the
+  // rest of the line can't be taken for a reply.
+  if output.unfinished.size > @recipe.max_line_bytes {
+    news.push(:message(slot, :overlong_line))
+    output = Lines.new()
+  }
+}
+
 fn Recipe.parse(self, line: [u8]) -> Message? {
+  if line.size > @max_line_bytes { return :overlong_line }
   if @warm_up is none { protocol.parse(line) } else { protocol.parse_with_warm_up(line) }
 }
 

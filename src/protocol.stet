@@ -2,7 +2,7 @@
 // newline, so nothing here assumes UTF-8 or drops a carriage return.
 
 // What a line from a helper means.
-pub type Message = ready | reply(number: Int, answer: List<u8>) | nonsense
+pub type Message = ready | reply(number: Int, answer: List<u8>) | nonsense | overlong_line
 
 pub fn request_line(number: Int, request: [u8]) -> List<u8> { concat(["{number} ", request, "\n"]) }
 

@@ -37,3 +37,14 @@ run 1 sh -c "$dies_at_once"
 sort harmful.txt | diff in -
 run 2 --harmful in sh -c "$dies_at_once"
 grep -q 'the input is the file of harmful requests' err
+
+# A helper whose line never ends is replaced long before its time is up.
+echo a > in
+run 1 --max-reply 1 --timeout 1h sh -c 'echo ready; read -r line; exec cat /dev/zero'
+expect_results '1 failed harmful'
+grep -q 'sent a line that was too long' history.log
+
+# The limit is exact, and counts the number and its space.
+python3 -c 'print("x" * (2**20 - 2)); print("x" * (2**20 - 1))' > in
+run 1 --max-reply 1 sh -c 'echo ready; exec cat'
+test "$(sort -n out | cut -f 2 | paste -s -d " ")" = "ok failed"
