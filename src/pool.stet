@@ -137,12 +137,23 @@ fn Pool.dismiss_late_helpers(edit self, now: Duration) {
   }
 }
 
+// Every request leaves through here.
+fn Pool.send_order(self, slot: Int, number: Int) -> Order {
+  // A helper that has been dismissed is sent nothing, and what's sent is on the helper's record.
+  proved require @slots.get(slot) is some(place)
+    and place.helper is some(receiver)
+    and receiver.dismissal is none
+    and receiver.owed.has(number)
+
+  :send(slot, protocol.request_line(number, @ledger.request(number)))
+}
+
 fn Pool.start_trials(edit self, now: Duration, edit orders: List<Order>) {
   for index in 0..@slots.size {
     edit current = @slots[index].helper else continue
     if current.is_fresh() and @suspects.pop_front() is some(number) {
       current.give_suspect(number, now)
-      orders.push(:send(index, protocol.request_line(number, @ledger.request(number))))
+      orders.push(@send_order(index, number))
     }
   }
 }
@@ -198,7 +209,7 @@ fn Pool.share_out_queue(edit self, now: Duration, edit orders: List<Order>) {
     number = @last_dequeued
     edit chosen = @slots[index].helper else panic("the least busy slot has a helper")
     chosen.give(number, now)
-    orders.push(:send(index, protocol.request_line(number, @ledger.request(number))))
+    orders.push(@send_order(index, number))
   }
 }
 
