@@ -86,8 +86,9 @@ fn main() -> u8 {
     runner.run(options.policy(), recipe, edit reporter)
   })
 
+  for trouble in reporter.troubles { Log.line("warmpool: {trouble}") }
   if received is some(signal) { Signals.exit_with_signal(signal) }
-  if reporter.trouble is some(e) { return io.report(3, "warmpool: {e}") }
+  if not reporter.troubles.is_empty() { return 3 }
   if reporter.failure_count == 0 { return 0 }
   failures = reporter.failure_count.with_noun("request", "requests")
   io.report(1, "warmpool: {system.unquoted_line(failures)} failed, and the history says why")

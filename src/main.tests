@@ -241,3 +241,40 @@ test "a wrong command line exits with 2" with scenarios {
     }
   })
 }
+
+test "two runs at once can share their files" with scenarios {
+  with_helper(() => {
+    runs = simulate(only: [], () => {
+      tasks.map(["crash", "half"], poison => run_command("-n 1 helper", input: "{poison}\n"))
+    })
+
+    expect runs.all(run => run.stdout == "1\tfailed\tharmful\n")
+    expect read_file("harmful.txt") is some("crash\nhalf\n" | "half\ncrash\n")
+  })
+}
+
+test "whatever fails, no result is repeated or wrong, and a finished run has them all"
+    with scenarios {
+  with_helper(() => {
+    run = simulate(() => run_command("-n 1 --timeout 1s --start-timeout 3s helper", "a\ncrash\n"))
+    printed = run.stdout.replace("\t", " ").lines()
+    first = printed.filter(line => line.starts_with("1 "))
+    second = printed.filter(line => line.starts_with("2 "))
+    expect printed.size == first.size + second.size
+    for (lines, right) in [(first, "1 ok A"), (second, "2 failed harmful")] {
+      is_cut_short = run.exit_code is not 0 | 1
+      match lines {
+        [] => expect is_cut_short
+        [line] if line.ends_with("failed interrupted") => expect is_cut_short
+        [line] if line.ends_with("failed no_helper") => {
+          expect history().count("before it was ready") + history().count("it never read") >= 3
+        }
+        else => expect lines == [right]
+      }
+    }
+
+    if second == ["2 failed harmful"] and not run.stderr.contains("harmful.txt") {
+      expect read_file("harmful.txt") == "crash\n"
+    }
+  })
+}

@@ -11,8 +11,8 @@ pub type Reporter {
   history_file: Path,
   pub history: History = History.new(),
   pub readonly failure_count: Int = 0,
-  // The first thing that couldn't be read or written, which ends the run.
-  pub readonly trouble: io.Error? = none,
+  // What couldn't be read or written. Any of these ends the run.
+  pub readonly troubles: List<io.Error> = [],
   // A failed write may have left part of a line, and the next would read as the rest of it.
   is_output_broken: Bool = false,
 }
@@ -24,9 +24,7 @@ pub fn Reporter.open(harmful_file: Path, history_file: Path) -> Reporter {
   Reporter { harmful_file, history_file }
 }
 
-pub fn Reporter.note_trouble(edit self, trouble: io.Error) {
-  if @trouble is none { @trouble = trouble }
-}
+pub fn Reporter.note_trouble(edit self, trouble: io.Error) { @troubles.push_unique(trouble) }
 
 // An ending is only handed out once, so a signal mustn't cut this short.
 pub fn Reporter.report(edit self, endings: [Ending]) {

@@ -36,7 +36,7 @@ fn Runner.serve(edit self, edit reporter: Reporter) {
     @watch.advance_to(Clock.monotonic())
     reporter.report(@pool.take_endings())
     @watch.skip_to(Clock.monotonic())
-    if @pool.is_finished() or reporter.trouble is not none { return }
+    if @pool.is_finished() or not reporter.troubles.is_empty() { return }
     @wait_and_listen(edit reporter.history)
   }
 }
