@@ -150,6 +150,14 @@ test "a file that can't be written stops the run before any helper starts" with 
   })
 }
 
+test "the history is kept out of the file of harmful requests" with scenarios {
+  with_helper(() => {
+    expect run_command("--harmful both --history ./both helper").exit_code == 2
+    expect read_file("both") == ""
+    expect run_command("--harmful /dev/null --history /dev/null helper").exit_code == 0
+  })
+}
+
 test "when the disk fills, the run stops and every request is still reported" with scenarios {
   with_helper(() => {
     // The history is the first to need room, unless it's thrown away.

@@ -1,5 +1,6 @@
 // What the user gets: a line on standard output for each request, a file of the harmful ones, and
 // the history.
+import error
 import io
 import tasks
 import time
@@ -20,6 +21,12 @@ pub type Reporter {
 // Makes the files if they're missing, so that one that can't be written is found before any work.
 pub fn Reporter.open(harmful_file: Path, history_file: Path) -> Reporter {
   io.append_lines(harmful_file, [])
+
+  // Both may be /dev/null.
+  if io.stat(harmful_file)?.kind == :file and io.is_same_file(harmful_file, history_file) {
+    fail error.other("the history can't go in the file of harmful requests")
+  }
+
   io.append_lines(history_file, with_time(["a run began"]))
   Reporter { harmful_file, history_file }
 }
