@@ -23,3 +23,7 @@
 - A helper is replaced only once it, and all that it started, is gone.
 - A line becomes a request once it has been read whole. Input that a signal or an error leaves unread gets no result.
 - A request's `--timeout` starts when it becomes its helper's oldest unanswered one. Time in which the pool is suspended, or waits for its own output, doesn't count, and a limit may be noticed 0.1 s late.
+- A helper that's dismissed gets SIGTERM, and SIGKILL a second later. One that's merely retired first has its input closed, and a second to exit.
+- A harmful request is saved to its file before its result is printed. If either file can't be written, the run stops.
+- Neither file may be the one that standard input is redirected from, and they can't be the same file.
+- After a signal, the last results wait up to 30 s for a reader. A second Ctrl-C ends the run at once, and loses them.

@@ -49,7 +49,7 @@ pub type Pool {
   // The requests that are waiting for a fresh helper to themselves.
   suspects: Deque<Int> = Deque(),
   last_serial: Int = 0,
-  pub readonly has_all_input: Bool = false,
+  has_all_input: Bool = false,
 }
 
 pub fn Pool.new(policy: Policy) -> Pool {
