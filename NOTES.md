@@ -1,11 +1,7 @@
 # Notes
 
 ## Open questions
-- **How does a helper show that it has started?** The spec doesn't say, but without a sign a helper that can't start would get every request blamed. So a helper has to print `ready` first, or answer the `--warm-up` request. One that has had only its warm-up counts as fresh.
-- **What about a helper that gets ready, and then dies of every request?** That looks just like an input in which every request is harmful, and is reported so, unless `--warm-up` gives a request that's known to be good.
-- **How often is "reliably"?** A request is harmful once it has failed alone twice, each time on a fresh helper. One failure could be bad luck, such as the system killing the helper for memory.
-- **May a reply be any length?** The spec gives no limit, but a helper that prints without end would use up the pool's memory and lose every request. So a line over `--max-reply`, 256 MiB unless it's raised, counts as the helper failing.
-- **In what order do answers come?** As they arrive, each with its number. The order of the input would hold every answer back while one suspect is retried.
+None.
 
 ## Rules that must always hold
 1. Every request ends with exactly one answer or one recorded failure.
@@ -16,6 +12,11 @@
 6. No more helpers run than I asked for, and none is left running afterward.
 
 ## Other rules
+- A helper shows that it has started by printing `ready`, or by answering the `--warm-up` request. One that has had only its warm-up counts as fresh.
+- A helper that gets ready and then dies of every request makes them all harmful, unless `--warm-up` gives a request that's known to be good.
+- A request is harmful once it has failed alone twice, or `--strikes` times, each time on a fresh helper.
+- A line over `--max-reply`, 256 MiB unless it's raised, counts as the helper failing.
+- Results come as they arrive, each with its number, and not in the order of the input.
 - A helper has failed to start if it ends before it's ready, or without reading any request while some are waiting.
 - After a failed start, that place in the pool waits 0.5 s, doubling up to 30 s, and tries again for as long as the run lasts.
 - Queued requests fail as `no_helper` only while every place has used up `--start-tries`. Suspects fail sooner, once no fresh helper is on its way, so that working helpers aren't given up for ones that won't start.
