@@ -1,9 +1,11 @@
 // These tests run the real main on a simulated machine, with a simulated helper.
 import io
+import sockets
 import tasks
 import unix
 import server/scenarios {
-  CommandResult, becomes_true, read_file, run_command, set_disk_fault, start_command, wait,
+  CommandResult, HostProcess, becomes_true, read_file, run_command, set_disk_fault, start_command,
+  wait,
 }
 
 type Crash {}
@@ -26,6 +28,10 @@ fn serve(line: Str) {
 }
 
 fn fake_helper(name: Str) -> u8 {
+  if name == "slow-to-die" { sockets.ignore_signals([:term], () => act(name)) } else { act(name) }
+}
+
+fn act(name: Str) -> u8 {
   _ = tasks.sleep(if name == "never-ready" { 24h } else { 2s })
   if name == "fails-to-start" { return 1 }
   if name == "prints-a-banner" { Console.print("Helper 1.0") }
@@ -133,6 +139,103 @@ test "a reader that goes away ends the run" with scenarios {
     process.close_output()
     process.type_text("a\n")
     expect process.wait_for_exit(10s) == 3
+  })
+}
+
+// Sends the signal once the pool has had the input for that long, and waits for it to end.
+fn stop_after(time: Duration, signal: unix.SignalKind, arguments: Str, input: Str) -> HostProcess {
+  process = start_command(arguments)
+  process.type_text(input)
+  wait(time)
+  process.signal(signal)
+  expect process.wait_for_exit(5s) == 128 + signal.number
+  process
+}
+
+test "the history tells of the signal, and of what each helper owed" with scenarios {
+  with_helper(() => {
+    process = stop_after(5s, :term, "-n 1 helper", "a\nhang\nc\n")
+    expect process.stderr() == "warmpool: 2 requests failed, and the history says why\n"
+    expect history() == """
+      a run began
+      helper 1 started
+      helper 1 was stopped with the run after 1 answer; it owed requests 2, 3
+      the run was stopped by signal 15; 2 requests interrupted
+      """
+  })
+}
+
+test "a helper may be stopped before it's ready" with scenarios {
+  with_helper(() => {
+    _ = stop_after(1s, :hup, "-n 1 helper", "a\n")
+    expect history() == """
+      a run began
+      helper 1 started
+      helper 1 was stopped with the run before it was ready
+      the run was stopped by signal 1; 1 request interrupted
+      """
+  })
+}
+
+test "a stop doesn't hide the failure of a helper that's slow to die" with scenarios {
+  with_helper(() => {
+    _ = stop_after(2500ms, :term, "-n 1 slow-to-die", "stray\nb\n")
+    expect history() == """
+      a run began
+      helper 1 started
+      helper 1 sent the unknown or repeated number 999 after 0 answers; it owed requests 1, 2
+      request 1 couldn't be retried
+      request 2 couldn't be retried
+      verdict on helper 1: undecided
+      the run was stopped by signal 15; 2 requests interrupted
+      """
+  })
+}
+
+test "a stop is no strike against a request that's on trial" with scenarios {
+  with_helper(() => {
+    // The second helper gets the request at about 8 s, and is dismissed 3 s later.
+    (time, how) = each((9500ms, "was stopped with the run"), (11800ms, "hung"))
+    process = stop_after(time, :int, "-n 1 --strikes 1 --timeout 3s slow-to-die", "hang\n")
+    expect process.stdout() == "1\tfailed\tinterrupted\n" and read_file("harmful.txt") == ""
+    expect history() == """
+      a run began
+      helper 1 started
+      helper 1 hung after 0 answers; it owed request 1
+      helper 2 started in place of 1
+      helper 2 {how} after 0 answers; it owed request 1
+      request 1 couldn't be retried
+      verdict on helper 1: undecided
+      the run was stopped by signal 2; 1 request interrupted
+      """
+  })
+}
+
+test "the history tells of the error that stopped a run" with scenarios {
+  with_helper(() => {
+    process = start_command("-n 1 helper")
+    process.close_output()
+    process.type_text("a\n")
+    expect process.wait_for_exit(10s) == 3
+    expect process.stderr() == "warmpool: \"standard output\": it's closed\n"
+    expect history() == """
+      a run began
+      helper 1 started
+      helper 1 was stopped with the run after 1 answer
+      the run was stopped by an error ("standard output": it's closed); 0 requests interrupted
+      """
+  })
+}
+
+test "a signal is named rather than an error that came before it" with scenarios {
+  with_helper(() => {
+    process = start_command("-n 1 slow-to-die")
+    process.close_output()
+    process.type_text("a\nhang\n")
+    wait(2500ms)
+    process.signal(:term)
+    expect process.wait_for_exit(5s) == 143 and process.stderr().contains("it's closed")
+    expect history().ends_with("\nthe run was stopped by signal 15; 1 request interrupted")
   })
 }
 
