@@ -13,7 +13,7 @@ type Crash {}
 // Answers a request in capitals, apart from those that name a way to misbehave.
 fn serve(line: Str) {
   (number, some(request)) = line.cut(' ') else panic("a request has a number")
-  _ = tasks.sleep(10ms)
+  _ = tasks.sleep(if request == "slow" { 700ms } else { 10ms })
   match request {
     "crash" => fail Crash {}
     "hang" => _ = tasks.sleep(24h)
@@ -387,5 +387,112 @@ test "whatever fails, no result is repeated or wrong, and a finished run has the
     if second == ["2 failed harmful"] and not run.stderr.contains("harmful.txt") {
       expect read_file("harmful.txt") == "crash\n"
     }
+  })
+}
+
+// The requests that a helper's last line says it left unanswered.
+fn requests_named(line: Str) -> List<Int> {
+  unanswered = line.cut(';').1 else return []
+  unanswered.words().filter_map(word => word.trim_suffix(",").to_int())
+}
+
+// Each helper that starts is shown ending once, and has a verdict just if it failed outside a
+// trial.
+fn check_helpers(lines: [Str]) {
+  var running = Set<Int>(), suspects = Set<Int>(), unjudged = Set<Int>()
+  for line in lines {
+    match line.replace(":", "").words().list() {
+      ["helper", digits, deed, ..] => {
+        serial = digits.to_int() else panic("a helper has a number")
+        if deed == "started" {
+          expect running.add(serial)
+          continue
+        }
+
+        expect running.swap_remove(serial)
+        owed = requests_named(line)
+        is_blameless = line.contains("was retired") or line.contains("was stopped with the run")
+        if not is_blameless and not owed.any(number => suspects.has(number)) {
+          unjudged.add(serial)
+        }
+
+        suspects.extend(owed)
+      }
+      ["verdict", "on", "helper", digits, ..] => {
+        expect digits.to_int() is some(serial) and unjudged.swap_remove(serial)
+      }
+      else => {}
+    }
+  }
+
+  expect running.is_empty() and unjudged.is_empty()
+}
+
+// The history has to agree with what the user saw of the run.
+fn check_history(run: CommandResult) {
+  told = history()
+  lines = told.lines()
+  check_helpers(lines)
+  expect told.count("the run was stopped") == if run.exit_code is 0 | 1 { 0 } else { 1 }
+  if run.exit_code is 0 | 1 { return }
+
+  first_error = run.stderr.cut('\n').0.trim_prefix("warmpool: ")
+  cause = if run.exit_code == 3 {
+    "an error ({first_error})"
+  } else {
+    "signal {run.exit_code - 128}"
+  }
+
+  some(last) = lines.last() else panic("a run began")
+  expect last.starts_with("the run was stopped by {cause}; ")
+  if not run.stderr.contains("standard output") {
+    count = run.stdout.count("\tfailed\tinterrupted\n")
+    expect last.ends_with("; {count} {if count == 1 { "request" } else { "requests" }} interrupted")
+  }
+}
+
+table Request | is_poison: Bool {
+  fine        | false
+  slow        | false
+  twice       | false
+  crash       | true
+  hang        | true
+  stray       | true
+}
+
+type Mishap = term | int | hup | reader_leaves | input_ends
+type Tenths = Int where 0 <= it <= 60
+type Few = Int where 1 <= it <= 3
+
+test "however a run is stopped, the history accounts for it and no request is blamed" (
+  helpers: Few,
+  is_slow_to_die: Bool,
+  requests: [Request; 4],
+  mishaps: [(Tenths, Mishap); 2],
+) with scenarios {
+  with_helper(() => {
+    name = if is_slow_to_die { "slow-to-die" } else { "helper" }
+    process = start_command("-n {helpers} --strikes 1 --timeout 1s {name}")
+    for request in requests { process.type_text("{request.name}\n") }
+    wait(1900ms)
+    for (tenths, mishap) in mishaps {
+      wait(100ms * tenths)
+      match mishap {
+        :term => process.signal(:term)
+        :int => process.signal(:int)
+        :hup => process.signal(:hup)
+        :reader_leaves => process.close_output()
+        :input_ends => process.close_input()
+      }
+    }
+
+    process.close_input()
+    exit_code = process.wait_for_exit(1m) else panic("the run ends")
+    harmful = read_file("harmful.txt") else panic("each run makes the file")
+    expect harmful.lines().all(line => Request.from_name(line)?.is_poison == true)
+
+    // A Ctrl-C after another signal ends the run at once.
+    if mishaps[0].1 is :term | :int | :hup and mishaps[1].1 is :int { return }
+    check_history(CommandResult { exit_code, stdout: process.stdout(), stderr: process.stderr() })
   })
 }
