@@ -1,7 +1,7 @@
 # Notes
 
 ## Open questions
-None.
+- **What if a helper had already been dismissed during a trial when the run is stopped?** Its line gives the reason, and then `it owed request 1` rather than `request 1 failed alone`. That's no strike, since a stop mustn't get a request blamed. As with any trial, the verdict is on the helper that first owed the request.
 
 ## Rules that must always hold
 1. Every request ends with exactly one answer or one recorded failure.
@@ -10,6 +10,11 @@ None.
 4. A helper that sends an unknown or repeated reply number is given no more work.
 5. A request is never blamed for a helper that can't start, or for its neighbor's crash.
 6. No more helpers run than I asked for, and none is left running afterward.
+7. When the program tells me that the history says why, it does.
+8. Each helper that the history shows starting is shown ending, exactly once.
+9. Stopping a run never gets a request blamed.
+
+Rule 8 needs a history that can still be written, and a run that isn't ended by SIGKILL or a second Ctrl-C.
 
 ## Other rules
 - A helper shows that it has started by printing `ready`, or by answering the `--warm-up` request. One that has had only its warm-up counts as fresh.

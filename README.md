@@ -25,6 +25,13 @@ The history of replacements is added to history.log, with a time on each line:
     request 2 is harmful: it failed alone on helpers 2, 4
     verdict on helper 1: the fault of request 2
 
+If a signal or an error stops the run, each helper that's left gets its line, and the last line says what happened:
+
+    helper 1 was stopped with the run after 1 answer; it owed requests 2, 3
+    the run was stopped by signal 15; 2 requests interrupted
+
+Such a helper gets no verdict, and no request is blamed for its end. One that had been dismissed or retired already is shown with that reason, and a failure gets its verdict, which is `undecided` if its requests were never retried. An error reads `by an error (TEXT)`, with the first one's text. If there was a signal too, the signal is named.
+
 Harmful requests are added to harmful.txt just as they came, so that you can try them again:
 
     tmp/warmpool --harmful again.txt examples/shout.sh < harmful.txt

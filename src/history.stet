@@ -1,10 +1,15 @@
 // Words the history of replacements: which helper took over from which, why, and whose fault
 // that was.
 import exec
-import ./helper { Dismissal }
+import io
+import unix
+import ./helper { Dismissal, Helper }
 import ./inquiry { Inquiries, Verdict }
 import ./ledger { Ending }
 import ./pool { Burial }
+
+// What cut a run short.
+pub type Stop = signal(unix.SignalKind) | error(io.Error)
 
 pub type History {
   // The serial number of each slot's latest helper.
@@ -31,14 +36,32 @@ pub fn History.note_end(edit self, burial: Burial, status: exec.ExitStatus) {
     describe_exit(status)
   }
 
-  when = if ended.stage is :starting {
-    "before it was ready"
-  } else {
-    "after {ended.answer_count.with_noun("answer", "answers")}"
+  @unsaved.push("helper {ended.serial} {how} {describe_when(ended)}{describe_unanswered(burial)}")
+  @begin_inquiry(ended)
+}
+
+// For a helper that's still there when the run is cut short. This has to come before the endings of
+// the requests that it owed, which close any inquiry into it.
+pub fn History.note_stopped(edit self, stopped: Helper) {
+  how = stopped.dismissal.map(reason => describe_dismissal(reason)) else "was stopped with the run"
+  @unsaved.push(
+    "helper {stopped.serial} {how} {describe_when(stopped)}{describe_owed(stopped.owed)}"
+  )
+
+  if stopped.dismissal is not none { @begin_inquiry(stopped) }
+}
+
+pub fn History.note_run_stopped(edit self, stop: Stop, interrupted_count: Int) {
+  cause = match stop {
+    :signal(signal) => "signal {signal.number}"
+    :error(trouble) => "an error ({trouble})"
   }
 
-  @unsaved.push("helper {ended.serial} {how} {when}{describe_unanswered(burial)}")
+  requests = interrupted_count.with_noun("request", "requests")
+  @unsaved.push("the run was stopped by {cause}; {requests} interrupted")
+}
 
+fn History.begin_inquiry(edit self, ended: Helper) {
   // A trial is part of the inquiry into an earlier helper.
   if ended.dismissal is some(:retired) or ended.stage is :on_trial { return }
   if @inquiries.begin(ended.serial, ended.owed) is some(verdict) {
@@ -92,12 +115,20 @@ fn describe_exit(status: exec.ExitStatus) -> Text {
   }
 }
 
+fn describe_when(ended: Helper) -> Text {
+  if ended.stage is :starting { return "before it was ready" }
+  "after {ended.answer_count.with_noun("answer", "answers")}"
+}
+
 fn describe_unanswered(burial: Burial) -> Text {
   owed = burial.helper.owed
   if burial.strike is some(strike) { return "; request {strike.request} failed alone" }
-  if owed.is_empty() { return "" }
   if burial.helper.stage is :on_trial { return "; it never read request {owed[0]}" }
-  "; it owed {name_all("request", owed)}"
+  describe_owed(owed)
+}
+
+fn describe_owed(owed: [Int]) -> Text {
+  if owed.is_empty() { "" } else { "; it owed {name_all("request", owed)}" }
 }
 
 // As in "request 4" or "requests 4, 7".

@@ -69,6 +69,11 @@ pub fn Pool.is_finished(self) -> Bool {
 
 pub fn Pool.take_endings(edit self) -> List<Ending> { @ledger.take_endings() }
 
+// The helpers that have started and haven't been buried, oldest first.
+pub fn Pool.helpers(self) -> List<Helper> {
+  @slots.filter_map(slot => slot.helper).sorted_by(current => current.serial)
+}
+
 // Returns the last endings. Requests that haven't ended yet are interrupted.
 pub fn Pool.close(take self) -> List<Ending> {
   var pool = self

@@ -4,7 +4,8 @@ import error
 import io
 import tasks
 import time
-import ./history { History }
+import unix
+import ./history { History, Stop }
 import ./ledger { Ending }
 
 pub type Reporter {
@@ -12,6 +13,7 @@ pub type Reporter {
   history_file: Path,
   pub history: History = History.new(),
   pub readonly failure_count: Int = 0,
+  interrupted_count: Int = 0,
   // What couldn't be read or written. Any of these ends the run.
   pub readonly troubles: List<io.Error> = [],
   // A failed write may have left part of a line, and the next would read as the rest of it.
@@ -39,12 +41,23 @@ pub fn Reporter.report(edit self, endings: [Ending]) {
   lines = @history.take_lines()
   if endings.is_empty() and lines.is_empty() { return }
   @failure_count += endings.count(ending => ending.outcome is not :answered(_))
+  @interrupted_count += endings.count(ending => ending.outcome is :unserved(:interrupted))
   tasks.uncanceled(forever, () => {
     // Whoever sees "harmful" in the output can count on finding that request in the file.
     @save_harmful(endings)
     @save_history(lines)
     @print(endings)
   })
+}
+
+// If a signal or an error stopped the run, the history's last line says so.
+pub fn Reporter.finish(edit self, received: unix.SignalKind?) {
+  stop = received.map(signal => Stop.signal(signal))
+    else @troubles.first().map(trouble => Stop.error(trouble))
+    else return
+
+  @history.note_run_stopped(stop, @interrupted_count)
+  @save_history(@history.take_lines())
 }
 
 fn Reporter.save_harmful(edit self, endings: [Ending]) {

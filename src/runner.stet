@@ -11,7 +11,8 @@ import ./stopwatch { Stopwatch, tick }
 type Runner { pool: Pool, processes: Processes, input: Lines = Lines.new(), watch: Stopwatch }
 
 // Serves the requests on standard input until they're over, the task is canceled or something
-// can't be read or written. However it stops, each request that it has read is reported.
+// can't be read or written. However it stops, the end of each request that it has read, and of each
+// helper that it has started, is reported.
 pub fn run(policy: Policy, recipe: Recipe, edit reporter: Reporter) {
   var runner = Runner {
     pool: Pool.new(policy),
@@ -20,6 +21,7 @@ pub fn run(policy: Policy, recipe: Recipe, edit reporter: Reporter) {
   }
 
   runner.serve(edit reporter) catch e { reporter.note_trouble(e) }
+  for stopped in runner.pool.helpers() { reporter.history.note_stopped(stopped) }
   reporter.report((take runner.pool).close())
   runner.processes.stop_all()
 }
