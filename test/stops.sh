@@ -45,3 +45,38 @@ printf '1\tfailed\tinterrupted\n' | diff - out
 expect_history 'helper 2 was stopped with the run after 0 answers; it owed request 1' \
   "request 1 couldn't be retried" 'verdict on helper 1: undecided' \
   'the run was stopped by signal 15; 1 request interrupted'
+
+# wait_for TEST...: waits up to twenty seconds for the test to pass.
+wait_for() {
+  for _ in $(seq 200); do
+    if "$@"; then return; fi
+    sleep 0.1
+  done
+  echo "still not true: $*"
+  exit 1
+}
+
+# expect_exit CODE: waits for the pool that's in the background.
+expect_exit() {
+  code=0
+  wait $! || code=$?
+  test $code = "$1"
+}
+
+# A service manager signals the helpers along with the pool. The pool is suspended meanwhile, so
+# that it learns of the signal and of its helper's end together.
+rm once
+"$PROGRAM" -n 1 --strikes 1 --history /dev/stderr sh -c "$on_trial; echo \$\$ > pid; exec sleep 60" \
+  < in > out 2> err &
+wait_for test -s pid
+kill -STOP $!
+kill $! "$(cat pid)"
+wait_for test ! -e "/proc/$(cat pid)"
+sleep 0.2
+kill -CONT $!
+expect_exit 143
+printf '1\tfailed\tinterrupted\n' | diff - out
+test ! -s harmful.txt
+expect_history 'helper 2 was stopped with the run after 0 answers; it owed request 1' \
+  "request 1 couldn't be retried" 'verdict on helper 1: undecided' \
+  'the run was stopped by signal 15; 1 request interrupted'
