@@ -27,7 +27,7 @@ pub fn run(policy: Policy, recipe: Recipe, edit reporter: Reporter) {
 }
 
 fn Runner.serve(edit self, edit reporter: Reporter) {
-  while not tasks.is_canceled() {
+  while not has_signal_come() {
     orders = @pool.plan(@watch.elapsed)
     @processes.obey(orders)
     for order in orders {
@@ -44,6 +44,9 @@ fn Runner.serve(edit self, edit reporter: Reporter) {
 }
 
 fn Runner.wait_and_listen(edit self, edit history: History) {
+  // A helper's end is only held against it, or against a request, if the run isn't being stopped.
+  claim before Pool.bury(_, _, _, _) { last has_signal_come returned false }
+
   wants_input = @pool.wants_input()
   (_, input) =
     tasks.race(() => @processes.wait(), () => tasks.limit_waits(tick, () => read_if(wants_input)))
@@ -59,6 +62,8 @@ fn Runner.wait_and_listen(edit self, edit history: History) {
 
   if input is some(read) { @accept_input(read) }
 }
+
+fn has_signal_come() -> Bool { tasks.is_canceled() }
 
 fn read_if(is_wanted: Bool) -> Stdin.read? {
   if is_wanted { return Stdin.read(1 << 16) }
