@@ -3,10 +3,13 @@ import io
 import tasks
 import ./history { History }
 import ./pool { Policy, Pool }
-import ./processes { Processes, Recipe }
+import ./processes { News, Processes, Recipe }
 import ./protocol { Lines }
 import ./reporter { Reporter }
 import ./stopwatch { Stopwatch, tick }
+
+// How long after a helper's death the signal that caused it may still be on its way to the pool.
+const signal_lag = 10ms
 
 type Runner { pool: Pool, processes: Processes, input: Lines = Lines.new(), watch: Stopwatch }
 
@@ -53,14 +56,26 @@ fn Runner.wait_and_listen(edit self, edit history: History) {
 
   @watch.advance_to(Clock.monotonic())
   now = @watch.elapsed
-  for news in take @processes.take_news() {
+  all_news = @processes.take_news()
+  if all_news.any(news => @is_unexpected_death(news)) {
+    _ = tasks.sleep(signal_lag)
+    @watch.skip_to(Clock.monotonic())
+  }
+
+  for news in take all_news {
     match news {
       :message(slot, message) => @pool.hear(slot, message, now)
+      // The signal may have been sent to the helper too, so it counts as stopped with the run.
+      :gone(_, _, _) if has_signal_come() => {}
       :gone(slot, status, has_read) => history.note_end(@pool.bury(slot, has_read, now), status)
     }
   }
 
   if input is some(read) { @accept_input(read) }
+}
+
+fn Runner.is_unexpected_death(self, news: News) -> Bool {
+  news is :gone(slot, _, _) and not @pool.has_dismissed(slot)
 }
 
 fn has_signal_come() -> Bool { tasks.is_canceled() }
