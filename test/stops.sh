@@ -80,3 +80,24 @@ test ! -s harmful.txt
 expect_history 'helper 2 was stopped with the run after 0 answers; it owed request 1' \
   "request 1 couldn't be retried" 'verdict on helper 1: undecided' \
   'the run was stopped by signal 15; 1 request interrupted'
+
+# A reader that has stalled doesn't hold up the history, and still gets each result once if it comes
+# back. What fills its pipe is a long answer before the signal, or the many failures after it.
+mkfifo results
+for answer_bytes in 1000000 1; do
+  seq 10000 > in
+  rm -f answered
+  "$PROGRAM" -n 1 --history /dev/stderr sh -c "echo ready; read -r line
+    printf '1 %0${answer_bytes}d\n' 0; touch answered; exec sleep 60" < in > results 2> err &
+  exec 3< results
+  wait_for test -e answered
+  sleep 0.5
+  kill $!
+  wait_for grep -q 'the run was stopped' err
+  cat <&3 > out
+  expect_exit 143
+  { printf "1\tok\t%0${answer_bytes}d\n" 0; seq -f '%g	failed	interrupted' 2 10000; } | cmp - out
+  expect_history 'helper 1 was stopped with the run after 1 answer; it owed requests 2, 3, 4, 5' \
+    'the run was stopped by signal 15; 9,999 requests interrupted'
+  test "$(grep -v '^[0-9]' err)" = 'warmpool: 9,999 requests failed, and the history says why'
+done
