@@ -2,11 +2,14 @@
 // the history.
 import error
 import io
+import system
 import tasks
 import time
 import unix
 import ./history { History, Stop }
 import ./ledger { Ending }
+
+const brief_wait = 100ms
 
 pub type Reporter {
   harmful_file: Path,
@@ -16,6 +19,8 @@ pub type Reporter {
   interrupted_count: Int = 0,
   // What couldn't be read or written. Any of these ends the run.
   pub readonly troubles: List<io.Error> = [],
+  // The results that the reader hasn't taken yet. Only a signal leaves any here.
+  unprinted: List<u8> = [],
   // A failed write may have left part of a line, and the next would read as the rest of it.
   is_output_broken: Bool = false,
 }
@@ -35,7 +40,7 @@ pub fn Reporter.open(harmful_file: Path, history_file: Path) -> Reporter {
 
 pub fn Reporter.note_trouble(edit self, trouble: io.Error) { @troubles.push_unique(trouble) }
 
-// An ending is only handed out once, so a signal mustn't cut this short.
+// An ending is only handed out once, so a signal mustn't lose any of this.
 pub fn Reporter.report(edit self, endings: [Ending]) {
   for ending in endings { @history.note_ending(ending) }
   lines = @history.take_lines()
@@ -46,11 +51,13 @@ pub fn Reporter.report(edit self, endings: [Ending]) {
     // Whoever sees "harmful" in the output can count on finding that request in the file.
     @save_harmful(endings)
     @save_history(lines)
-    @print(endings)
   })
+
+  @print(endings)
 }
 
-// If a signal or an error stopped the run, the history's last line says so.
+// If a signal or an error stopped the run, the history's last line says so. That doesn't wait for
+// the reader of the last results.
 pub fn Reporter.finish(edit self, received: unix.SignalKind?) {
   stop = received.map(signal => Stop.signal(signal))
     else @troubles.first().map(trouble => Stop.error(trouble))
@@ -58,6 +65,7 @@ pub fn Reporter.finish(edit self, received: unix.SignalKind?) {
 
   @history.note_run_stopped(stop, @interrupted_count)
   @save_history(@history.take_lines())
+  @write_unprinted()
 }
 
 fn Reporter.save_harmful(edit self, endings: [Ending]) {
@@ -86,12 +94,30 @@ fn with_time(lines: [Text]) -> Text {
   lines.map(line => "{stamp} {line}\n").join("")
 }
 
+// Waits for the reader until a signal comes, and after that only briefly, so that one that has
+// stalled can't keep the history from being finished. `finish` prints what's left.
 fn Reporter.print(edit self, endings: [Ending]) {
   if endings.is_empty() or @is_output_broken { return }
-  io.write_stdout(endings.flat_map(ending => result_line(ending))) catch e {
-    @is_output_broken = true
-    @note_trouble(e)
+  @unprinted.append(endings.flat_map(ending => result_line(ending)))
+  @write_unprinted()
+  if tasks.is_canceled() { tasks.uncanceled(brief_wait, () => @write_unprinted()) }
+}
+
+fn Reporter.write_unprinted(edit self) {
+  if @unprinted.is_empty() { return }
+  match Stdout.write_unbuffered(@unprinted, more_ms: 0) {
+    :done => @unprinted = []
+    :torn(count) => @unprinted.remove_range(0, count)
+    :canceled | :timed_out => {}
+    :failed(reason) => @give_up_printing(reason)
+    :malformed => @give_up_printing(:other)
   }
+}
+
+fn Reporter.give_up_printing(edit self, reason: system.FsError) {
+  @is_output_broken = true
+  @unprinted = []
+  @note_trouble(io.Error { path: "standard output", reason })
 }
 
 fn result_line(ending: Ending) -> List<u8> {

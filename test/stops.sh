@@ -84,7 +84,7 @@ expect_history 'helper 2 was stopped with the run after 0 answers; it owed reque
 # A reader that has stalled doesn't hold up the history, and still gets each result once if it comes
 # back. What fills its pipe is a long answer before the signal, or the many failures after it.
 mkfifo results
-for answer_bytes in 1000000 1; do
+for answer_bytes in 3000000 1; do
   seq 10000 > in
   rm -f answered
   "$PROGRAM" -n 1 --history /dev/stderr sh -c "echo ready; read -r line
@@ -94,6 +94,7 @@ for answer_bytes in 1000000 1; do
   sleep 0.5
   kill $!
   wait_for grep -q 'the run was stopped' err
+  sleep 0.5
   cat <&3 > out
   expect_exit 143
   { printf "1\tok\t%0${answer_bytes}d\n" 0; seq -f '%g	failed	interrupted' 2 10000; } | cmp - out
