@@ -496,3 +496,28 @@ test "however a run is stopped, the history accounts for it and no request is bl
     check_history(CommandResult { exit_code, stdout: process.stdout(), stderr: process.stderr() })
   })
 }
+
+test "lines that the history had no room for are added if there's room by the end" with scenarios {
+  with_helper(() => {
+    // One helper crashes while the disk is full, and the other then takes a second to die.
+    process = start_command("-n 2 slow-to-die")
+    wait(3s)
+    set_disk_fault(:full)
+    process.type_text("crash\n")
+    wait(500ms)
+    set_disk_fault(:ok)
+    expect process.wait_for_exit(5s) == 3
+    expect history() == """
+      a run began
+      helper 1 started
+      helper 2 started
+      helper 1 exited with code 1 after 0 answers; it owed request 1
+      helper 3 started in place of 1
+      helper 2 was stopped with the run after 0 answers; it owed request 1
+      helper 3 was stopped with the run before it was ready
+      request 1 couldn't be retried
+      verdict on helper 1: undecided
+      the run was stopped by an error ("history.log": the disk is full); 1 request interrupted
+      """
+  })
+}
