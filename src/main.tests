@@ -521,3 +521,12 @@ test "lines that the history had no room for are added if there's room by the en
       """
   })
 }
+
+test "whatever the disk does, a history that gets its last line has no gap" with scenarios {
+  with_helper(() => {
+    run = simulate(only: [:error, :slow], () => run_command("-n 1 helper", "a\ncrash\n"))
+    if run.exit_code is 0 | 1 or (run.exit_code == 3 and history().ends_with(" interrupted")) {
+      check_history(run)
+    }
+  })
+}
