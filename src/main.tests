@@ -530,3 +530,11 @@ test "whatever the disk does, a history that gets its last line has no gap" with
     }
   })
 }
+
+test "lines that a failed save may have left in the history aren't repeated" with scenarios {
+  with_helper(() => {
+    faults = "cut_short(file_write, 3), error(Disk.resize, 1, failed(other))"
+    run = simulate(replay: faults, () => run_command("-n 1 helper", "a\ncrash\n"))
+    expect run.exit_code == 3 and history().count("helper 1 exited") == 1
+  })
+}

@@ -19,6 +19,10 @@ pub type Reporter {
   interrupted_count: Int = 0,
   // What couldn't be read or written. Any of these ends the run.
   pub readonly troubles: List<io.Error> = [],
+  // Lines that couldn't be saved go ahead of the next ones, so that the history has no gap.
+  unsaved_history: Text = "",
+  // A failed save may have left some of those lines, and another would repeat them.
+  is_history_broken: Bool = false,
   // The results that the reader hasn't taken yet. Only a signal leaves any here.
   unprinted: List<u8> = [],
   // A failed write may have left part of a line, and the next would read as the rest of it.
@@ -85,8 +89,22 @@ fn harmful_lines(endings: [Ending]) -> List<u8> {
 }
 
 fn Reporter.save_history(edit self, lines: [Text]) {
-  if lines.is_empty() { return }
-  io.append_lines(@history_file, with_time(lines)) catch e { @note_trouble(e) }
+  if lines.is_empty() or @is_history_broken { return }
+  @unsaved_history.add(with_time(lines))
+  old_size = size_of(@history_file)
+  io.append_lines(@history_file, @unsaved_history) catch e {
+    was_undone = old_size is some(before) and size_of(@history_file) is some(now) and now <= before
+    @is_history_broken = not was_undone
+    return @note_trouble(e)
+  }
+
+  @unsaved_history.clear()
+}
+
+// This is none if it can't be found out.
+fn size_of(file: Path) -> Int? {
+  stat = io.stat(file) catch _ { return none }
+  stat?.size else 0
 }
 
 fn with_time(lines: [Text]) -> Text {
