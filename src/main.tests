@@ -538,3 +538,15 @@ test "lines that a failed save may have left in the history aren't repeated" wit
     expect run.exit_code == 3 and history().count("helper 1 exited") == 1
   })
 }
+
+test "a harmful request that couldn't be saved is told of before its result" with scenarios {
+  with_helper(() => {
+    process = start_command("-n 2 --history /dev/null slow-to-die")
+    wait(1s)
+    set_disk_fault(:full)
+    process.type_text("crash\n")
+    expect becomes_true(1m, () => process.stdout() == "1\tfailed\tharmful\n")
+    process.signal(:kill)
+    expect process.stderr() == "warmpool: \"harmful.txt\": the disk is full\n"
+  })
+}
