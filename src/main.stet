@@ -89,7 +89,6 @@ fn main() -> u8 {
   // This only takes effect once main returns, or its time to stop runs out.
   if received is some(signal) { Signals.exit_with_signal(signal) }
   reporter.finish(received)
-  for trouble in reporter.troubles { Log.line("warmpool: {trouble}") }
   if not reporter.troubles.is_empty() { return 3 }
   if reporter.failure_count == 0 { return 0 }
   failures = reporter.failure_count.with_noun("request", "requests")

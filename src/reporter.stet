@@ -42,7 +42,12 @@ pub fn Reporter.open(harmful_file: Path, history_file: Path) -> Reporter {
   Reporter { harmful_file, history_file }
 }
 
-pub fn Reporter.note_trouble(edit self, trouble: io.Error) { @troubles.push_unique(trouble) }
+// It's told at once, since the run may be killed before it ends.
+pub fn Reporter.note_trouble(edit self, trouble: io.Error) {
+  if @troubles.has(trouble) { return }
+  Log.line("warmpool: {trouble}")
+  @troubles.push(trouble)
+}
 
 // An ending is only handed out once, so a signal mustn't lose any of this.
 pub fn Reporter.report(edit self, endings: [Ending]) {
