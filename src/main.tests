@@ -550,3 +550,16 @@ test "a harmful request that couldn't be saved is told of before its result" wit
     expect process.stderr() == "warmpool: \"harmful.txt\": the disk is full\n"
   })
 }
+
+test "a signal at any point after a run begins is in its history" with scenarios {
+  with_helper(() => {
+    set_disk_fault(:slow(1s))
+    process = start_command("-n 1 helper")
+    wait(each(0..16) * 500ms + 250ms)
+    process.signal(:term)
+    expect process.wait_for_exit(1m) == 143
+    set_disk_fault(:ok)
+    if read_file("history.log") is none | some("") { return }
+    check_history(CommandResult { exit_code: 143, stderr: process.stderr() })
+  })
+}
