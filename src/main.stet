@@ -81,10 +81,16 @@ fn main() -> u8 {
     max_line_bytes: options.max_reply << 20,
   }
 
-  var reporter = open_reporter(options) catch e { return io.report(2, "warmpool: {e}") }
-  (_, received) = sockets.until_signal([:int, :term, :hup], time_to_stop, () => {
+  // Signals are caught from before the history says that a run began.
+  (opened, received) = sockets.until_signal([:int, :term, :hup], time_to_stop, () => {
+    var reporter = open_reporter(options)
     runner.run(options.policy(), recipe, edit reporter)
-  })
+    reporter
+  }) catch e {
+    return io.report(2, "warmpool: {e}")
+  }
+
+  var reporter = opened
 
   // This only takes effect once main returns, or its time to stop runs out.
   if received is some(signal) { Signals.exit_with_signal(signal) }
