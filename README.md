@@ -69,15 +69,20 @@ These are proved of the pool's records:
 - A request ends as harmful only with `--strikes` strikes against that very request. A strike comes only from a helper that was given no other request, and didn't answer that one.
 - A reply is believed just when its helper is still trusted and owes that number. A reply with any other number dismisses the helper for good, and no request is addressed to a dismissed helper.
 
+It's also proved that, on hearing that a helper is gone, the pool only counts that end, and any strike, after finding that no signal has come.
+
 ## What's only tested
 - That the records match what happens: parsing replies, the pipes, printing each ending and saving the files.
 - That each strike comes from a different helper, which really had read the request.
 - That a run always finishes, the time limits, the handling of helpers that can't start, and the verdicts.
+- That the history of a stopped run is complete, and that a signal is noticed in time to keep a request from being blamed.
 - That no more helpers run than were asked for, and that none outlives the pool.
 
-src/rules.tests sets the pool against helpers that misbehave at random. src/main.tests runs the whole program on a simulated machine, with faults. The scripts in test/ use real processes, with 200,000 requests and a reply of 256 MiB.
+src/rules.tests sets the pool against helpers that misbehave at random. src/main.tests runs the whole program on a simulated machine, with faults, and audits the history of runs that are stopped at random. The scripts in test/ use real processes, with 200,000 requests and a reply of 256 MiB.
 
 That only an open request is sent or answered is checked at run time.
 
 ## Speed
 With `cat` as the helper, ten million requests took 14 s on four cores, in under 15 MB. A request of 256 MiB with a reply as long took 1 s and 1.6 GB.
+
+Each crash of a helper holds the pool up for 10 ms, to see whether a signal for the whole run is behind it.

@@ -9,6 +9,7 @@ import unix
 import ./history { History, Stop }
 import ./ledger { Ending }
 
+// After a signal, how long results wait for their reader before the helpers are stopped.
 const brief_wait = 100ms
 
 pub type Reporter {
