@@ -69,6 +69,18 @@ fn is_standard_input(path: Path) -> Bool {
 }
 
 fn main() -> u8 {
+  // The run is held to the limits that the command line gave.
+  claim before runner.run(policy, _, _) {
+    any cli.read<Options>(_, _, _, _, _) returned asked {
+      policy.helpers == asked.helpers
+        and policy.depth == asked.depth
+        and policy.strikes == asked.strikes
+        and policy.timeout == asked.timeout
+        and policy.start_timeout == asked.start_timeout
+        and policy.start_tries == asked.start_tries
+    }
+  }
+
   options = cli.read<Options>("warmpool") catch e { return cli.report(e) }
   command = processes.helper_command(options.helper.setting(), options.arguments.texts())
   exec.check_exists(command) catch e {

@@ -334,6 +334,50 @@ test "the history says why a helper was dismissed" with scenarios {
   })
 }
 
+test "a request is harmful after exactly as many lone failures as were asked for" with scenarios {
+  with_helper(() => {
+    (option, witnesses) =
+      each(("--strikes 1", "helper 2"), ("", "helpers 2, 3"), ("--strikes 3", "helpers 2, 3, 4"))
+    expect run_command("-n 1 {option} helper", input: "crash\n").stdout == "1\tfailed\tharmful\n"
+    expect history().contains("\nrequest 1 is harmful: it failed alone on {witnesses}\n")
+  })
+}
+
+test "a request is given up after exactly as many failed starts as were asked for" with scenarios {
+  with_helper(() => {
+    (option, tries) = each(("--start-tries 1", 1), ("", 3), ("--start-tries 5", 5))
+    run = run_command("-n 1 {option} fails-to-start", input: "a\n")
+    expect run.stdout == "1\tfailed\tno_helper\n" and Exec.calls.size == tries
+  })
+}
+
+test "a helper gets as many requests at once as were asked for" with scenarios {
+  with_helper(() => {
+    (option, owed) = each(("--depth 1", "request 1"), ("", "requests 1, 2, 3, 4"))
+    _ = run_command("-n 1 {option} helper", input: "crash\nb\nc\nd\ne\n")
+    expect history().lines()[2] == "helper 1 exited with code 1 after 0 answers; it owed {owed}"
+  })
+}
+
+test "a helper is stopped when its time is up, and not before" with scenarios {
+  with_helper(() => {
+    // The one that hangs takes 2 s to get ready.
+    (arguments, limit) = each(
+      ("helper", 32s),
+      ("--timeout 5s helper", 7s),
+      ("never-ready", 60s),
+      ("--start-timeout 5s never-ready", 5s),
+    )
+
+    process = start_command("-n 1 {arguments}")
+    process.type_text("hang\n")
+    wait(limit - 10ms)
+    expect Exec.signals.is_empty()
+    wait(120ms)
+    expect Exec.signals.first() == :term
+  })
+}
+
 test "a wrong command line exits with 2" with scenarios {
   with_helper(() => {
     expect run_command(

@@ -17,6 +17,8 @@ type Runner { pool: Pool, processes: Processes, input: Lines = Lines.new(), watc
 // can't be read or written. However it stops, the end of each request that it has read, and of each
 // helper that it has started, is reported.
 pub fn run(policy: Policy, recipe: Recipe, edit reporter: Reporter) {
+  claim before Pool.new(given) { given == policy }
+
   var runner = Runner {
     pool: Pool.new(policy),
     processes: Processes.new(recipe),
