@@ -1,0 +1,23 @@
+#!/bin/sh
+# Requests that are larger than a pipe, so that a helper only ever has part of one.
+set -eu
+
+python3 -c 'print("x" * 3_000_000)' > in
+
+# expect_result RESULT ARGUMENT...: the request fails in that way.
+expect_result() {
+  expected=$1
+  shift
+  code=0
+  "$PROGRAM" -n 1 --strikes 1 --start-tries 2 "$@" < in > out 2> err || code=$?
+  test $code = 1
+  printf '1\tfailed\t%s\n' "$expected" | diff - out
+}
+
+# It's only blamed by a helper that read some of it.
+expect_result no_helper sh -c 'echo ready; sleep 0.2'
+test ! -s harmful.txt
+grep -q 'helper 2 exited with code 0 after 0 answers; it never read request 1' history.log
+
+expect_result harmful sh -c 'echo ready; dd bs=1 count=1 of=/dev/null 2> /dev/null'
+cmp in harmful.txt
