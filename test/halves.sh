@@ -21,3 +21,23 @@ grep -q 'helper 2 exited with code 0 after 0 answers; it never read request 1' h
 
 expect_result harmful sh -c 'echo ready; dd bs=1 count=1 of=/dev/null 2> /dev/null'
 cmp in harmful.txt
+
+# A helper that's being stopped gets no more of it, and doesn't see its input end. If it did, it
+# could act on half a request.
+begin='trap "" TERM; echo ready; dd bs=1 count=1 of=/dev/null 2> /dev/null'
+read_on='sleep 0.3; cat > got; touch saw_the_end'
+expect_no_more() {
+  test ! -e saw_the_end
+  test "$(wc -c < got)" -lt 2500000
+  rm got
+}
+
+expect_result harmful sh -c "$begin; echo 999 x; $read_on"
+expect_no_more
+
+# The same goes for one that's stopped with the run. Its parent is the pool's child.
+code=0
+"$PROGRAM" -n 1 sh -c "$begin; kill \$(cut -d' ' -f4 /proc/\$PPID/stat); $read_on" \
+  < in > out 2> err || code=$?
+test $code = 143
+expect_no_more
