@@ -52,13 +52,15 @@ pub fn Reporter.note_trouble(edit self, trouble: io.Error) {
 
 // An ending is only handed out once, so a signal mustn't lose any of this.
 pub fn Reporter.report(edit self, endings: [Ending]) {
+  // Whoever sees "harmful" in the output finds that request in the file, or has been told why not.
+  claim before Reporter.print(_, printed) { Reporter.save_harmful(_, printed) returned _ }
+
   for ending in endings { @history.note_ending(ending) }
   lines = @history.take_lines()
   if endings.is_empty() and lines.is_empty() { return }
   @failure_count += endings.count(ending => ending.outcome is not :answered(_))
   @interrupted_count += endings.count(ending => ending.outcome is :unserved(:interrupted))
   tasks.uncanceled(forever, () => {
-    // Whoever sees "harmful" in the output can count on finding that request in the file.
     @save_harmful(endings)
     @save_history(lines)
   })
