@@ -1,5 +1,6 @@
 // These tests run the real main on a simulated machine, with a simulated helper.
 import io
+import sim
 import sockets
 import tasks
 import unix
@@ -16,6 +17,10 @@ fn serve(line: Str) {
   _ = tasks.sleep(if request == "slow" { 700ms } else { 10ms })
   match request {
     "crash" => fail Crash {}
+    "crash aloud" => {
+      Log.line("crashing")
+      fail Crash {}
+    }
     "hang" => _ = tasks.sleep(24h)
     "twice" => io.write_stdout("{number} TWICE\n{number} TWICE\n")
     "stray" => io.write_stdout("999 STRAY\n")
@@ -208,6 +213,24 @@ test "a stop is no strike against a request that's on trial" with scenarios {
       verdict on helper 1: undecided
       the run was stopped by signal 2; 1 request interrupted
       """
+  })
+}
+
+test "a death is put down to a signal that comes within 10 ms, and not to a later one"
+    with scenarios {
+  sim.set_max_delay(0ms)
+  with_helper(() => {
+    (lag, result, saved) = each((9ms, "interrupted", ""), (11ms, "harmful", "crash aloud\n"))
+    process = start_command("-n 1 --strikes 1 helper")
+    process.type_text("crash aloud\n")
+
+    // The second crash is the one in the request's trial.
+    wait(4s)
+    while process.stderr().count("crashing") < 2 { wait(1ms) }
+    wait(lag)
+    process.signal(:term)
+    expect process.wait_for_exit(5s) == 143
+    expect process.stdout() == "1\tfailed\t{result}\n" and read_file("harmful.txt") == saved
   })
 }
 
