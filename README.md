@@ -85,4 +85,4 @@ That only an open request is sent or answered is checked at run time.
 ## Speed
 With `cat` as the helper, ten million requests took 14 s on four cores, in under 15 MB. A request of 256 MiB with a reply as long took 1 s and 1.6 GB.
 
-Each crash of a helper holds the pool up for 10 ms, to see whether a signal for the whole run is behind it.
+Each failure of a helper holds the pool up for 10 ms, to see whether a signal for the whole run is behind it.

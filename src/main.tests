@@ -21,6 +21,12 @@ fn serve(line: Str) {
       Log.line("crashing")
       fail Crash {}
     }
+    "say goodbye" => {
+      Log.line("crashing")
+      io.write_stdout("goodbye\n")
+      _ = tasks.sleep(1ms)
+      fail Crash {}
+    }
     "hang" => _ = tasks.sleep(24h)
     "twice" => io.write_stdout("{number} TWICE\n{number} TWICE\n")
     "stray" => io.write_stdout("999 STRAY\n")
@@ -220,9 +226,11 @@ test "a death is put down to a signal that comes within 10 ms, and not to a late
     with scenarios {
   sim.set_max_delay(0ms)
   with_helper(() => {
-    (lag, result, saved) = each((9ms, "interrupted", ""), (11ms, "harmful", "crash aloud\n"))
+    // A helper that prints something as the signal ends it is dismissed before it's gone.
+    request = each("crash aloud", "say goodbye")
+    (lag, result, saved) = each((9ms, "interrupted", ""), (11ms, "harmful", "{request}\n"))
     process = start_command("-n 1 --strikes 1 helper")
-    process.type_text("crash aloud\n")
+    process.type_text("{request}\n")
 
     // The second crash is the one in the request's trial.
     wait(4s)

@@ -67,8 +67,8 @@ pub fn Pool.is_finished(self) -> Bool {
   @is_out_of_work() and @slots.all(slot => slot.helper is none)
 }
 
-pub fn Pool.has_dismissed(self, slot: Int) -> Bool {
-  @slots[slot].helper is some(current) and current.dismissal is not none
+pub fn Pool.has_retired(self, slot: Int) -> Bool {
+  @slots[slot].helper is some(current) and current.dismissal is some(:retired)
 }
 
 pub fn Pool.take_endings(edit self) -> List<Ending> { @ledger.take_endings() }

@@ -59,7 +59,7 @@ fn Runner.wait_and_listen(edit self, edit history: History) {
   @watch.advance_to(Clock.monotonic())
   now = @watch.elapsed
   all_news = @processes.take_news()
-  if all_news.any(news => @is_unexpected_death(news)) {
+  if all_news.any(news => @is_failure(news)) {
     _ = tasks.sleep(signal_lag)
     @watch.skip_to(Clock.monotonic())
   }
@@ -76,8 +76,9 @@ fn Runner.wait_and_listen(edit self, edit history: History) {
   if input is some(read) { @accept_input(read) }
 }
 
-fn Runner.is_unexpected_death(self, news: News) -> Bool {
-  news is :gone(slot, _, _) and not @pool.has_dismissed(slot)
+// That includes a dismissed helper's end, since a signal may be why it printed something wrong.
+fn Runner.is_failure(self, news: News) -> Bool {
+  news is :gone(slot, _, _) and not @pool.has_retired(slot)
 }
 
 fn has_signal_come() -> Bool { tasks.is_canceled() }
