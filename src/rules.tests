@@ -4,13 +4,31 @@ import ./ledger { Ending }
 import ./pool { Order, Policy, Pool }
 
 type Place = first | second | third
-type Deed = behave | answer_newest | crash | repeat_a_number | invent_a_number | babble
-type Step = submit(is_poison: Bool) | act(Place, Deed) | all_behave | wait
+
+type Deed =
+  | behave
+  | answer_newest  // even if it has been told to stop
+  | crash          // having read what it was sent
+  | vanish         // without reading any more
+  | repeat_a_number
+  | invent_a_number
+  | babble
+
+type Step =
+  | submit(is_poison: Bool)
+  | act(Place, Deed)
+  | act_twice(Place, Deed, Deed)  // The pool hears both before it plans.
+  | all_act(Deed)
+  | all_behave
+  | wait
+
 type Small = Int where 1 <= it <= 3
 
 data Process {
+  serial: Int,
   is_ready: Bool = false,
   received: List<Int> = [],
+  has_read: Bool = false,
   unanswered: List<Int> = [],
   has_suspect: Bool = false,
   has_misbehaved: Bool = false,
@@ -21,7 +39,8 @@ data Request {
   is_poison: Bool,
   was_sent: Bool = false,
   was_answered: Bool = false,
-  lone_failures: Int = 0,
+  // The helpers that it failed alone on, when it was retried.
+  witnesses: List<Int> = [],
   has_ended: Bool = false,
 }
 
@@ -36,9 +55,9 @@ data World {
 
 fn World.check_order(edit self, order: Order) {
   match order {
-    :start(slot, _) => {
+    :start(slot, serial) => {
       expect not @processes.has(slot) and @processes.size < @policy.helpers
-      @processes[slot] = Process {}
+      @processes[slot] = Process { serial }
     }
     :send(slot, line) => {
       number = line.cut(' ').0.to_int() else panic("a request has a number")
@@ -48,6 +67,7 @@ fn World.check_order(edit self, order: Order) {
       expect process.is_ready and not process.has_misbehaved and not process.is_stopping
       expect process.unanswered.size < @policy.depth and not process.has_suspect
       if request.was_sent { expect process.received.is_empty() }
+      expect request.witnesses.size < @policy.strikes
 
       process.has_suspect = request.was_sent
       process.received.push(number)
@@ -64,7 +84,10 @@ fn World.check_ending(edit self, ending: Ending) {
   request.has_ended = true
   match ending.outcome {
     :answered(answer) => expect request.was_answered and answer == "answer {ending.number}"
-    :harmful(_) => expect request.lone_failures >= @policy.strikes
+    :harmful(strikes) => {
+      expect strikes.map(strike => strike.helper) == request.witnesses
+      expect Set.of(request.witnesses).size == @policy.strikes
+    }
     :unserved(excuse) => expect excuse is :no_helper and @useless_helpers >= @policy.start_tries
   }
 }
@@ -76,19 +99,20 @@ fn World.follow_plan(edit self) {
 
 fn World.end_process(edit self, slot: Int) {
   process = @processes.swap_remove(slot) else panic("it's running")
-  if process.received is [only] and process.unanswered == [only] {
-    @requests[only].lone_failures += 1
+  if process.has_suspect and process.has_read and process.received is [only] {
+    @requests[only].witnesses.push(process.serial)
   }
 
-  if process.received.is_empty() { @useless_helpers += 1 }
-  _ = @pool.bury(slot, not process.received.is_empty(), @now)
+  if not process.has_read { @useless_helpers += 1 }
+  _ = @pool.bury(slot, process.has_read, @now)
 }
 
 fn World.answer(edit self, slot: Int, number: Int) {
+  @processes[slot].has_read = true
   if @requests[number].is_poison { return @end_process(slot) }
   edit process = @processes[slot]
-  process.unanswered.retain(other => other != number)
   if not process.has_misbehaved and not process.is_stopping {
+    process.unanswered.retain(other => other != number)
     process.has_suspect = false
     @requests[number].was_answered = true
   }
@@ -105,10 +129,12 @@ fn World.act(edit self, slot: Int, deed: Deed) {
       @pool.hear(slot, :ready, @now)
     }
     :behave => if process.unanswered.first() is some(number) { @answer(slot, number) }
-    :answer_newest => if not process.is_stopping and process.unanswered.last() is some(number) {
-      @answer(slot, number)
+    :answer_newest => if process.unanswered.last() is some(number) { @answer(slot, number) }
+    :crash => {
+      @processes[slot].has_read = not process.received.is_empty()
+      @end_process(slot)
     }
-    :crash => @end_process(slot)
+    :vanish => @end_process(slot)
     :repeat_a_number => {
       number = process.received.first_where(each => not process.unanswered.has(each)) else return
       @processes[slot].has_misbehaved = true
@@ -135,6 +161,8 @@ fn World.take_step(edit self, step: Step) {
       @pool.submit(copy "question {number}".bytes)
     }
     :act(place, deed) => @act(Int(place), deed)
+    :act_twice(place, first, second) => for deed in [first, second] { @act(Int(place), deed) }
+    :all_act(deed) => for slot in 0..@policy.helpers { @act(slot, deed) }
     :all_behave => for slot in 0..@policy.helpers { @act(slot, :behave) }
     :wait => @now += 40m
   }
