@@ -1,5 +1,6 @@
 // Sets the pool against helpers that misbehave at random, and checks the rules in NOTES.md from
 // the helpers' side. The bookkeeping here shares nothing with the pool's.
+import ./history { History }
 import ./ledger { Ending }
 import ./pool { Order, Policy, Pool }
 
@@ -22,10 +23,12 @@ type Step =
   | all_behave
   | wait
 
+type Finish = batch | conversation | stop
 type Small = Int where 1 <= it <= 3
 
 data Process {
   serial: Int,
+  started: Duration,
   is_ready: Bool = false,
   received: List<Int> = [],
   has_read: Bool = false,
@@ -33,6 +36,7 @@ data Process {
   has_suspect: Bool = false,
   has_misbehaved: Bool = false,
   is_stopping: Bool = false,
+  is_retired: Bool = false,
 }
 
 data Request {
@@ -42,11 +46,19 @@ data Request {
   // The helpers that it failed alone on, when it was retried.
   witnesses: List<Int> = [],
   has_ended: Bool = false,
+  is_harmful: Bool = false,
 }
+
+// A helper's failure that has had no verdict yet.
+data Failure { serial: Int, owed: List<Int> }
 
 data World {
   policy: Policy,
   pool: Pool,
+  history: History = History.new(),
+  failures: List<Failure> = [],
+  verdicts: List<Text> = [],
+  is_stopped: Bool = false,
   processes: Map<Int, Process> = Map(),
   requests: Map<Int, Request> = Map(),
   useless_helpers: Int = 0,
@@ -57,7 +69,7 @@ fn World.check_order(edit self, order: Order) {
   match order {
     :start(slot, serial) => {
       expect not @processes.has(slot) and @processes.size < @policy.helpers
-      @processes[slot] = Process { serial }
+      @processes[slot] = Process { serial, started: @now }
     }
     :send(slot, line) => {
       number = line.cut(' ').0.to_int() else panic("a request has a number")
@@ -74,7 +86,17 @@ fn World.check_order(edit self, order: Order) {
       process.unanswered.push(number)
       request.was_sent = true
     }
-    :release(slot) | :kill(slot) => @processes[slot].is_stopping = true
+    :release(slot) | :kill(slot) => {
+      edit process = @processes[slot]
+      is_late = @now - process.started >= @policy.start_timeout
+      process.is_retired = not process.has_misbehaved
+        and process.unanswered.is_empty()
+        and (process.is_ready or not is_late)
+
+      expect not process.is_stopping
+      expect (order is :release(_)) == (process.is_retired and process.is_ready)
+      process.is_stopping = true
+    }
   }
 }
 
@@ -87,14 +109,64 @@ fn World.check_ending(edit self, ending: Ending) {
     :harmful(strikes) => {
       expect strikes.map(strike => strike.helper) == request.witnesses
       expect Set.of(request.witnesses).size == @policy.strikes
+      request.is_harmful = true
     }
-    :unserved(excuse) => expect excuse is :no_helper and @useless_helpers >= @policy.start_tries
+    :unserved(:no_helper) => expect @useless_helpers >= @policy.start_tries
+    :unserved(:interrupted) => expect @is_stopped
   }
+
+  @history.note_ending(ending)
+}
+
+// This is none until all that the helper owed has ended.
+fn World.verdict_due(self, failure: Failure) -> Text? {
+  if not failure.owed.all(number => @requests[number].has_ended) { return none }
+  culprits = failure.owed.filter(number => @requests[number].is_harmful).sorted()
+  finding = match culprits {
+    [] if failure.owed.all(number => @requests[number].was_answered) => "its own fault"
+    [] => "undecided"
+    [culprit] => "the fault of request {culprit}"
+    else => "the fault of requests {culprits.map(number => "{number}").join(", ")}"
+  }
+
+  "verdict on helper {failure.serial}: {finding}"
+}
+
+// The history gives each verdict once, as soon as it's due, and gives no others.
+fn World.check_verdicts(edit self) {
+  told = @history.take_lines().filter(line => line.starts_with("verdict"))
+  expect told.sorted() == @failures.filter_map(failure => @verdict_due(failure)).sorted()
+  @failures = @failures.filter(failure => @verdict_due(failure) is none)
+  @verdicts.append(told)
+}
+
+// A trial gets no verdict of its own.
+fn World.note_failure(edit self, process: Process) {
+  if process.is_retired or process.has_suspect { return }
+  @failures.push(Failure { serial: process.serial, owed: process.unanswered })
 }
 
 fn World.follow_plan(edit self) {
   for order in @pool.plan(@now) { @check_order(order) }
   for ending in @pool.take_endings() { @check_ending(ending) }
+  @check_verdicts()
+}
+
+// Cuts the run short, as a signal does.
+fn World.stop(take self) {
+  var stopped = World { ..self, is_stopped: true }
+  for process in stopped.processes.values() {
+    if process.is_stopping { stopped.note_failure(process) }
+  }
+
+  for left in stopped.pool.helpers() { stopped.history.note_stopped(left) }
+  for ending in stopped.pool.close() {
+    expect ending.outcome is :unserved(:interrupted)
+    stopped.check_ending(ending)
+  }
+
+  stopped.check_verdicts()
+  expect stopped.requests.all((_, request) => request.has_ended) and stopped.failures.is_empty()
 }
 
 fn World.end_process(edit self, slot: Int) {
@@ -104,7 +176,8 @@ fn World.end_process(edit self, slot: Int) {
   }
 
   if not process.has_read { @useless_helpers += 1 }
-  _ = @pool.bury(slot, process.has_read, @now)
+  @note_failure(process)
+  @history.note_end(@pool.bury(slot, process.has_read, @now), :exited(1))
 }
 
 fn World.answer(edit self, slot: Int, number: Int) {
@@ -191,18 +264,22 @@ test "the rules hold whatever the helpers do" (
   sizes: (Small, Small, Small, Small),
   poisons: List<Bool>,
   steps: List<Step>,
-  is_batch: Bool,
+  finish: Finish,
 ) {
   var trial = world(sizes.0, sizes.1, sizes.2, sizes.3)
   for is_poison in poisons { trial.take_step(:submit(is_poison)) }
   for step in steps { trial.take_step(step) }
+  if finish is :stop { return trial.stop() }
 
   // A caller may be waiting for its answers before it sends more.
-  if not is_batch { trial.calm_down() }
+  if finish is :conversation { trial.calm_down() }
   trial.pool.end_input()
   trial.calm_down()
-  expect trial.pool.is_finished() and trial.processes.is_empty()
+  expect trial.pool.is_finished() and trial.processes.is_empty() and trial.failures.is_empty()
 }
+
+// The helper's own number ends with a colon, so it gives none.
+fn number_in(word: Str) -> Int? { word.trim_suffix(",").to_int() }
 
 test "with sound helpers, exactly the poisonous requests go unanswered" (
   sizes: (Small, Small, Small, Small),
@@ -213,4 +290,9 @@ test "with sound helpers, exactly the poisonous requests go unanswered" (
   trial.calm_down()
   expect trial.requests.all((_, request) => request.was_answered != request.is_poison)
   expect trial.useless_helpers == 0
+
+  // Every crash is put down to a request, and every poisonous request is named once.
+  expect trial.verdicts.all(verdict => verdict.contains(": the fault of request"))
+  named = trial.verdicts.flat_map(verdict => verdict.words().filter_map(number_in))
+  expect named.sorted() == trial.requests.keys().filter(number => poisons[number - 1])
 }
