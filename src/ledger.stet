@@ -18,7 +18,7 @@ spec fn is_justified(ending: Ending, limit: Int) -> Bool {
   }
 }
 
-spec fn times_ended(endings: [Ending], number: Int) -> Int {
+pub spec fn times_ended(endings: [Ending], number: Int) -> Int {
   endings.count(ending => ending.number == number)
 }
 
@@ -28,7 +28,7 @@ pub type Ledger {
   pub readonly request_count: Int = 0,
   open: Map<Int, Entry> = Map(),
   unreported: List<Ending> = [],
-  reported: ProofOnly<List<Ending>> = proof_only([]),
+  pub readonly reported: ProofOnly<List<Ending>> = proof_only([]),
 }
   claim @request_count >= 0
   // A request is either open or has ended exactly once, and nothing else has an ending.

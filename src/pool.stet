@@ -1,7 +1,7 @@
 // Decides which helper gets which request, and when one is started or stopped. It touches no
 // process and no clock: it's told what happened, and `plan` returns what to do about it.
 import ./helper { Helper, Strike }
-import ./ledger { Ending, Ledger }
+import ./ledger { Ending, Ledger, times_ended }
 import ./protocol { Message }
 
 const first_pause = 500ms
@@ -51,12 +51,21 @@ pub type Pool {
   last_serial: Int = 0,
   has_all_input: Bool = false,
 }
+  // Requests only come in by `submit`, and until `close`, endings only leave by `take_endings`.
+  claim every method except [submit] { @ledger.request_count == old @ledger.request_count }
+  claim every method except [take_endings] { @ledger.reported == old @ledger.reported }
 
 pub fn Pool.new(policy: Policy) -> Pool {
+  claim result.ledger.request_count == 0
+
   Pool { policy, ledger: Ledger.new(policy.strikes), slots: List.filled(policy.helpers, Slot {}) }
 }
 
-pub fn Pool.submit(edit self, take request: List<u8>) { @ledger.add(request) }
+pub fn Pool.submit(edit self, take request: List<u8>) {
+  claim @ledger.request_count == old @ledger.request_count + 1
+
+  @ledger.add(request)
+}
 
 pub fn Pool.end_input(edit self) { @has_all_input = true }
 
@@ -71,7 +80,11 @@ pub fn Pool.has_retired(self, slot: Int) -> Bool {
   @slots[slot].helper is some(current) and current.dismissal is some(:retired)
 }
 
-pub fn Pool.take_endings(edit self) -> List<Ending> { @ledger.take_endings() }
+pub fn Pool.take_endings(edit self) -> List<Ending> {
+  claim @ledger.reported == old @ledger.reported + result
+
+  @ledger.take_endings()
+}
 
 // The helpers that have started and haven't been buried, oldest first.
 pub fn Pool.helpers(self) -> List<Helper> {
@@ -80,6 +93,12 @@ pub fn Pool.helpers(self) -> List<Helper> {
 
 // Returns the last endings. Requests that haven't ended yet are interrupted.
 pub fn Pool.close(take self) -> List<Ending> {
+  // With those that were taken before, each request has exactly one, and nothing else has any.
+  claim every number: Int {
+    times_ended(@ledger.reported, number) + times_ended(result, number)
+      == if 1 <= number <= @ledger.request_count { 1 } else { 0 }
+  }
+
   var pool = self
   pool.ledger.close()
 }

@@ -19,6 +19,11 @@ type Runner { pool: Pool, processes: Processes, input: Lines = Lines.new(), watc
 pub fn run(policy: Policy, recipe: Recipe, edit reporter: Reporter) {
   claim before Pool.new(given) { given == policy }
 
+  // The pool is always closed, and all the endings that it hands out are reported.
+  claim Pool.close called
+  claim after Pool.close(_) returned endings { Reporter.report(_, endings) called }
+  claim after Pool.take_endings(_) returned endings { Reporter.report(_, endings) called }
+
   var runner = Runner {
     pool: Pool.new(policy),
     processes: Processes.new(recipe),
