@@ -27,7 +27,7 @@ pub type Ledger {
   // Requests are numbered from 1 up to this.
   pub readonly request_count: Int = 0,
   open: Map<Int, Entry> = Map(),
-  unreported: List<Ending> = [],
+  pub readonly unreported: List<Ending> = [],
   pub readonly reported: ProofOnly<List<Ending>> = proof_only([]),
 }
   claim @request_count >= 0

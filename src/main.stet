@@ -5,10 +5,14 @@ import exec
 import io
 import sockets
 import system
+import ./ledger
 import ./pool { Count, HelperCount, Policy, TimeLimit }
 import ./processes { Recipe }
 import ./reporter { Reporter }
 import ./runner
+
+// A request is only answered by a reply that the pool hears.
+claim never uses ledger.Ledger.answer except [pool.Pool.hear]
 
 // After a signal, how long the last results may wait for a reader.
 const time_to_stop = 30s

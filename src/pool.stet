@@ -54,6 +54,41 @@ pub type Pool {
   // Requests only come in by `submit`, and until `close`, endings only leave by `take_endings`.
   claim every method except [submit] { @ledger.request_count == old @ledger.request_count }
   claim every method except [take_endings] { @ledger.reported == old @ledger.reported }
+  // Only a new helper brings trust to a slot.
+  claim every method except [plan, fill_vacancies] {
+    every slot: Int {
+      if @trusts(slot) { (old self).trusts(slot) }
+    }
+  }
+  // A helper that has lost the pool's trust stays in its slot without it, until it's buried.
+  claim every method except [bury] {
+    every index, slot in old @slots {
+      if slot.helper is some(before) and before.dismissal is not none {
+        @slots.get(index) is some(place)
+          and place.helper is some(after)
+          and after.serial == before.serial
+          and after.dismissal == before.dismissal
+          and after.given == before.given
+      }
+    }
+  }
+
+// Whether the slot has a helper that hasn't been dismissed.
+spec fn Pool.trusts(self, slot: Int) -> Bool {
+  @slots.get(slot) is some(place) and place.helper is some(current) and current.dismissal is none
+}
+
+// Whether the orders that were added to the earlier ones only send work to trusted helpers.
+spec fn Pool.trusts_receivers(self, earlier: [Order], orders: [Order]) -> Bool {
+  every order in orders {
+    if order is :send(slot, _) { earlier.has(order) or @trusts(slot) }
+  }
+}
+
+// The requests that the slot's helper has been given and hasn't answered.
+spec fn Slot.owed(self) -> [Int] {
+  if @helper is some(current) { current.owed } else { [] }
+}
 
 pub fn Pool.new(policy: Policy) -> Pool {
   claim result.ledger.request_count == 0
@@ -104,6 +139,23 @@ pub fn Pool.close(take self) -> List<Ending> {
 }
 
 pub fn Pool.hear(edit self, slot: Int, take message: Message, now: Duration) {
+  // A reply is an answer just when its helper is trusted and owes that number.
+  claim if message is :reply(number, answer)
+      and (old self).trusts(slot)
+      and (old @slots)[slot].owed().has(number) {
+    @ledger.unreported.last() is some(ending)
+      and @ledger.unreported == old @ledger.unreported + [ending]
+      and ending.number == number
+      and ending.outcome == :answered(answer)
+  } else {
+    identical(@ledger, old @ledger)
+  }
+
+  // Any other number costs the helper its trust.
+  claim if message is :reply(number, _) and not (old @slots)[slot].owed().has(number) {
+    not @trusts(slot)
+  }
+
   edit speaker = @slots[slot].helper else panic("only a slot with a helper has output")
   if speaker.hear(message, now) and message is :reply(number, answer) {
     @ledger.answer(number, answer)
@@ -142,6 +194,8 @@ fn pause_after(false_starts: Int) -> Duration {
 }
 
 pub fn Pool.plan(edit self, now: Duration) -> List<Order> {
+  claim (old self).trusts_receivers([], result)
+
   var orders = List<Order>()
   @dismiss_late_helpers(now)
   @start_trials(now, edit orders)
@@ -177,6 +231,8 @@ fn Pool.send_order(self, slot: Int, number: Int) -> Order {
 }
 
 fn Pool.start_trials(edit self, now: Duration, edit orders: List<Order>) {
+  claim (old self).trusts_receivers(old orders, orders)
+
   for index in 0..@slots.size {
     edit current = @slots[index].helper else continue
     if current.is_fresh() and @suspects.pop_front() is some(number) {
@@ -232,6 +288,8 @@ fn Pool.least_busy_slot(self) -> Int? {
 }
 
 fn Pool.share_out_queue(edit self, now: Duration, edit orders: List<Order>) {
+  claim (old self).trusts_receivers(old orders, orders)
+
   while @has_queued() and @least_busy_slot() is some(index) {
     @last_dequeued += 1
     number = @last_dequeued
@@ -263,6 +321,8 @@ fn Pool.retire_if_out_of_work(edit self) {
 }
 
 fn Pool.stop_dismissed_helpers(edit self, edit orders: List<Order>) {
+  claim (old self).trusts_receivers(old orders, orders)
+
   for index, edit slot in @slots {
     if slot.is_stopping { continue }
     current = slot.helper else continue
@@ -276,6 +336,8 @@ fn Pool.stop_dismissed_helpers(edit self, edit orders: List<Order>) {
 }
 
 fn Pool.fill_vacancies(edit self, now: Duration, edit orders: List<Order>) {
+  claim (old self).trusts_receivers(old orders, orders)
+
   if @is_out_of_work() { return }
   for index, edit slot in @slots {
     if slot.helper is not none or now < slot.next_start { continue }
