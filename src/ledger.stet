@@ -12,9 +12,16 @@ pub data Ending { number: Int, request: List<u8>, outcome: Outcome }
 
 data Entry { request: List<u8>, strikes: List<Strike> = [] }
 
-spec fn is_justified(ending: Ending, limit: Int) -> Bool {
+// Each strike is against that very request, and each comes from a different helper.
+spec fn are_independent(strikes: [Strike], number: Int) -> Bool {
+  every at, strike in strikes {
+    strike.request == number and every earlier in 0..at { strikes[earlier].helper != strike.helper }
+  }
+}
+
+pub spec fn is_justified(ending: Ending, limit: Int) -> Bool {
   if ending.outcome is :harmful(strikes) {
-    strikes.size >= limit and every strike in strikes { strike.request == ending.number }
+    strikes.size == limit and are_independent(strikes, ending.number)
   }
 }
 
@@ -29,6 +36,8 @@ pub type Ledger {
   open: Map<Int, Entry> = Map(),
   pub readonly unreported: List<Ending> = [],
   pub readonly reported: ProofOnly<List<Ending>> = proof_only([]),
+  // The serial number of each helper that has given a strike.
+  pub readonly witnesses: ProofOnly<List<Int>> = proof_only([]),
 }
   claim @request_count >= 0
   // A request is either open or has ended exactly once, and nothing else has an ending.
@@ -37,10 +46,36 @@ pub type Ledger {
       == if 1 <= number <= @request_count and not @open.has(number) { 1 } else { 0 }
   }
   claim every number, entry in @open {
-    1 <= number <= @request_count and every strike in entry.strikes { strike.request == number }
+    1 <= number <= @request_count
+      and entry.strikes.size < @strike_limit
+      and are_independent(entry.strikes, number)
+      and every strike in entry.strikes { @witnesses.has(strike.helper) }
   }
   // A request is only harmful with enough strikes against that very request.
   claim every ending in @unreported { is_justified(ending, @strike_limit) }
+
+pub spec fn Ledger.strikes_against(self, number: Int) -> [Strike] {
+  if @open.get(number) is some(entry) { entry.strikes } else { [] }
+}
+
+// Whether this is the earlier ledger with one more strike. A request's last strike ends it as
+// harmful, and no other request is touched.
+pub spec fn Ledger.has_added(self, strike: Strike, earlier: Ledger) -> Bool {
+  strikes = earlier.strikes_against(strike.request) + [strike]
+  is_counted = if strikes.size < @strike_limit {
+    @strikes_against(strike.request) == strikes and @unreported == earlier.unreported
+  } else {
+    @unreported.last() is some(ending)
+      and @unreported == earlier.unreported + [ending]
+      and ending.number == strike.request
+      and ending.outcome is :harmful(listed)
+      and listed == strikes
+  }
+
+  is_counted and every other: Int {
+    if other != strike.request { @open.get(other) == earlier.open.get(other) }
+  }
+}
 
 pub fn Ledger.new(strike_limit: StrikeLimit) -> Ledger { Ledger { strike_limit } }
 
@@ -70,9 +105,13 @@ pub fn Ledger.give_up(edit self, number: Int, excuse: Excuse) {
 
 // Returns true if that was the request's last strike, which ends it as harmful.
 pub fn Ledger.add_strike(edit self, strike: Strike) -> Bool {
+  proved require not @witnesses.has(strike.helper)
+  claim @has_added(strike, old self)
+
   number = strike.request
   var entry = @open.swap_remove(number) else panic("only an open request is on trial")
   entry.strikes.push(strike)
+  @witnesses = proof_only(@witnesses + [strike.helper])
   if entry.strikes.size < @strike_limit {
     @open[number] = entry
     return false

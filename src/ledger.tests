@@ -6,8 +6,8 @@ fn with_two_requests() -> Ledger {
   ledger
 }
 
-fn strike_against(number: Int) -> Strike {
-  var witness = Helper.new(1, 0s)
+fn strike_against(number: Int, serial: Int) -> Strike {
+  var witness = Helper.new(serial, 0s)
   _ = witness.hear(:ready, 0s)
   witness.give_suspect(number, 0s)
   witness.strike(has_read: true) else panic("it's on trial")
@@ -28,9 +28,10 @@ test "each ending is handed out once" {
 
 test "strikes are counted for each request by itself" {
   var ledger = with_two_requests()
-  expect not ledger.add_strike(strike_against(1)) and not ledger.add_strike(strike_against(2))
+  expect not ledger.add_strike(strike_against(1, serial: 1))
+  expect not ledger.add_strike(strike_against(2, serial: 2))
   expect ledger.take_endings().is_empty()
 
-  expect ledger.add_strike(strike_against(2))
+  expect ledger.add_strike(strike_against(2, serial: 3))
   expect ledger.take_endings() is [ending] and ending.number == 2 and ending.outcome is :harmful(_)
 }

@@ -11,8 +11,9 @@ import ./processes { Recipe }
 import ./reporter { Reporter }
 import ./runner
 
-// A request is only answered by a reply that the pool hears.
+// A request is only answered by a reply that the pool hears, and only blamed for a helper's end.
 claim never uses ledger.Ledger.answer except [pool.Pool.hear]
+claim never uses ledger.Ledger.add_strike except [pool.Pool.bury]
 
 // After a signal, how long the last results may wait for a reader.
 const time_to_stop = 30s

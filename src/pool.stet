@@ -1,7 +1,7 @@
 // Decides which helper gets which request, and when one is started or stopped. It touches no
 // process and no clock: it's told what happened, and `plan` returns what to do about it.
 import ./helper { Helper, Strike }
-import ./ledger { Ending, Ledger, times_ended }
+import ./ledger { Ending, Ledger, is_justified, times_ended }
 import ./protocol { Message }
 
 const first_pause = 500ms
@@ -51,6 +51,19 @@ pub type Pool {
   last_serial: Int = 0,
   has_all_input: Bool = false,
 }
+  claim @ledger.strike_limit == @policy.strikes
+  claim every method { @policy == old @policy }
+  // No serial number is used twice, so a helper that has given a strike never gives another.
+  claim every serial in @ledger.witnesses { serial <= @last_serial }
+  claim every index, slot in @slots {
+    if slot.helper is some(current) {
+      current.serial <= @last_serial
+        and not @ledger.witnesses.has(current.serial)
+        and every other in 0..@slots.size {
+          if other != index and @slots[other].helper is some(peer) { peer.serial != current.serial }
+        }
+    }
+  }
   // Requests only come in by `submit`, and until `close`, endings only leave by `take_endings`.
   claim every method except [submit] { @ledger.request_count == old @ledger.request_count }
   claim every method except [take_endings] { @ledger.reported == old @ledger.reported }
@@ -91,7 +104,7 @@ spec fn Slot.owed(self) -> [Int] {
 }
 
 pub fn Pool.new(policy: Policy) -> Pool {
-  claim result.ledger.request_count == 0
+  claim result.policy == policy and result.ledger.request_count == 0
 
   Pool { policy, ledger: Ledger.new(policy.strikes), slots: List.filled(policy.helpers, Slot {}) }
 }
@@ -117,6 +130,7 @@ pub fn Pool.has_retired(self, slot: Int) -> Bool {
 
 pub fn Pool.take_endings(edit self) -> List<Ending> {
   claim @ledger.reported == old @ledger.reported + result
+  claim every ending in result { is_justified(ending, @policy.strikes) }
 
   @ledger.take_endings()
 }
@@ -133,6 +147,8 @@ pub fn Pool.close(take self) -> List<Ending> {
     times_ended(@ledger.reported, number) + times_ended(result, number)
       == if 1 <= number <= @ledger.request_count { 1 } else { 0 }
   }
+
+  claim every ending in result { is_justified(ending, @policy.strikes) }
 
   var pool = self
   pool.ledger.close()
@@ -165,6 +181,19 @@ pub fn Pool.hear(edit self, slot: Int, take message: Message, now: Duration) {
 // The slot's process is gone, and all its output has been heard. `has_read` is as for
 // `Helper.strike`.
 pub fn Pool.bury(edit self, slot: Int, has_read: Bool, now: Duration) -> Burial {
+  claim (old @slots)[slot].helper == result.helper and @slots[slot].helper is none
+
+  // Only a request that was read, and that this helper had to itself and didn't answer, is blamed.
+  claim (result.strike is not none) == (has_read and result.helper.stage is :on_trial)
+  claim if result.strike is some(strike) {
+    strike.helper == result.helper.serial
+      and result.helper.given == [strike.request]
+      and result.helper.owed == [strike.request]
+      and @ledger.has_added(strike, old @ledger)
+  } else {
+    identical(@ledger, old @ledger)
+  }
+
   ended = @slots[slot].helper.take() else panic("only a slot with a helper has a process")
   strike = ended.strike(has_read)
   is_harmful = strike is some(evidence) and @ledger.add_strike(evidence)
