@@ -54,6 +54,8 @@ pub type Ledger {
   // A request is only harmful with enough strikes against that very request.
   claim every ending in @unreported { is_justified(ending, @strike_limit) }
 
+pub spec fn Ledger.is_open(self, number: Int) -> Bool { @open.has(number) }
+
 pub spec fn Ledger.strikes_against(self, number: Int) -> [Strike] {
   if @open.get(number) is some(entry) { entry.strikes } else { [] }
 }
@@ -89,23 +91,29 @@ pub fn Ledger.add(edit self, take request: List<u8>) {
 pub fn Ledger.is_settled(self) -> Bool { @open.is_empty() }
 
 pub fn Ledger.request(self, number: Int) -> [u8] {
+  proved require @is_open(number)
+
   entry = @open.get(number) else panic("only an open request is sent")
   entry.request
 }
 
 pub fn Ledger.answer(edit self, number: Int, take answer: List<u8>) {
+  proved require @is_open(number)
+
   entry = @open.swap_remove(number) else panic("only an open request is answered")
   @unreported.push(Ending { number, request: entry.request, outcome: :answered(answer) })
 }
 
 pub fn Ledger.give_up(edit self, number: Int, excuse: Excuse) {
+  proved require @is_open(number)
+
   entry = @open.swap_remove(number) else panic("only an open request is given up")
   @unreported.push(Ending { number, request: entry.request, outcome: :unserved(excuse) })
 }
 
 // Returns true if that was the request's last strike, which ends it as harmful.
 pub fn Ledger.add_strike(edit self, strike: Strike) -> Bool {
-  proved require not @witnesses.has(strike.helper)
+  proved require @is_open(strike.request) and not @witnesses.has(strike.helper)
   claim @has_added(strike, old self)
 
   number = strike.request
@@ -138,6 +146,14 @@ pub fn Ledger.close(edit self) -> List<Ending> {
   claim @reported == old @reported + result and @request_count == old @request_count
   claim every number in 1..=@request_count { times_ended(@reported, number) == 1 }
 
-  for number in @open.keys().sorted() { @give_up(number, :interrupted) }
+  numbers = @open.keys().sorted()
+  for at, number in numbers {
+    invariant every other: Int {
+      numbers[at..].count_of(other) == if @is_open(other) { 1 } else { 0 }
+    }
+
+    @give_up(number, :interrupted)
+  }
+
   @take_endings()
 }

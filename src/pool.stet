@@ -51,6 +51,13 @@ pub type Pool {
   last_serial: Int = 0,
   has_all_input: Bool = false,
 }
+  // No request is lost or in two places. Until it ends, it's queued, a suspect or with one helper.
+  claim 0 <= @last_dequeued <= @ledger.request_count
+  claim every number: Int {
+    times_queued = if @last_dequeued < number <= @ledger.request_count { 1 } else { 0 }
+    times_queued + @suspects.items().count_of(number) + times_owed(@slots, number)
+      == if @ledger.is_open(number) { 1 } else { 0 }
+  }
   claim @ledger.strike_limit == @policy.strikes
   claim every method { @policy == old @policy }
   // No serial number is used twice, so a helper that has given a strike never gives another.
@@ -101,6 +108,13 @@ spec fn Pool.trusts_receivers(self, earlier: [Order], orders: [Order]) -> Bool {
 // The requests that the slot's helper has been given and hasn't answered.
 spec fn Slot.owed(self) -> [Int] {
   if @helper is some(current) { current.owed } else { [] }
+}
+
+spec fn times_owed(slots: [Slot], number: Int) -> Int {
+  claim result >= 0
+  claim every slot in slots { slot.owed().count_of(number) <= result }
+
+  slots.sum(slot => slot.owed().count_of(number))
 }
 
 pub fn Pool.new(policy: Policy) -> Pool {
@@ -198,7 +212,11 @@ pub fn Pool.bury(edit self, slot: Int, has_read: Bool, now: Duration) -> Burial 
   strike = ended.strike(has_read)
   is_harmful = strike is some(evidence) and @ledger.add_strike(evidence)
   if not is_harmful {
-    for number in ended.owed { @suspects.push_back(number) }
+    for at, number in ended.owed {
+      invariant @suspects.items() == (old @suspects).items() + ended.owed[..at]
+
+      @suspects.push_back(number)
+    }
   }
 
   // A helper that says it's ready and then dies is no better than one that never says so. But one
