@@ -58,7 +58,15 @@ pub type Pool {
     times_queued + @suspects.items().count_of(number) + times_owed(@slots, number)
       == if @ledger.is_open(number) { 1 } else { 0 }
   }
-  claim @ledger.strike_limit == @policy.strikes
+  // No helper is overloaded, and the pool never retires one in the middle of a request, which could
+  // get that request blamed.
+  claim every slot in @slots {
+    slot.owed().size <= @policy.depth
+      and if slot.helper is some(current) and current.dismissal is some(:retired) {
+        current.owed.is_empty()
+      }
+  }
+  claim @ledger.strike_limit == @policy.strikes and @slots.size == @policy.helpers
   claim every method { @policy == old @policy }
   // No serial number is used twice, so a helper that has given a strike never gives another.
   claim every serial in @ledger.witnesses { serial <= @last_serial }
@@ -74,6 +82,10 @@ pub type Pool {
   // Requests only come in by `submit`, and until `close`, endings only leave by `take_endings`.
   claim every method except [submit] { @ledger.request_count == old @ledger.request_count }
   claim every method except [take_endings] { @ledger.reported == old @ledger.reported }
+  // A slot is only filled by `plan`, and only vacated when its process is gone.
+  claim every method except [plan, fill_vacancies, bury] {
+    every slot: Int { @is_vacant(slot) == (old self).is_vacant(slot) }
+  }
   // Only a new helper brings trust to a slot.
   claim every method except [plan, fill_vacancies] {
     every slot: Int {
@@ -92,6 +104,14 @@ pub type Pool {
       }
     }
   }
+
+spec fn Pool.is_vacant(self, slot: Int) -> Bool {
+  @slots.get(slot) is some(place) and place.helper is none
+}
+
+spec fn times_started(orders: [Order], slot: Int) -> Int {
+  orders.count(order => order is :start(started, _) and started == slot)
+}
 
 // Whether the slot has a helper that hasn't been dismissed.
 spec fn Pool.trusts(self, slot: Int) -> Bool {
@@ -243,6 +263,12 @@ fn pause_after(false_starts: Int) -> Duration {
 pub fn Pool.plan(edit self, now: Duration) -> List<Order> {
   claim (old self).trusts_receivers([], result)
 
+  // A process is started for each new helper, and only in a slot that was vacant.
+  claim every slot: Int {
+    times_started(result, slot)
+      == if (old self).is_vacant(slot) and not @is_vacant(slot) { 1 } else { 0 }
+  }
+
   var orders = List<Order>()
   @dismiss_late_helpers(now)
   @start_trials(now, edit orders)
@@ -279,6 +305,9 @@ fn Pool.send_order(self, slot: Int, number: Int) -> Order {
 
 fn Pool.start_trials(edit self, now: Duration, edit orders: List<Order>) {
   claim (old self).trusts_receivers(old orders, orders)
+  claim every slot: Int {
+    times_started(orders, slot) == times_started(old orders, slot)
+  }
 
   for index in 0..@slots.size {
     edit current = @slots[index].helper else continue
@@ -336,6 +365,9 @@ fn Pool.least_busy_slot(self) -> Int? {
 
 fn Pool.share_out_queue(edit self, now: Duration, edit orders: List<Order>) {
   claim (old self).trusts_receivers(old orders, orders)
+  claim every slot: Int {
+    times_started(orders, slot) == times_started(old orders, slot)
+  }
 
   while @has_queued() and @least_busy_slot() is some(index) {
     @last_dequeued += 1
@@ -362,6 +394,10 @@ fn Pool.give_up_without_helpers(edit self) {
 
 fn Pool.retire_if_out_of_work(edit self) {
   if not @is_out_of_work() { return }
+  prove every slot in @slots { slot.owed().is_empty() } by {
+    prove if slot.owed().first() is some(number) { times_owed(@slots, number) > 0 }
+  }
+
   for edit slot in @slots {
     if edit slot.helper is some(current) { current.dismiss(:retired) }
   }
@@ -369,6 +405,9 @@ fn Pool.retire_if_out_of_work(edit self) {
 
 fn Pool.stop_dismissed_helpers(edit self, edit orders: List<Order>) {
   claim (old self).trusts_receivers(old orders, orders)
+  claim every slot: Int {
+    times_started(orders, slot) == times_started(old orders, slot)
+  }
 
   for index, edit slot in @slots {
     if slot.is_stopping { continue }
@@ -384,6 +423,10 @@ fn Pool.stop_dismissed_helpers(edit self, edit orders: List<Order>) {
 
 fn Pool.fill_vacancies(edit self, now: Duration, edit orders: List<Order>) {
   claim (old self).trusts_receivers(old orders, orders)
+  claim every slot: Int {
+    times_started(orders, slot) - times_started(old orders, slot)
+      == if (old self).is_vacant(slot) and not @is_vacant(slot) { 1 } else { 0 }
+  }
 
   if @is_out_of_work() { return }
   for index, edit slot in @slots {
