@@ -15,6 +15,10 @@ import ./runner
 claim never uses ledger.Ledger.answer except [pool.Pool.hear]
 claim never uses ledger.Ledger.add_strike except [pool.Pool.bury]
 
+// The rules on `wait_and_listen` hold for the whole program.
+claim never uses pool.Pool.hear except [runner.Runner.wait_and_listen]
+claim never uses pool.Pool.bury except [runner.Runner.wait_and_listen]
+
 // After a signal, how long the last results may wait for a reader.
 const time_to_stop = 30s
 

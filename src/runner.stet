@@ -24,6 +24,9 @@ pub fn run(policy: Policy, recipe: Recipe, edit reporter: Reporter) {
   claim after Pool.close(_) returned endings { Reporter.report(_, endings) called }
   claim after Pool.take_endings(_) returned endings { Reporter.report(_, endings) called }
 
+  // The processes are only told what the pool has just decided.
+  claim before Processes.obey(_, orders) { last Pool.plan(_, _) returned orders }
+
   var runner = Runner {
     pool: Pool.new(policy),
     processes: Processes.new(recipe),
@@ -56,6 +59,19 @@ fn Runner.serve(edit self, edit reporter: Reporter) {
 fn Runner.wait_and_listen(edit self, edit history: History) {
   // A helper's end is only held against it, or against a request, if the run isn't being stopped.
   claim before Pool.bury(_, _, _, _) { last has_signal_come returned false }
+
+  // The pool hears only what the processes found: which helper is gone, and whether it had read.
+  claim before Pool.bury(_, slot, has_read, _) {
+    any Processes.take_news(_) returned found {
+      any news in found {
+        news is :gone(place, _, was_read) and place == slot and was_read == has_read
+      }
+    }
+  }
+
+  claim before Pool.hear(_, slot, message, _) {
+    any Processes.take_news(_) returned found { found.has(:message(slot, message)) }
+  }
 
   wants_input = @pool.wants_input()
   (_, input) =
