@@ -155,6 +155,37 @@ test "while no helper can start, requests fail without blame, and then the pool 
   expect pool.orders(1m) == "send 0: 2 r"
 }
 
+// Has a helper fail to start now, and checks how long its slot is then left vacant.
+fn Pool.fails_to_start(edit self, edit now: Duration, pause: Duration) {
+  expect @orders(now) == "start 0"
+  @ends_without_reading(0, now)
+  now += pause
+  expect @orders(now - 1ms) == ""
+}
+
+test "the pause doubles with each failed start, until a helper is of some use" {
+  var pool = Pool.new(usual), now = 0s
+  for pause in [500ms, 1s, 2s, 4s, 8s, 16s, 30s, 30s] { pool.fails_to_start(edit now, pause) }
+  expect pool.replace_helper(0, now) == ""
+  pool.submit("r".bytes)
+  expect pool.orders(now) == "send 0: 1 r"
+  pool.ends(0)
+
+  // The slot has all of its tries again, so the suspect waits for it.
+  for pause in [500ms, 1s] { pool.fails_to_start(edit now, pause) }
+  expect pool.endings() == "" and pool.replace_helper(0, now) == "send 0: 1 r"
+}
+
+test "the queue only fails once every slot has used up its tries" {
+  var pool = Pool.new(Policy { ..usual, helpers: 2, start_tries: 1 })
+  pool.submit("r".bytes)
+  expect pool.orders() == "start 0, start 1"
+  pool.ends_without_reading(0, 0s)
+  expect pool.orders() == "" and pool.endings() == ""
+  pool.ends_without_reading(1, 0s)
+  expect pool.orders() == "" and pool.endings() == "1 no_helper"
+}
+
 test "a helper that never gets ready is killed" {
   var pool = Pool.new(usual)
   expect pool.orders() == "start 0" and pool.orders(59s) == "" and pool.orders(60s) == "kill 0"
