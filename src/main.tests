@@ -144,6 +144,12 @@ test "a signal ends each unanswered request as interrupted" with scenarios {
   })
 }
 
+test "half a line that a signal cuts off is no request" with scenarios {
+  with_helper(() => {
+    expect stop_after(5s, :term, "-n 1 helper", "a\nhal").stdout() == "1\tok\tA\n"
+  })
+}
+
 test "a reader that goes away ends the run" with scenarios {
   with_helper(() => {
     process = start_command("helper")
@@ -406,6 +412,25 @@ test "a helper is stopped when its time is up, and not before" with scenarios {
     expect Exec.signals.is_empty()
     wait(120ms)
     expect Exec.signals.first() == :term
+  })
+}
+
+test "time in which the pool waits for its disk isn't charged to a helper" with scenarios {
+  with_helper(() => {
+    // One helper hangs, while the pool is stuck saving the other's crash.
+    process = start_command("-n 2 --timeout 1s helper")
+    wait(3s)
+    set_disk_fault(:stalled("history.log"))
+    process.type_text("hang\ncrash\n")
+    wait(1m)
+    set_disk_fault(:ok)
+
+    // The simulated disk takes a while to wake up.
+    while not history().contains("helper 2 exited") { wait(1ms) }
+    wait(950ms)
+    expect not history().contains("helper 1 hung")
+    wait(200ms)
+    expect history().contains("helper 1 hung")
   })
 }
 

@@ -54,3 +54,10 @@ run = subprocess.run(
     [PROGRAM, "sh", "-c", "echo ready; exec cat"], input=huge, stdout=subprocess.PIPE, check=True
 )
 assert run.stdout == b"1\tok\t" + huge + b"\n"
+
+# One more byte is too many.
+too_long = f"echo ready; read -r line; printf '1 '; head -c {len(huge) + 1} /dev/zero; echo"
+run = subprocess.run(
+    [PROGRAM, "--strikes", "1", "sh", "-c", too_long], input=b"a", stdout=subprocess.PIPE
+)
+assert run.stdout == b"1\tfailed\tharmful\n"

@@ -37,6 +37,12 @@ run 1 sh -c "$dies_at_once"
 sort harmful.txt | diff in -
 run 2 --harmful in sh -c "$dies_at_once"
 grep -q 'the input is the file of harmful requests' err
+run 2 --history in sh -c "$dies_at_once"
+grep -q 'the input is the history file' err
+
+# What a helper prints on standard error is passed through.
+run 0 -n 1 sh -c 'echo grumble >&2; echo ready; exec cat'
+test "$(cat err)" = grumble
 
 # A helper whose line never ends is replaced long before its time is up.
 echo a > in
