@@ -15,7 +15,8 @@ expect_result() {
 }
 
 # It's only blamed by a helper that read some of it.
-expect_result no_helper sh -c 'echo ready; sleep 0.2'
+expect_result no_helper \
+  python3 -c 'import select; print("ready", flush=True); select.select([0], [], [])'
 test ! -s harmful.txt
 grep -q 'helper 2 exited with code 0 after 0 answers; it never read request 1' history.log
 
@@ -24,7 +25,7 @@ cmp in harmful.txt
 
 # A helper that's being stopped gets no more of it, and doesn't see its input end. If it did, it
 # could act on half a request.
-begin='trap "" TERM; echo ready; dd bs=1 count=1 of=/dev/null 2> /dev/null'
+begin='trap "" TERM; touch got; echo ready; dd bs=1 count=1 of=/dev/null 2> /dev/null'
 read_on='sleep 0.3; cat > got; touch saw_the_end'
 expect_no_more() {
   test ! -e saw_the_end
