@@ -25,6 +25,11 @@ pub spec fn is_justified(ending: Ending, limit: Int) -> Bool {
   }
 }
 
+// Whether each ending that's new is a failure with that excuse.
+pub spec fn only_adds_excuses(earlier: [Ending], endings: [Ending], excuse: Excuse) -> Bool {
+  every ending in endings { earlier.has(ending) or ending.outcome == :unserved(excuse) }
+}
+
 pub spec fn times_ended(endings: [Ending], number: Int) -> Int {
   endings.count(ending => ending.number == number)
 }

@@ -1,7 +1,7 @@
 // Decides which helper gets which request, and when one is started or stopped. It touches no
 // process and no clock: it's told what happened, and `plan` returns what to do about it.
 import ./helper { Helper, Strike }
-import ./ledger { Ending, Ledger, is_justified, times_ended }
+import ./ledger { Ending, Ledger, is_justified, only_adds_excuses, times_ended }
 import ./protocol { Message }
 
 const first_pause = 500ms
@@ -58,14 +58,13 @@ pub type Pool {
     times_queued + @suspects.items().count_of(number) + times_owed(@slots, number)
       == if @ledger.is_open(number) { 1 } else { 0 }
   }
-  // No helper is overloaded, and the pool never retires one in the middle of a request, which could
-  // get that request blamed.
+  // Retiring a helper in the middle of a request could get that request blamed.
   claim every slot in @slots {
-    slot.owed().size <= @policy.depth
-      and if slot.helper is some(current) and current.dismissal is some(:retired) {
-        current.owed.is_empty()
-      }
+    if slot.helper is some(current) and current.dismissal is some(:retired) {
+      current.owed.is_empty()
+    }
   }
+  claim every slot in @slots { slot.owed().size <= @policy.depth }
   claim @ledger.strike_limit == @policy.strikes and @slots.size == @policy.helpers
   claim every method { @policy == old @policy }
   // No serial number is used twice, so a helper that has given a strike never gives another.
@@ -184,6 +183,9 @@ pub fn Pool.close(take self) -> List<Ending> {
 
   claim every ending in result { is_justified(ending, @policy.strikes) }
 
+  // Closing answers nothing, and blames nothing.
+  claim only_adds_excuses(@ledger.unreported, result, :interrupted)
+
   var pool = self
   pool.ledger.close()
 }
@@ -216,6 +218,7 @@ pub fn Pool.hear(edit self, slot: Int, take message: Message, now: Duration) {
 // `Helper.strike`.
 pub fn Pool.bury(edit self, slot: Int, has_read: Bool, now: Duration) -> Burial {
   claim (old @slots)[slot].helper == result.helper and @slots[slot].helper is none
+  claim every other in 0..@slots.size { other == slot or @slots[other] == (old @slots)[other] }
 
   // Only a request that was read, and that this helper had to itself and didn't answer, is blamed.
   claim (result.strike is not none) == (has_read and result.helper.stage is :on_trial)
@@ -262,6 +265,9 @@ fn pause_after(false_starts: Int) -> Duration {
 
 pub fn Pool.plan(edit self, now: Duration) -> List<Order> {
   claim (old self).trusts_receivers([], result)
+
+  // Planning answers nothing and blames nothing, though it may give up on a request.
+  claim only_adds_excuses(old @ledger.unreported, @ledger.unreported, :no_helper)
 
   // A process is started for each new helper, and only in a slot that was vacant.
   claim every slot: Int {
@@ -352,6 +358,13 @@ fn Pool.make_way_for_suspects(edit self) {
 
 // The slot whose helper has the fewest requests outstanding, among those with room for another.
 fn Pool.least_busy_slot(self) -> Int? {
+  claim if result is some(index) {
+    @slots.get(index) is some(slot)
+      and slot.helper is some(current)
+      and current.takes_work()
+      and current.owed.size < @policy.depth
+  }
+
   var best: Int? = none, fewest: Int = @policy.depth
   for index, slot in @slots {
     if slot.helper is some(current) and current.takes_work() and current.owed.size < fewest {
@@ -379,6 +392,8 @@ fn Pool.share_out_queue(edit self, now: Duration, edit orders: List<Order>) {
 }
 
 fn Pool.give_up_without_helpers(edit self) {
+  claim only_adds_excuses(old @ledger.unreported, @ledger.unreported, :no_helper)
+
   // A helper on trial will make way for the next suspect, whichever way the trial ends.
   has_trial = @slots.any(slot => slot.helper is some(current) and current.stage is :on_trial)
   if not has_trial and @count_expected_helpers() == 0 {
