@@ -64,23 +64,30 @@ Requests and answers are any bytes but a newline. Print nothing else on standard
 With `--warm-up`, each new helper is sent that request as number 0, and needn't print `ready`. Use it if you can: without it, a helper that dies of every request makes them all look harmful.
 
 ## What's proved
-These are proved of the pool's records:
-- When a run's ledger is closed, each request that was entered in it has been handed out with exactly one ending.
-- A request ends as harmful only with `--strikes` strikes against that very request. A strike comes only from a helper that was given no other request, and didn't answer that one.
-- A reply is believed just when its helper is still trusted and owes that number. A reply with any other number dismisses the helper for good, and no request is addressed to a dismissed helper.
+The pool decides what to do from its records, and touches no process itself. These are proved of those records and decisions, whatever the helpers do:
+- Each request that's put in the pool is handed out with exactly one ending, by the time that the pool is closed. Until it ends, it's in just one place: the queue, the suspects or one helper.
+- A reply becomes a request's answer just when its helper is still trusted and owes that number. A reply with any other number dismisses the helper for good, and no work is addressed to a dismissed helper.
+- A request ends as harmful just when it gets `--strikes` strikes, each from a different helper. A strike comes only from a helper that was given no other request, didn't answer that one, and was found to have read it. A helper's end blames no other request.
+- The pool never retires a helper that owes a request, and closing the pool blames none.
+- There are `--helpers` places, and a helper is started only in one that's vacant. None owes more than `--depth` requests.
 
-It's also proved that, on hearing that a helper is gone, the pool only counts that end, and any strike, after finding that no signal has come.
+These are proved of the loop around the pool:
+- The pool gets the values of `--helpers`, `--depth`, `--strikes`, `--start-tries` and the two timeouts as the command line was read.
+- A run that returns has closed its pool, and passed each ending on to be reported. Saving the harmful requests is tried before their results are printed.
+- The processes get no orders but the pool's, and the pool hears of no reply or end that they didn't report.
+- A helper's end, and any strike, is only counted after finding that no signal has come.
 
 ## What's only tested
-- That the records match what happens: parsing replies, the pipes, printing each ending and saving the files.
-- That each strike comes from a different helper, which really had read the request.
-- That a run always finishes, the time limits, the handling of helpers that can't start, and the verdicts.
-- That the history of a stopped run is complete, and that a signal is noticed in time to keep a request from being blamed.
-- That no more helpers run than were asked for, and that none outlives the pool.
+- That the records match what happens: parsing replies, the bytes on the pipes, printing each ending once and saving the files.
+- Finding out whether a helper read a request, and that one that's being stopped can't take half a request for a whole one.
+- That requests get sent at all, that a run always finishes, and that a request only fails as `no_helper` when helpers can't start. A pool that gave up on every request would pass the proofs.
+- The time limits, the pauses between starts, `--max-reply`, `--warm-up` and the verdicts.
+- That the history is complete, and that a signal is noticed in time to keep a request from being blamed.
+- That a place is only called vacant once its processes are gone, and that none outlives the pool.
 
-src/rules.tests sets the pool against helpers that misbehave at random. src/main.tests runs the whole program on a simulated machine, with faults, and audits the history of runs that are stopped at random. The scripts in test/ use real processes, with 200,000 requests and a reply of 256 MiB.
+src/rules.tests sets the pool against helpers that misbehave at random, or leave requests unread, and checks each strike and verdict. src/main.tests runs the whole program on a simulated machine, with faults, and audits the history of runs that are stopped at random. The scripts in test/ use real processes, with 200,000 requests and a reply of 256 MiB.
 
-That only an open request is sent or answered is checked at run time.
+That a reply or an end comes from a place that has a helper is checked at run time.
 
 ## Speed
 With `cat` as the helper, ten million requests took 14 s on four cores, in under 15 MB. A request of 256 MiB with a reply as long took 1 s and 1.6 GB.
