@@ -203,6 +203,22 @@ test "a request isn't blamed for helpers that die without reading it" {
   expect pool.orders(3m) == "" and pool.endings() == "1 no_helper"
 }
 
+test "a request isn't passed around forever by helpers that take turns to ignore it" {
+  var pool = warm_pool(Policy { ..usual, helpers: 2 }, 1)
+  expect pool.orders() == "send 0: 1 r"
+
+  // Each one lasts until the other has been replaced, so the two slots are never down together.
+  for turn in 0..4 {
+    (slot, now) = (turn % 2, 1m * turn)
+    pool.ends_without_reading(slot, now)
+    expect pool.orders(now + 30s) == "send {1 - slot}: 1 r, start {slot}"
+    pool.says(slot, "ready")
+  }
+
+  pool.ends_without_reading(0, 4m)
+  expect pool.orders(4m) == "" and pool.endings() == "1 no_helper"
+}
+
 test "a helper that quits when it's idle hasn't failed to start" {
   var pool = warm_pool(Policy { ..usual, start_tries: 1 }, 0)
   pool.ends_without_reading(0, 0s)
