@@ -8,6 +8,7 @@ type Place = first | second | third
 
 type Deed =
   | behave
+  | get_ready      // and nothing more
   | answer_newest  // even if it has been told to stop
   | crash          // having read what it was sent
   | vanish         // without reading any more
@@ -197,7 +198,8 @@ fn World.act(edit self, slot: Int, deed: Deed) {
   process = copy (@processes.get(slot) else return)
   match deed {
     :behave if process.is_stopping => @end_process(slot)
-    :behave if not process.is_ready => {
+    :behave if not process.is_ready => @act(slot, :get_ready)
+    :get_ready => if not process.is_ready {
       @processes[slot].is_ready = true
       @pool.hear(slot, :ready, @now)
     }
@@ -276,6 +278,33 @@ test "the rules hold whatever the helpers do" (
   trial.pool.end_input()
   trial.calm_down()
   expect trial.pool.is_finished() and trial.processes.is_empty() and trial.failures.is_empty()
+}
+
+test "a run finishes even if the helpers never mend their ways" (
+  sizes: (Small, Small, Small, Small),
+  requests: Small,
+  habit: List<Step>,
+  gets_ready: Bool,
+) {
+  var trial = world(sizes.0, sizes.1, sizes.2, sizes.3)
+  for _ in 0..requests { trial.take_step(:submit(false)) }
+  trial.pool.end_input()
+  steps = habit.filter(step => step is not :submit(_))
+  for _ in 0..500 {
+    if gets_ready { trial.take_step(:all_act(:get_ready)) }
+    for step in steps.first_items(4) { trial.take_step(step) }
+
+    // All that the pool can count on is that time passes, and that a helper can be killed.
+    trial.take_step(:wait)
+    for slot in trial.processes.keys() {
+      if trial.processes[slot].is_stopping { trial.end_process(slot) }
+    }
+
+    trial.follow_plan()
+    if trial.pool.is_finished() { break }
+  }
+
+  expect trial.pool.is_finished() and trial.requests.all((_, request) => request.has_ended)
 }
 
 // The helper's own number ends with a colon, so it gives none.
