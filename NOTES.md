@@ -25,6 +25,7 @@ Rule 8 needs a history that can still be written, and a run that isn't ended by 
 - A helper has failed to start if it ends before it's ready, or without reading any request while some are waiting.
 - After a failed start, that place in the pool waits 0.5 s, doubling up to 30 s, and tries again for as long as the run lasts.
 - Queued requests fail as `no_helper` only while every place has used up `--start-tries`. Suspects fail sooner, once no fresh helper is on its way, so that working helpers aren't given up for ones that won't start.
+- A suspect also fails as `no_helper` once it has gone unread in `--start-tries` trials in a row, plus one for each other place in the pool.
 - Suspects go ahead of the queue. While more input may come, only the helper that has just cleared a suspect is replaced for the next one.
 - A helper is replaced only once it, and all that it started, is gone.
 - A line becomes a request once it has been read whole. Input that a signal or an error leaves unread gets no result.

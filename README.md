@@ -13,7 +13,7 @@ Each line of input is a request, numbered from 1. Each gets one line of output a
 | Failure | Meaning |
 |-|-|
 | `harmful` | It failed alone on a fresh helper, `--strikes` times |
-| `no_helper` | No helper could be started for it |
+| `no_helper` | No helper could be started for it, or none would read it |
 | `interrupted` | A signal or an error stopped the run first |
 
 The history of replacements is added to history.log, with a time on each line:
@@ -68,6 +68,7 @@ The pool decides what to do from its records, and touches no process itself. The
 - Each request that's put in the pool is handed out with exactly one ending, by the time that the pool is closed. Until it ends, it's in just one place: the queue, the suspects or one helper.
 - A reply becomes a request's answer just when its helper is still trusted and owes that number. A reply with any other number dismisses the helper for good, and no work is addressed to a dismissed helper.
 - A request ends as harmful just when it gets `--strikes` strikes, each from a different helper. A strike comes only from a helper that was given no other request, didn't answer that one, and was found to have read it. A helper's end blames no other request.
+- A retry that fails is counted against its request, as a strike or as a time that it went unread, and the request ends when either count reaches its limit.
 - The pool never retires a helper that owes a request, and closing the pool blames none.
 - There are `--helpers` places, and a helper is started only in one that's vacant. None owes more than `--depth` requests.
 

@@ -10,7 +10,12 @@ pub type Excuse = no_helper | interrupted
 pub type Outcome = answered(List<u8>) | harmful(List<Strike>) | unserved(Excuse)
 pub data Ending { number: Int, request: List<u8>, outcome: Outcome }
 
-data Entry { request: List<u8>, strikes: List<Strike> = [] }
+data Entry {
+  request: List<u8>,
+  strikes: List<Strike> = [],
+  // How many of its trials in a row have ended without the helper reading it.
+  misses: Int = 0,
+}
 
 // Each strike is against that very request, and each comes from a different helper.
 spec fn are_independent(strikes: [Strike], number: Int) -> Bool {
@@ -65,6 +70,34 @@ pub spec fn Ledger.strikes_against(self, number: Int) -> [Strike] {
   if @open.get(number) is some(entry) { entry.strikes } else { [] }
 }
 
+pub spec fn Ledger.misses_of(self, number: Int) -> Int {
+  if @open.get(number) is some(entry) { entry.misses } else { 0 }
+}
+
+// Whether this is the earlier ledger with one more miss. That's no strike, but a request's last
+// miss ends it as `no_helper`. No other request is touched.
+pub spec fn Ledger.has_missed(self, number: Int, limit: Int, earlier: Ledger) -> Bool {
+  misses = earlier.misses_of(number) + 1
+  is_counted = if misses < limit {
+    @misses_of(number) == misses
+      and @strikes_against(number) == earlier.strikes_against(number)
+      and @unreported == earlier.unreported
+  } else {
+    @unreported.last() is some(ending)
+      and @unreported == earlier.unreported + [ending]
+      and ending.number == number
+      and ending.outcome is :unserved(:no_helper)
+  }
+
+  is_counted and @agrees_apart_from(number, earlier)
+}
+
+spec fn Ledger.agrees_apart_from(self, number: Int, earlier: Ledger) -> Bool {
+  every other: Int {
+    if other != number { @open.get(other) == earlier.open.get(other) }
+  }
+}
+
 // Whether this is the earlier ledger with one more strike. A request's last strike ends it as
 // harmful, and no other request is touched.
 pub spec fn Ledger.has_added(self, strike: Strike, earlier: Ledger) -> Bool {
@@ -79,9 +112,7 @@ pub spec fn Ledger.has_added(self, strike: Strike, earlier: Ledger) -> Bool {
       and listed == strikes
   }
 
-  is_counted and every other: Int {
-    if other != strike.request { @open.get(other) == earlier.open.get(other) }
-  }
+  is_counted and @agrees_apart_from(strike.request, earlier)
 }
 
 pub fn Ledger.new(strike_limit: StrikeLimit) -> Ledger { Ledger { strike_limit } }
@@ -124,6 +155,7 @@ pub fn Ledger.add_strike(edit self, strike: Strike) -> Bool {
   number = strike.request
   var entry = @open.swap_remove(number) else panic("only an open request is on trial")
   entry.strikes.push(strike)
+  entry.misses = 0
   @witnesses = proof_only(@witnesses + [strike.helper])
   if entry.strikes.size < @strike_limit {
     @open[number] = entry
@@ -131,6 +163,18 @@ pub fn Ledger.add_strike(edit self, strike: Strike) -> Bool {
   }
 
   @unreported.push(Ending { number, request: entry.request, outcome: :harmful(entry.strikes) })
+  true
+}
+
+// Returns true if that was the request's last miss, which ends it as `no_helper`.
+pub fn Ledger.add_miss(edit self, number: Int, limit: Int) -> Bool {
+  proved require @is_open(number)
+  claim @has_missed(number, limit, old self)
+
+  edit entry = @open.get(number) else panic("only an open request is on trial")
+  entry.misses += 1
+  if entry.misses < limit { return false }
+  @give_up(number, :no_helper)
   true
 }
 

@@ -20,6 +20,15 @@ pub data Policy {
   start_tries: Count,
 }
 
+// How many trials in a row may leave a request unread. The slots' own counts don't limit that,
+// since slots can take turns to be up. The other slots' helpers may all be on their way out when it
+// becomes a suspect, so those don't use up its `start_tries`.
+fn Policy.miss_limit(self) -> Int {
+  claim result >= @start_tries
+
+  @start_tries.saturating_add(@helpers - 1)
+}
+
 // Something to do to the process in one of the pool's slots.
 pub type Order =
   | start(slot: Int, serial: Int)
@@ -227,14 +236,22 @@ pub fn Pool.bury(edit self, slot: Int, has_read: Bool, now: Duration) -> Burial 
       and result.helper.given == [strike.request]
       and result.helper.owed == [strike.request]
       and @ledger.has_added(strike, old @ledger)
+  } else if result.helper.stage is :on_trial {
+    // Every failed trial counts toward one limit or the other, so no request is retried forever.
+    @ledger.has_missed(result.helper.owed[0], @policy.miss_limit(), old @ledger)
   } else {
     identical(@ledger, old @ledger)
   }
 
   ended = @slots[slot].helper.take() else panic("only a slot with a helper has a process")
   strike = ended.strike(has_read)
-  is_harmful = strike is some(evidence) and @ledger.add_strike(evidence)
-  if not is_harmful {
+  was_last_trial = if strike is some(evidence) {
+    @ledger.add_strike(evidence)
+  } else {
+    ended.stage is :on_trial and @ledger.add_miss(ended.owed[0], @policy.miss_limit())
+  }
+
+  if not was_last_trial {
     for at, number in ended.owed {
       invariant @suspects.items() == (old @suspects).items() + ended.owed[..at]
 

@@ -219,6 +219,28 @@ test "a request isn't passed around forever by helpers that take turns to ignore
   expect pool.orders(4m) == "" and pool.endings() == "1 no_helper"
 }
 
+test "a request outlasts a whole pool of idle helpers that quit as it comes" {
+  var pool = warm_pool(Policy { ..usual, helpers: 8 }, 1)
+  for slot in 0..8 {
+    expect pool.orders() == "send {slot}: 1 r"
+    pool.ends_without_reading(slot, 0s)
+  }
+
+  expect pool.orders() == "" and pool.endings() == ""
+}
+
+test "a trial in which a request is read gives it all of its tries again" {
+  var pool = warm_pool(usual, 1)
+  _ = pool.orders()
+  pool.ends(0)
+  for turn, has_read in [false, false, true, false, false, true] {
+    expect pool.replace_helper(0, 1m * turn) == "send 0: 1 r"
+    _ = pool.bury(0, has_read, 1m * turn)
+  }
+
+  expect pool.endings() == "1 harmful"
+}
+
 test "a helper that quits when it's idle hasn't failed to start" {
   var pool = warm_pool(Policy { ..usual, start_tries: 1 }, 0)
   pool.ends_without_reading(0, 0s)
