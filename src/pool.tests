@@ -186,6 +186,17 @@ test "the queue only fails once every slot has used up its tries" {
   expect pool.orders() == "" and pool.endings() == "1 no_helper"
 }
 
+test "a helper that's dismissed as it gets ready doesn't keep the queue waiting" {
+  var pool = Pool.new(Policy { ..usual, helpers: 2, start_tries: 1 })
+  pool.submit("r".bytes)
+  _ = pool.orders()
+  pool.ends_without_reading(0, 0s)
+  expect pool.orders(1s) == "start 0"
+  for line in ["ready", "Helper 1.0"] { pool.says(0, line) }
+  pool.ends_without_reading(1, 1s)
+  expect pool.orders(1s) == "kill 0" and pool.endings() == "1 no_helper"
+}
+
 test "a helper that never gets ready is killed" {
   var pool = Pool.new(usual)
   expect pool.orders() == "start 0" and pool.orders(59s) == "" and pool.orders(60s) == "kill 0"
