@@ -138,6 +138,12 @@ spec fn Slot.owed(self) -> [Int] {
   if @helper is some(current) { current.owed } else { [] }
 }
 
+// Whether the slot has tries left, or a helper that has got as far as being given work.
+spec fn Slot.is_worth_waiting_for(self, start_tries: Int) -> Bool {
+  @false_starts < start_tries
+    or (@helper is some(current) and current.stage is :on_trial | :cleared | :working)
+}
+
 spec fn times_owed(slots: [Slot], number: Int) -> Int {
   claim result >= 0
   claim every slot in slots { slot.owed().count_of(number) <= result }
@@ -285,6 +291,11 @@ pub fn Pool.plan(edit self, now: Duration) -> List<Order> {
 
   // Planning answers nothing and blames nothing, though it may give up on a request.
   claim only_adds_excuses(old @ledger.unreported, @ledger.unreported, :no_helper)
+
+  // Requests aren't kept in the queue for helpers that only fail to start.
+  claim if @has_queued() {
+    any slot in @slots { slot.is_worth_waiting_for(@policy.start_tries) }
+  }
 
   // A process is started for each new helper, and only in a slot that was vacant.
   claim every slot: Int {
