@@ -47,6 +47,8 @@ pub fn Helper.new(serial: Int, now: Duration) -> Helper { Helper { serial, waiti
 
 pub fn Helper.is_fresh(self) -> Bool { @dismissal is none and @stage is :fresh }
 
+pub fn Helper.has_had_work(self) -> Bool { @stage is not :starting | :fresh }
+
 pub fn Helper.takes_work(self) -> Bool {
   @dismissal is none and @stage is :fresh | :cleared | :working
 }

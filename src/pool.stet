@@ -144,6 +144,21 @@ spec fn Slot.is_worth_waiting_for(self, start_tries: Int) -> Bool {
     or (@helper is some(current) and current.stage is :on_trial | :cleared | :working)
 }
 
+spec fn Slot.has_room(self, depth: Int) -> Bool {
+  @helper is some(current)
+    and current.dismissal is none
+    and current.stage is not :starting | :on_trial
+    and current.owed.size < depth
+}
+
+spec fn Pool.is_full(self) -> Bool {
+  every slot in @slots { not slot.has_room(@policy.depth) }
+}
+
+spec fn Pool.is_hopeless(self) -> Bool {
+  every slot in @slots { not slot.is_worth_waiting_for(@policy.start_tries) }
+}
+
 spec fn times_owed(slots: [Slot], number: Int) -> Int {
   claim result >= 0
   claim every slot in slots { slot.owed().count_of(number) <= result }
@@ -292,10 +307,10 @@ pub fn Pool.plan(edit self, now: Duration) -> List<Order> {
   // Planning answers nothing and blames nothing, though it may give up on a request.
   claim only_adds_excuses(old @ledger.unreported, @ledger.unreported, :no_helper)
 
-  // Requests aren't kept in the queue for helpers that only fail to start.
-  claim if @has_queued() {
-    any slot in @slots { slot.is_worth_waiting_for(@policy.start_tries) }
-  }
+  // Requests aren't kept in the queue while a helper has room, or for ones that only fail to start.
+  claim if @has_queued() { @is_full() }
+
+  claim if @has_queued() { not @is_hopeless() }
 
   // A process is started for each new helper, and only in a slot that was vacant.
   claim every slot: Int {
@@ -354,7 +369,7 @@ fn Pool.start_trials(edit self, now: Duration, edit orders: List<Order>) {
 
 // A slot that's down goes on trying to start a helper, but no request waits for it.
 fn Slot.is_down(self, start_tries: Int) -> Bool {
-  is_up = @helper is some(current) and current.stage is not :starting
+  is_up = @helper is some(current) and (current.is_fresh() or current.has_had_work())
   not is_up and @false_starts >= start_tries
 }
 
@@ -391,10 +406,16 @@ fn Pool.least_busy_slot(self) -> Int? {
       and slot.helper is some(current)
       and current.takes_work()
       and current.owed.size < @policy.depth
+  } else {
+    @is_full()
   }
 
   var best: Int? = none, fewest: Int = @policy.depth
   for index, slot in @slots {
+    invariant if best is none {
+      fewest == @policy.depth and every at in 0..index { not @slots[at].has_room(@policy.depth) }
+    }
+
     if slot.helper is some(current) and current.takes_work() and current.owed.size < fewest {
       best = index
       fewest = current.owed.size
@@ -410,6 +431,8 @@ fn Pool.share_out_queue(edit self, now: Duration, edit orders: List<Order>) {
     times_started(orders, slot) == times_started(old orders, slot)
   }
 
+  claim if @has_queued() { @is_full() }
+
   while @has_queued() and @least_busy_slot() is some(index) {
     @last_dequeued += 1
     number = @last_dequeued
@@ -420,6 +443,8 @@ fn Pool.share_out_queue(edit self, now: Duration, edit orders: List<Order>) {
 }
 
 fn Pool.give_up_without_helpers(edit self) {
+  claim if @has_queued() and @is_full() { not @is_hopeless() }
+  claim @last_dequeued >= old @last_dequeued and @is_full() == (old self).is_full()
   claim only_adds_excuses(old @ledger.unreported, @ledger.unreported, :no_helper)
 
   // A helper on trial will make way for the next suspect, whichever way the trial ends.
@@ -436,7 +461,10 @@ fn Pool.give_up_without_helpers(edit self) {
 }
 
 fn Pool.retire_if_out_of_work(edit self) {
+  claim if @has_queued() { identical(self, old self) }
+
   if not @is_out_of_work() { return }
+  prove not @has_queued() by { prove not @ledger.is_open(@ledger.request_count) }
   prove every slot in @slots { slot.owed().is_empty() } by {
     prove if slot.owed().first() is some(number) { times_owed(@slots, number) > 0 }
   }
@@ -447,6 +475,7 @@ fn Pool.retire_if_out_of_work(edit self) {
 }
 
 fn Pool.stop_dismissed_helpers(edit self, edit orders: List<Order>) {
+  claim @is_full() == (old self).is_full() and @is_hopeless() == (old self).is_hopeless()
   claim (old self).trusts_receivers(old orders, orders)
   claim every slot: Int {
     times_started(orders, slot) == times_started(old orders, slot)
@@ -465,6 +494,7 @@ fn Pool.stop_dismissed_helpers(edit self, edit orders: List<Order>) {
 }
 
 fn Pool.fill_vacancies(edit self, now: Duration, edit orders: List<Order>) {
+  claim @is_full() == (old self).is_full() and @is_hopeless() == (old self).is_hopeless()
   claim (old self).trusts_receivers(old orders, orders)
   claim every slot: Int {
     times_started(orders, slot) - times_started(old orders, slot)
