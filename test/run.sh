@@ -31,6 +31,13 @@ done
 run 1 -n 2 --warm-up ping sh -c 'read -r line; echo "$line"; sleep 0.1'
 expect_results '1 failed no_helper' '2 failed no_helper'
 
+# Nor does one that fails first, and only reads the request as it's being stopped.
+for failure in true 'sleep 0.1; echo banner'; do
+  run 1 -n 1 --timeout 300ms --strikes 1 --start-tries 2 \
+    sh -c "trap 'read -r line; exit' TERM; echo ready; $failure; sleep 60"
+  expect_results '1 failed no_helper' '2 failed no_helper'
+done
+
 # The file of harmful requests can be run again, but not into itself.
 dies_at_once='echo ready; read -r line; kill -SEGV $$'
 run 1 sh -c "$dies_at_once"
