@@ -32,6 +32,7 @@ test "a request that's larger than the pipe is read only if the helper took some
 test "the helper gets the bytes in order, and has read just if it got past the warm-up" (
   warm_up: Amount?,
   steps: List<Step>,
+  is_killed: Bool,
 ) {
   var feed = Feed.open(), got = List<u8>()
   warm_up_bytes = warm_up?.bytes else 0
@@ -47,6 +48,13 @@ test "the helper gets the bytes in order, and has read just if it got past the w
       :write => feed.write_some()
       :read(amount) => got.extend(feed.read(amount.bytes))
     }
+  }
+
+  if is_killed {
+    // Whatever it does from now on, it gets no more.
+    feed.freeze()
+    feed.write_some()
+    expect feed.read(1).is_empty()
   }
 
   expect added.starts_with(got)
