@@ -31,7 +31,8 @@ Rule 8 needs a history that can still be written, and a run that isn't ended by 
 - A line becomes a request once it has been read whole. Input that a signal or an error leaves unread gets no result.
 - A request's `--timeout` starts when it becomes its helper's oldest unanswered one. Time in which the pool is suspended, or waits for its own output, doesn't count, and a limit may be noticed 0.1 s late.
 - A helper that's dismissed gets SIGTERM, and SIGKILL a second later. One that's merely retired first has its input closed, and a second to exit.
-- Any other helper that's being stopped gets no more bytes, and its input stays open, so that it can't take half a request for a whole one.
+- What a dismissed helper hasn't read is taken back, so a request that it hadn't reached by then gets no strike.
+- A helper that's stopped without being retired gets no more bytes, and its input stays open, so that it can't take half a request for a whole one.
 - A harmful request is saved to its file before its result is printed. If either file can't be written, that's told at once, and the run stops.
 - Once a write of the results has failed, no more are printed, since it may have left half a line.
 - Lines that couldn't be added to the history are tried again as the run stops. But if the failed write may have left some of them there, nothing more is added.

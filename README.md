@@ -63,6 +63,8 @@ Requests and answers are any bytes but a newline. Print nothing else on standard
 
 With `--warm-up`, each new helper is sent that request as number 0, and needn't print `ready`. Use it if you can: without it, a helper that dies of every request makes them all look harmful.
 
+Leave the input pipe at its usual 64 KiB. The pool takes back what a dismissed helper hasn't read, and from a larger pipe that takes several reads. A helper that read at the same instant could get a request with a piece missing. Its answer wouldn't be believed.
+
 ## What's proved
 The pool decides what to do from its records, and touches no process itself. These are proved of those records and decisions, whatever the helpers do:
 - Each request that's put in the pool is handed out with exactly one ending, by the time that the pool is closed. Until it ends, it's in just one place: the queue, the suspects or one helper.

@@ -1,5 +1,5 @@
-// The pipe to a helper's standard input. The pool keeps the reading end open too, so that when the
-// helper is gone it can see whether the helper ever read a request.
+// The pipe to a helper's standard input. The pool keeps the reading end open too, so that it can
+// take back what's unread, and see whether the helper ever read a request.
 import exec
 import net
 
@@ -10,7 +10,6 @@ pub type Feed {
   backlog: List<u8> = [],
   written: Int = 0,
   request_bytes: Int = 0,
-  is_frozen: Bool = false,
 }
 
 pub fn Feed.open() -> Feed {
@@ -30,7 +29,7 @@ pub fn Feed.add_request(edit self, line: [u8]) {
 
 // The end to wait on, if there's something to write.
 pub fn Feed.pending_writer(self) -> net.ConnId? {
-  if @is_frozen or @written == @backlog.size { return none }
+  if @written == @backlog.size { return none }
   if @writer is some(writer) { writer.id() } else { none }
 }
 
@@ -50,16 +49,26 @@ pub fn Feed.write_some(edit self) {
   }
 }
 
-// Writes nothing more. The pipe stays open, so that half a request can't pass for a whole one.
-pub fn Feed.freeze(edit self) { @is_frozen = true }
+// Takes back all that the helper hasn't read. The pipe stays open, so that half a request can't
+// pass for a whole one.
+pub fn Feed.withdraw(edit self) {
+  // With this room, one read empties a pipe of the usual size, so a helper that's reading too can't
+  // get a request's end without its middle.
+  var unread = List<u8>()
+  unread.reserve(1 << 16)
+  while Net.read_some(@reader, edit unread, 1 << 16) is :ok(count) and count > 0 {}
+
+  // Some of it may be the warm-up.
+  @request_bytes -= min(unread.size + @backlog.size - @written, @request_bytes)
+  @backlog = []
+  @written = 0
+}
 
 pub fn Feed.close(edit self) { @writer = none }
 
-// Whether the helper read any byte of a request. This empties the pipe, so it's for a helper that's
-// gone.
+// Whether the helper read any byte of a request.
 pub fn Feed.was_read(take self) -> Bool {
-  var feed = self, unread = List<u8>()
-  feed.close()
-  while Net.read_some(feed.reader, edit unread, 1 << 16) is :ok(count) and count > 0 {}
-  unread.size + feed.backlog.size - feed.written < feed.request_bytes
+  var feed = self
+  feed.withdraw()
+  feed.request_bytes > 0
 }

@@ -52,7 +52,7 @@ test "the helper gets the bytes in order, and has read just if it got past the w
 
   if is_killed {
     // Whatever it does from now on, it gets no more.
-    feed.freeze()
+    feed.withdraw()
     feed.write_some()
     expect feed.read(1).is_empty()
   }

@@ -38,7 +38,7 @@ pub fn Processes.obey(edit self, orders: [Order]) {
       }
       :kill(slot) => {
         // A slot has no pipes if they couldn't be made.
-        if edit @pipes.get(slot) is some(pipes) { pipes.feed.freeze() }
+        if edit @pipes.get(slot) is some(pipes) { pipes.feed.withdraw() }
         @children.stop(slot)
       }
     }
