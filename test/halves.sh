@@ -42,3 +42,8 @@ code=0
   < in > out 2> err || code=$?
 test $code = 143
 expect_no_more
+
+# A helper that answers early is retired, but its input only ends after the whole request.
+"$PROGRAM" -n 1 sh -c "$begin; echo 1 accepted; sleep 0.1; cat > got" < in > out
+printf '1\tok\taccepted\n' | diff - out
+{ printf ' '; cat in; } | cmp - got
