@@ -11,6 +11,10 @@ pub type Feed {
   written: Int = 0,
   request_bytes: Int = 0,
 }
+  // A helper never sees its input end while some of it is still to be written.
+  claim every method {
+    if (old self).writer is not none and @writer is none { @written == @backlog.size }
+  }
 
 pub fn Feed.open() -> Feed {
   match Exec.pipe() {
