@@ -30,7 +30,7 @@ Rule 8 needs a history that can still be written, and a run that isn't ended by 
 - A helper is replaced only once it, and all that it started, is gone.
 - A line becomes a request once it has been read whole. Input that a signal or an error leaves unread gets no result.
 - A request's `--timeout` starts when it becomes its helper's oldest unanswered one. Time in which the pool is suspended, or waits for its own output, doesn't count, and a limit may be noticed 0.1 s late.
-- A helper that's dismissed gets SIGTERM, and SIGKILL a second later. One that's merely retired first has its input closed, and a second to exit.
+- A helper that's dismissed gets SIGTERM, and SIGKILL a second later. One that's merely retired first gets a second to exit, and has its input closed once all of it is written.
 - What a dismissed helper hasn't read is taken back, so a request that it hadn't reached by then gets no strike.
 - A helper that's stopped without being retired gets no more bytes, and its input stays open, so that it can't take half a request for a whole one.
 - A harmful request is saved to its file before its result is printed. If either file can't be written, that's told at once, and the run stops.

@@ -10,6 +10,7 @@ pub type Feed {
   backlog: List<u8> = [],
   written: Int = 0,
   request_bytes: Int = 0,
+  is_closing: Bool = false,
 }
   // A helper never sees its input end while some of it is still to be written.
   claim every method {
@@ -51,6 +52,8 @@ pub fn Feed.write_some(edit self) {
     @backlog.remove_range(0, @written)
     @written = 0
   }
+
+  if @is_closing { @close() }
 }
 
 // Takes back all that the helper hasn't read. The pipe stays open, so that half a request can't
@@ -68,7 +71,11 @@ pub fn Feed.withdraw(edit self) {
   @written = 0
 }
 
-pub fn Feed.close(edit self) { @writer = none }
+// Ends the helper's input, once all that was added has been written.
+pub fn Feed.close(edit self) {
+  @is_closing = true
+  if @written == @backlog.size { @writer = none }
+}
 
 // Whether the helper read any byte of a request.
 pub fn Feed.was_read(take self) -> Bool {
