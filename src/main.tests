@@ -332,6 +332,13 @@ test "the history tells of each replacement" with scenarios {
   })
 }
 
+test "a history that's thrown away isn't said to tell anything" with scenarios {
+  with_helper(() => {
+    expect run_command("-n 1 --history /dev/null helper", input: "crash\n").stderr
+      == "warmpool: 1 request failed\n"
+  })
+}
+
 test "a crash that no request repeats is the helper's fault" with scenarios {
   with_helper(() => {
     run = run_command("-n 1 wears-out", input: "a\nb\nc\nd\n")
