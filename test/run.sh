@@ -47,6 +47,16 @@ grep -q 'the input is the file of harmful requests' err
 run 2 --history in sh -c "$dies_at_once"
 grep -q 'the input is the history file' err
 
+# The user is sent to the history just when it has been kept, wherever it goes.
+for place in kept /dev/null /dev/stdout /dev/stderr /dev/fd/3; do
+  : > kept
+  "$PROGRAM" -n 1 --start-tries 1 --history $place false < in 3>&1 > /dev/null 2> err |
+    cat >> kept
+  grep -q '2 requests failed' err
+  [ "$(grep -c 'says why' err)" = "$(cat kept err | grep -c 'helper 1 exited')" ] ||
+    { echo "--history $place: $(cat err)"; exit 1; }
+done
+
 # What a helper prints on standard error is passed through.
 run 0 -n 1 sh -c 'echo grumble >&2; echo ready; exec cat'
 test "$(cat err)" = grumble
