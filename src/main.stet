@@ -119,5 +119,6 @@ fn main() -> u8 {
   if not reporter.troubles.is_empty() { return 3 }
   if reporter.failure_count == 0 { return 0 }
   failures = reporter.failure_count.with_noun("request", "requests")
-  io.report(1, "warmpool: {system.unquoted_line(failures)} failed, and the history says why")
+  hint: LogLine = if reporter.is_history_kept { ", and the history says why" } else { "" }
+  io.report(1, "warmpool: {system.unquoted_line(failures)} failed{hint}")
 }

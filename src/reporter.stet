@@ -15,6 +15,7 @@ const brief_wait = 100ms
 pub type Reporter {
   harmful_file: Path,
   history_file: Path,
+  pub readonly is_history_kept: Bool,
   pub history: History = History.new(),
   pub readonly failure_count: Int = 0,
   interrupted_count: Int = 0,
@@ -39,8 +40,9 @@ pub fn Reporter.open(harmful_file: Path, history_file: Path) -> Reporter {
     fail error.other("the history can't go in the file of harmful requests")
   }
 
+  is_history_kept = not io.is_same_file(history_file, "/dev/null")
   io.append_lines(history_file, with_time(["a run began"]))
-  Reporter { harmful_file, history_file }
+  Reporter { harmful_file, history_file, is_history_kept }
 }
 
 // It's told at once, since the run may be killed before it ends.
