@@ -102,3 +102,18 @@ for answer_bytes in 3000000 1; do
     'the run was stopped by signal 15; 9,999 requests interrupted'
   test "$(grep -v '^[0-9]' err)" = 'warmpool: 9,999 requests failed, and the history says why'
 done
+
+# Nor is anything said to be lost, if that answer was the only one.
+echo a > in
+rm answered
+"$PROGRAM" -n 1 sh -c "echo ready; read -r line
+  printf '1 %03000000d\n' 0; touch answered; exec sleep 60" < in > results 2> err &
+exec 3< results
+wait_for test -e answered
+sleep 0.5
+kill $!
+wait_for grep -q 'the run was stopped' history.log
+cat <&3 > out
+expect_exit 143
+printf '1\tok\t%03000000d\n' 0 | cmp - out
+diff /dev/null err
