@@ -117,7 +117,9 @@ fn main() -> u8 {
   if received is some(signal) { Signals.exit_with_signal(signal) }
   reporter.finish(received)
   if not reporter.troubles.is_empty() { return 3 }
-  if reporter.failure_count == 0 { return 0 }
+
+  // With 0, the runtime would take a write that the signal cut short for lost output.
+  if reporter.failure_count == 0 { return received?.exit_code() else 0 }
   failures = reporter.failure_count.with_noun("request", "requests")
   hint: LogLine = if reporter.is_history_kept { ", and the history says why" } else { "" }
   io.report(1, "warmpool: {system.unquoted_line(failures)} failed{hint}")
