@@ -136,7 +136,7 @@ test "a signal ends each unanswered request as interrupted" with scenarios {
     process = start_command("-n 1 --depth 2 helper")
     process.type_text("a\nhang\nsent\nqueued\n")
     wait(5s)
-    signal: unix.SignalKind = each(:int, :term, :hup)
+    signal: unix.SignalKind = each(:int, :term, :hup, :quit, :xcpu)
     process.signal(signal)
     expect process.wait_for_exit(5s) == 128 + signal.number
     expect results(process.stdout())
