@@ -14,7 +14,7 @@
 8. Each helper that the history shows starting is shown ending, exactly once.
 9. Stopping a run never gets a request blamed.
 
-Rule 8 needs a history that can still be written, and a run that isn't ended by SIGKILL or a second Ctrl-C.
+Rule 8 needs a history that can still be written. Rules 1 and 8 need a run that isn't killed outright, as it is by a second Ctrl-C, or by a fatal signal other than SIGINT, SIGTERM, SIGHUP, SIGQUIT and SIGXCPU.
 
 ## Other rules
 - A helper shows that it has started by printing `ready`, or by answering the `--warm-up` request. One that has had only its warm-up counts as fresh.

@@ -103,7 +103,7 @@ fn main() -> u8 {
   }
 
   // Signals are caught from before the history says that a run began.
-  (opened, received) = sockets.until_signal([:int, :term, :hup], time_to_stop, () => {
+  (opened, received) = sockets.until_signal([:int, :term, :hup, :quit, :xcpu], time_to_stop, () => {
     var reporter = open_reporter(options)
     runner.run(options.policy(), recipe, edit reporter)
     reporter
