@@ -54,6 +54,17 @@ done
 
 test ! -e overlaps
 
+# A helper's death is noticed even if another program has its output open, as a daemon may.
+echo a > in
+"$PROGRAM" -n 1 --timeout 10s --history held.log sh -c 'echo ready; [ -e pid ] && exec cat
+  read -r line; (echo $$ > pid); until [ -e held ]; do sleep 0.1; done; exit 7' < in > out &
+wait_for test -s pid
+exec 8> "/proc/$(cat pid)/fd/1"
+touch held
+wait $!
+exec 8>&-
+grep -q 'helper 1 exited with code 7' held.log || { cat held.log; exit 1; }
+
 # Hundreds of replacements need no more descriptors than a few do.
 seq 150 > in
 code=0
