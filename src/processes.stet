@@ -9,6 +9,9 @@ import ./protocol { Lines, Message }
 // How long a helper has to exit once its input is closed, and again between SIGTERM and SIGKILL.
 const grace = 1s
 
+// How long to go on reading after a helper has exited, if another program has its output open.
+const read_after = 200ms
+
 // How to run the helper.
 pub data Recipe { command: Command, warm_up: List<u8>?, max_line_bytes: Int }
 
@@ -49,7 +52,7 @@ pub fn Processes.obey(edit self, orders: [Order]) {
 
 fn Processes.start(edit self, slot: Int) {
   started = @open_and_start(slot) catch cause { exec.StartResult.failed(cause) }
-  if not @children.add(slot, started, stop: exec.StopOptions { grace }) {
+  if not @children.add(slot, started, stop: exec.StopOptions { grace, read_after }) {
     panic("only a vacant slot is filled")
   }
 }
