@@ -1,0 +1,35 @@
+#!/bin/sh
+# Another program holds the lock on one of the pool's files, as a suspended run may.
+set -eu
+
+# wait_for TEST...: waits up to twenty seconds for the test to pass.
+wait_for() {
+  for _ in $(seq 200); do
+    if "$@"; then return; fi
+    sleep 0.1
+  done
+  echo "still not true: $*"
+  exit 1
+}
+
+# check FILE FATE ENDING CODE RESULT: FILE is locked during a request's trial, and the helper then
+# meets its FATE. A while later comes the ENDING, and the run exits with CODE and prints RESULT.
+check() (
+  cd "$(mktemp -d ./XXXXXX)"
+  echo a > in
+  "$PROGRAM" -n 1 --strikes 1 sh -c "echo ready; read -r line; mkdir once 2> /dev/null && exit
+    touch on_trial; until [ -e locked ]; do sleep 0.1; done; $2" < in > out 2> err &
+  wait_for test -e on_trial
+  exec 9< "$1"
+  flock 9
+  touch locked
+  sleep 5
+  eval "$3"
+  code=0
+  wait $! || code=$?
+  printf '1\tfailed\t%s\n' "$5" | diff - out
+  test $code = "$4"
+  if [ $code = 143 ]; then grep -q "^warmpool: \"$1\": " err; else cmp in harmful.txt; fi
+)
+
+check history.log 'sleep 60' 'kill $!' 143 interrupted
