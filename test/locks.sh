@@ -32,4 +32,16 @@ check() (
   if [ $code = 143 ]; then grep -q "^warmpool: \"$1\": " err; else cmp in harmful.txt; fi
 )
 
-check history.log 'sleep 60' 'kill $!' 143 interrupted
+# After a signal, each request still gets its result. With no signal, the pool waits its turn.
+check history.log 'sleep 60' 'kill $!' 143 interrupted &
+checks=$!
+for file in history.log harmful.txt; do
+  check $file 'exit 1' 'kill $!' 143 harmful &
+  checks="$checks $!"
+  check $file 'exit 1' 'flock -u 9' 1 harmful &
+  checks="$checks $!"
+done
+
+failures=0
+for each in $checks; do wait $each || failures=$((failures + 1)); done
+[ $failures = 0 ] || { echo "$failures checks failed"; exit 1; }
