@@ -38,5 +38,6 @@ Rule 8 needs a history that can still be written. Rules 1 and 8 need a run that 
 - Lines that couldn't be added to the history are tried again as the run stops. But if the failed write may have left some of them there, nothing more is added.
 - Neither file may be the one that standard input is redirected from, and they can't be the same file.
 - A signal may reach the helpers too. So a helper whose end the pool hasn't seen by the time of the signal, or saw within 10 ms before it, counts as stopped with the run, even if it had crashed.
+- A save waits for another program's lock on its file for as long as it takes, but only 3 s after a signal. It then fails, and the results are still printed.
 - The history's counts have commas, as in `9,999 requests interrupted`.
 - After a signal, the last results wait up to 30 s for a reader, once the helpers are stopped and the history is finished. A second Ctrl-C ends the run at once, and loses them.

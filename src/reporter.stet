@@ -12,6 +12,9 @@ import ./ledger { Ending }
 // After a signal, how long results wait for their reader before the helpers are stopped.
 const brief_wait = 100ms
 
+// After a signal, how long a save waits for another program's lock on its file.
+const lock_wait = 3s
+
 pub type Reporter {
   harmful_file: Path,
   history_file: Path,
@@ -62,11 +65,8 @@ pub fn Reporter.report(edit self, endings: [Ending]) {
   if endings.is_empty() and lines.is_empty() { return }
   @failure_count += endings.count(ending => ending.outcome is not :answered(_))
   @interrupted_count += endings.count(ending => ending.outcome is :unserved(:interrupted))
-  tasks.uncanceled(forever, () => {
-    @save_harmful(endings)
-    @save_history(lines)
-  })
-
+  @save_harmful(endings)
+  @save_history(lines)
   @print(endings)
 }
 
@@ -78,14 +78,17 @@ pub fn Reporter.finish(edit self, received: unix.SignalKind?) {
     else return
 
   @history.note_run_stopped(stop, @interrupted_count)
-  @save_history(@history.take_lines())
+
+  // The signal no longer cancels this task, so a deadline that has passed stands in for it.
+  time_left = if received is none { forever } else { 0s }
+  tasks.limit_waits(time_left, () => @save_history(@history.take_lines()))
   @write_unprinted()
 }
 
 fn Reporter.save_harmful(edit self, endings: [Ending]) {
   lines = harmful_lines(endings)
   if lines.is_empty() { return }
-  io.append_lines(@harmful_file, lines) catch e { @note_trouble(e) }
+  append_lines(@harmful_file, lines) catch e { @note_trouble(e) }
 }
 
 // The requests are saved as they came, so the file can be the input of another run.
@@ -102,7 +105,7 @@ fn Reporter.save_history(edit self, lines: [Text]) {
   if lines.is_empty() or @is_history_broken { return }
   @unsaved_history.add(with_time(lines))
   old_size = size_of(@history_file)
-  io.append_lines(@history_file, @unsaved_history) catch e {
+  append_lines(@history_file, @unsaved_history) catch e {
     was_undone = old_size is some(before) and size_of(@history_file) is some(now) and now <= before
     @is_history_broken = not was_undone
     return @note_trouble(e)
@@ -111,9 +114,28 @@ fn Reporter.save_history(edit self, lines: [Text]) {
   @unsaved_history.clear()
 }
 
+// A signal doesn't cut the write short. But it does end a long wait for the file's lock, which
+// would hold up the results until the run is killed.
+fn append_lines(file: Path, lines: [u8]) {
+  loop {
+    tasks.uncanceled(forever, () => io.append_lines(file, lines, wait: lock_wait)) catch e {
+      if e.reason is :busy and not e.may_be_partly_done and has_waited_for_lock(file) { continue }
+      fail e
+    }
+
+    return
+  }
+}
+
+// Returns false if a signal or an error came first.
+fn has_waited_for_lock(file: Path) -> Bool {
+  _lock = io.lock(file) catch _ { return false }
+  true
+}
+
 // This is none if it can't be found out.
 fn size_of(file: Path) -> Int? {
-  stat = io.stat(file) catch _ { return none }
+  stat = tasks.uncanceled(forever, () => io.stat(file)) catch _ { return none }
   stat?.size else 0
 }
 
