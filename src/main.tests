@@ -441,6 +441,19 @@ test "time in which the pool waits for its disk isn't charged to a helper" with 
   })
 }
 
+test "nor is the wait for a signal after another helper's death" with scenarios {
+  sim.set_max_delay(0ms)
+  with_helper(() => {
+    // From 2 s on, one helper hangs, while 20 others crash and cost 10 ms each.
+    process = start_command("-n 2 --timeout 40s --strikes 100 helper")
+    process.type_text("hang\ncrash\n")
+    wait(42s + 190ms)
+    expect not history().contains("helper 1 hung")
+    wait(150ms)
+    expect history().contains("helper 1 hung")
+  })
+}
+
 test "a wrong command line exits with 2" with scenarios {
   with_helper(() => {
     expect run_command(
