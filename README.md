@@ -72,6 +72,7 @@ The pool decides what to do from its records, and touches no process itself. The
 - A request ends as harmful just when it gets `--strikes` strikes, each from a different helper. A strike comes only from a helper that was given no other request, didn't answer that one, and was found to have read it. A helper's end blames no other request.
 - A retry that fails is counted against its request, as a strike or as a time that it went unread, and the request ends when either count reaches its limit.
 - A request is only left in the queue while no helper has room for it, and some place has tries left or a helper that has been given work.
+- Apart from one that keeps going unread, no request fails as `no_helper` while a place with tries left is waiting for a new helper. If no suspect is waiting, any place with tries left is enough.
 - The pool never retires a helper that owes a request, and closing the pool blames none.
 - There are `--helpers` places, and a helper is started only in one that's vacant. None owes more than `--depth` requests.
 
@@ -84,7 +85,8 @@ These are proved of the loop around the pool:
 ## What's only tested
 - That the records match what happens: parsing replies, the bytes on the pipes, printing each ending once and saving the files.
 - Finding out whether a helper read a request, and that one that's being stopped can't take half a request for a whole one.
-- That requests get sent at all, that a run always finishes, and that a request only fails as `no_helper` when helpers can't start. A pool that gave up on every request would pass the proofs.
+- That helpers get started, that suspects get their trials and that a run always finishes.
+- Which ends count as failed starts, and that a sound helper isn't dismissed. A pool that dismissed every helper would pass the proofs.
 - The time limits, the pauses between starts, `--max-reply`, `--warm-up` and the verdicts.
 - That the history is complete, and that a signal is noticed in time to keep a request from being blamed.
 - That a place is only called vacant once its processes are gone, and that none outlives the pool.

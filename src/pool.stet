@@ -159,6 +159,18 @@ spec fn Pool.is_hopeless(self) -> Bool {
   every slot in @slots { not slot.is_worth_waiting_for(@policy.start_tries) }
 }
 
+// Whether the slot has tries left, and so may serve the queue. To serve a suspect too, it has to be
+// waiting for a new helper.
+spec fn Pool.may_serve_all(self, slot: Int) -> Bool {
+  @slots.get(slot) is some(place)
+    and place.false_starts < @policy.start_tries
+    and (@suspects.size == 0 or place.awaits_new_helper())
+}
+
+spec fn Slot.awaits_new_helper(self) -> Bool {
+  if @helper is some(current) { current.stage is :starting or current.dismissal is not none }
+}
+
 spec fn times_owed(slots: [Slot], number: Int) -> Int {
   claim result >= 0
   claim every slot in slots { slot.owed().count_of(number) <= result }
@@ -307,6 +319,11 @@ pub fn Pool.plan(edit self, now: Duration) -> List<Order> {
   // Planning answers nothing and blames nothing, though it may give up on a request.
   claim only_adds_excuses(old @ledger.unreported, @ledger.unreported, :no_helper)
 
+  // It gives up on none while a slot may still serve them.
+  claim every slot: Int {
+    if (old self).may_serve_all(slot) { @ledger.unreported == old @ledger.unreported }
+  }
+
   // Requests aren't kept in the queue while a helper has room, or for ones that only fail to start.
   claim if @has_queued() { @is_full() }
 
@@ -335,6 +352,10 @@ fn Pool.has_queued(self) -> Bool { @last_dequeued < @ledger.request_count }
 fn Pool.is_out_of_work(self) -> Bool { @has_all_input and @ledger.is_settled() }
 
 fn Pool.dismiss_late_helpers(edit self, now: Duration) {
+  claim every slot: Int {
+    if (old self).may_serve_all(slot) { @may_serve_all(slot) }
+  }
+
   for edit slot in @slots {
     edit current = slot.helper else continue
     current.dismiss_if_late(now, @policy.start_timeout, @policy.timeout)
@@ -353,6 +374,10 @@ fn Pool.send_order(self, slot: Int, number: Int) -> Order {
 }
 
 fn Pool.start_trials(edit self, now: Duration, edit orders: List<Order>) {
+  claim every slot: Int {
+    if (old self).may_serve_all(slot) { @may_serve_all(slot) }
+  }
+
   claim (old self).trusts_receivers(old orders, orders)
   claim every slot: Int {
     times_started(orders, slot) == times_started(old orders, slot)
@@ -386,6 +411,10 @@ fn Pool.count_expected_helpers(self) -> Int {
 // Each suspect needs a fresh helper, so a used one has to make way. That's the one that has just
 // finished a trial. The others stay warm for the queue, unless nothing more can join it.
 fn Pool.make_way_for_suspects(edit self) {
+  claim every slot: Int {
+    if (old self).may_serve_all(slot) { @may_serve_all(slot) }
+  }
+
   is_queue_over = @has_all_input and not @has_queued()
   var shortfall = @suspects.size - @count_expected_helpers()
   for edit slot in @slots {
@@ -426,6 +455,10 @@ fn Pool.least_busy_slot(self) -> Int? {
 }
 
 fn Pool.share_out_queue(edit self, now: Duration, edit orders: List<Order>) {
+  claim every slot: Int {
+    if (old self).may_serve_all(slot) { @may_serve_all(slot) }
+  }
+
   claim (old self).trusts_receivers(old orders, orders)
   claim every slot: Int {
     times_started(orders, slot) == times_started(old orders, slot)
@@ -443,6 +476,10 @@ fn Pool.share_out_queue(edit self, now: Duration, edit orders: List<Order>) {
 }
 
 fn Pool.give_up_without_helpers(edit self) {
+  claim every slot: Int {
+    if (old self).may_serve_all(slot) { @ledger.unreported == old @ledger.unreported }
+  }
+
   claim if @has_queued() and @is_full() { not @is_hopeless() }
   claim @last_dequeued >= old @last_dequeued and @is_full() == (old self).is_full()
   claim only_adds_excuses(old @ledger.unreported, @ledger.unreported, :no_helper)
