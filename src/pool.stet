@@ -24,7 +24,7 @@ pub data Policy {
 // since slots can take turns to be up. The other slots' helpers may all be on their way out when it
 // becomes a suspect, so those don't use up its `start_tries`.
 fn Policy.miss_limit(self) -> Int {
-  claim result >= @start_tries
+  claim @start_tries <= result < @start_tries + @helpers
 
   @start_tries.saturating_add(@helpers - 1)
 }

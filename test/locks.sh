@@ -29,6 +29,7 @@ check() (
   wait $! || code=$?
   printf '1\tfailed\t%s\n' "$5" | diff - out
   test $code = "$4"
+  if grep 'the grace period after a signal ran out' err; then exit 1; fi
   if [ $code = 143 ]; then grep -q "^warmpool: \"$1\": " err; else cmp in harmful.txt; fi
 )
 
