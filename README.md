@@ -71,8 +71,8 @@ The pool decides what to do from its records, and touches no process itself. The
 - A reply becomes a request's answer just when its helper is still trusted and owes that number. A reply with any other number dismisses the helper for good, and no work is addressed to a dismissed helper.
 - A request ends as harmful just when it gets `--strikes` strikes, each from a different helper. A strike comes only from a helper that was given no other request, didn't answer that one, and was found to have read it. A helper's end blames no other request.
 - A retry that fails is counted against its request, as a strike or as a time that it went unread, and the request ends when either count reaches its limit.
-- A request is only left in the queue while no helper has room for it, and some place has tries left or a helper that has been given work.
-- Apart from one that keeps going unread, no request fails as `no_helper` while a place with tries left is waiting for a new helper. If no suspect is waiting, any place with tries left is enough.
+- A request is only left in the queue while no helper has room for it, and some place is still in use: it has tries left, or a helper that has been given work.
+- Apart from one that keeps going unread, no request fails as `no_helper` while such a place is waiting for a new helper. If no suspect is waiting, any such place is enough.
 - The pool never retires a helper that owes a request, and closing the pool blames none.
 - There are `--helpers` places, and a helper is started only in one that's vacant. None owes more than `--depth` requests.
 

@@ -159,11 +159,10 @@ spec fn Pool.is_hopeless(self) -> Bool {
   every slot in @slots { not slot.is_worth_waiting_for(@policy.start_tries) }
 }
 
-// Whether the slot has tries left, and so may serve the queue. To serve a suspect too, it has to be
-// waiting for a new helper.
+// Whether the slot may serve every request that's waiting. A suspect needs a new helper.
 spec fn Pool.may_serve_all(self, slot: Int) -> Bool {
   @slots.get(slot) is some(place)
-    and place.false_starts < @policy.start_tries
+    and place.is_worth_waiting_for(@policy.start_tries)
     and (@suspects.size == 0 or place.awaits_new_helper())
 }
 
