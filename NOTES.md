@@ -2,6 +2,9 @@
 
 ## Open questions
 - **What if a helper had already been dismissed during a trial when the run is stopped?** Its line gives the reason, and then `it owed request 1` rather than `request 1 failed alone`. That's no strike, since a stop mustn't get a request blamed. As with any trial, the verdict is on the helper that first owed the request.
+- **Should the run be refused if its output is redirected to its input, or to one of its two files?** It isn't now. `< in >> in` reads its own results until the disk is full, and `> harmful.txt` mixes results with the harmful requests.
+- **Should `--depth` have a limit?** The spec says "a few", and any number is accepted. Each reply takes time in proportion to the requests that its helper owes.
+- **Should a helper that dies of every request be caught without `--warm-up`?** Now it makes them all harmful, as the spec allows. The pool could stop instead, if no request has been answered, but that would also stop a rerun of harmful.txt.
 
 ## Rules that must always hold
 1. Every request ends with exactly one answer or one recorded failure.
@@ -27,7 +30,8 @@ Rule 8 needs a history that can still be written. Rules 1 and 8 need a run that 
 - Queued requests fail as `no_helper` only while every place has used up `--start-tries`. Suspects fail sooner, once no fresh helper is on its way, so that working helpers aren't given up for ones that won't start.
 - A suspect also fails as `no_helper` once it has gone unread in `--start-tries` trials in a row, plus one for each other place in the pool.
 - Suspects go ahead of the queue. While more input may come, only the helper that has just cleared a suspect is replaced for the next one.
-- A helper is replaced only once it, and all that it started, is gone.
+- A helper is replaced only once it, and all that it started, is gone. But if the `stet-exec` process that watches it is killed, what the helper started keeps running.
+- A helper's output is read for at most 0.2 s after it exits, if another program has it open.
 - A line becomes a request once it has been read whole. Input that a signal or an error leaves unread gets no result.
 - A request's `--timeout` starts when it becomes its helper's oldest unanswered one. Time in which the pool is suspended, or waits for its own output, doesn't count, and a limit may be noticed 0.1 s late.
 - A helper that's dismissed gets SIGTERM, and SIGKILL a second later. One that's merely retired first gets a second to exit, and has its input closed once all of it is written.
@@ -39,5 +43,6 @@ Rule 8 needs a history that can still be written. Rules 1 and 8 need a run that 
 - Neither file may be the one that standard input is redirected from, and they can't be the same file.
 - A signal may reach the helpers too. So a helper whose end the pool hasn't seen by the time of the signal, or saw within 10 ms before it, counts as stopped with the run, even if it had crashed.
 - A save waits for another program's lock on its file for as long as it takes, but only 3 s after a signal. It then fails, and the results are still printed.
+- A write to either file can't be interrupted. If it's stuck, on a hung disk or a pipe that nobody reads, the run is killed 30 s after a signal, without its last results.
 - The history's counts have commas, as in `9,999 requests interrupted`.
 - After a signal, the last results wait up to 30 s for a reader, once the helpers are stopped and the history is finished. A second Ctrl-C ends the run at once, and loses them.

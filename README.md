@@ -70,7 +70,7 @@ The pool decides what to do from its records, and touches no process itself. The
 - Each request that's put in the pool is handed out with exactly one ending, by the time that the pool is closed. Until it ends, it's in just one place: the queue, the suspects or one helper.
 - A reply becomes a request's answer just when its helper is still trusted and owes that number. A reply with any other number dismisses the helper for good, and no work is addressed to a dismissed helper.
 - A request ends as harmful just when it gets `--strikes` strikes, each from a different helper. A strike comes only from a helper that was given no other request, didn't answer that one, and was found to have read it. A helper's end blames no other request.
-- A retry that fails is counted against its request, as a strike or as a time that it went unread, and the request ends when either count reaches its limit.
+- A retry that fails is counted against its request, as a strike or as a time that it went unread, and the request ends if that count reaches its limit.
 - A request is only left in the queue while no helper has room for it, and some place is still in use: it has tries left, or a helper that has been given work.
 - Apart from one that keeps going unread, no request fails as `no_helper` while such a place is waiting for a new helper. If no suspect is waiting, any such place is enough.
 - The pool never retires a helper that owes a request, and closing the pool blames none.
@@ -80,6 +80,7 @@ These are proved of the loop around the pool:
 - The pool gets the values of `--helpers`, `--depth`, `--strikes`, `--start-tries` and the two timeouts as the command line was read.
 - A run that returns has closed its pool, and passed each ending on to be reported. Saving the harmful requests is tried before their results are printed.
 - The processes get no orders but the pool's, and the pool hears of no reply or end that they didn't report.
+- A retired helper's input isn't closed while some of it is waiting to be written.
 - A helper's end, and any strike, is only counted after finding that no signal has come.
 
 ## What's only tested
@@ -91,7 +92,7 @@ These are proved of the loop around the pool:
 - That the history is complete, and that a signal is noticed in time to keep a request from being blamed.
 - That a place is only called vacant once its processes are gone, and that none outlives the pool.
 
-src/rules.tests sets the pool against helpers that misbehave at random, or leave requests unread, and checks each strike and verdict. src/main.tests runs the whole program on a simulated machine, with faults, and audits the history of runs that are stopped at random. The scripts in test/ use real processes, with 200,000 requests and a reply of 256 MiB.
+src/rules.tests sets the pool against helpers that misbehave at random, or leave requests unread, and checks each strike and verdict, and that the run finishes even if they never stop. src/main.tests runs the whole program on a simulated machine, with faults, and audits the history of runs that are stopped at random. The scripts in test/ use real processes, with 200,000 requests and a reply of 256 MiB.
 
 That a reply or an end comes from a place that has a helper is checked at run time.
 
