@@ -90,6 +90,10 @@ pub type Pool {
   // Requests only come in by `submit`, and until `close`, endings only leave by `take_endings`.
   claim every method except [submit] { @ledger.request_count == old @ledger.request_count }
   claim every method except [take_endings] { @ledger.reported == old @ledger.reported }
+  // A request only ends for a reply, a helper's end or a plan, whose own claims say when.
+  claim every method except [hear, bury, plan, give_up_without_helpers, take_endings] {
+    @ledger.unreported == old @ledger.unreported
+  }
   // A slot is only filled by `plan`, and only vacated when its process is gone.
   claim every method except [plan, fill_vacancies, bury] {
     every slot: Int { @is_vacant(slot) == (old self).is_vacant(slot) }
@@ -203,6 +207,7 @@ pub fn Pool.has_retired(self, slot: Int) -> Bool {
 }
 
 pub fn Pool.take_endings(edit self) -> List<Ending> {
+  claim result == old @ledger.unreported and @ledger.unreported.is_empty()
   claim @ledger.reported == old @ledger.reported + result
   claim every ending in result { is_justified(ending, @policy.strikes) }
 
