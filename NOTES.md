@@ -5,6 +5,7 @@
 - **Should the run be refused if its output is redirected to its input, or to one of its two files?** It isn't now. `< in >> in` reads its own results until the disk is full, and `> harmful.txt` mixes results with the harmful requests.
 - **Should `--depth` have a limit?** The spec says "a few", and any number is accepted. Each reply takes time in proportion to the requests that its helper owes.
 - **Should a helper that dies of every request be caught without `--warm-up`?** Now it makes them all harmful, as the spec allows. The pool could stop instead, if no request has been answered, but that would also stop a rerun of harmful.txt.
+- **Should the pool make do with fewer helpers if the hard `ulimit -n` is too low for them all?** Now they use up the descriptors, so the history can't be saved, and the run stops with code 3 and says why. A limit of 1,024 is too low for 400 helpers.
 
 ## Rules that must always hold
 1. Every request ends with exactly one answer or one recorded failure.
