@@ -2,7 +2,6 @@
 
 ## Open questions
 - **What if a helper had already been dismissed during a trial when the run is stopped?** Its line gives the reason, and then `it owed request 1` rather than `request 1 failed alone`. That's no strike, since a stop mustn't get a request blamed. As with any trial, the verdict is on the helper that first owed the request.
-- **Should the run be refused if its output is redirected to its input, or to one of its two files?** It isn't now. `< in >> in` reads its own results until the disk is full, and `> harmful.txt` mixes results with the harmful requests.
 - **Should `--depth` have a limit?** The spec says "a few", and any number is accepted. Each reply takes time in proportion to the requests that its helper owes.
 - **Should a helper that dies of every request be caught without `--warm-up`?** Now it makes them all harmful, as the spec allows. The pool could stop instead, if no request has been answered, but that would also stop a rerun of harmful.txt.
 - **Should the pool make do with fewer helpers if the hard `ulimit -n` is too low for them all?** Now they use up the descriptors, so the history can't be saved, and the run stops with code 3 and says why. A limit of 1,024 is too low for 400 helpers.
@@ -17,6 +16,7 @@
 7. When the program tells me that the history says why, it does.
 8. Each helper that the history shows starting is shown ending, exactly once.
 9. Stopping a run never gets a request blamed.
+10. The pool never adds its results to the file that it reads its requests from, or to the file of harmful requests.
 
 Rule 8 needs a history that can still be written. Rules 1 and 8 need a run that isn't killed outright, as it is by a second Ctrl-C, or by a fatal signal other than SIGINT, SIGTERM, SIGHUP, SIGQUIT and SIGXCPU.
 

@@ -36,6 +36,8 @@ Harmful requests are added to harmful.txt just as they came, so that you can try
 
     tmp/warmpool --harmful again.txt examples/shout.sh < harmful.txt
 
+The run is refused if standard output is a regular file that's also the input or the file of harmful requests, by whatever name or link. It then starts no helper, and makes or changes no file. That can't save the requests from `< in > in`, where the shell has emptied the file already. A terminal, a pipe or /dev/null may be shared, and the history may share a file with the results, as in `--history /dev/stderr > log 2>&1`.
+
 The exit code is 0 if every request was answered, 1 if some failed, 2 if the run couldn't begin, and 3 if something couldn't be read or written.
 
 ## Options

@@ -8,7 +8,7 @@ import system
 import ./ledger
 import ./pool { Count, HelperCount, Policy, TimeLimit }
 import ./processes { Recipe }
-import ./reporter { Reporter }
+import ./reporter { Reporter, is_same_regular_file }
 import ./runner
 
 // A request is only answered by a reply that the pool hears, and only blamed for a helper's end.
@@ -62,12 +62,18 @@ fn open_reporter(options: Options) -> Reporter {
   history_file: Path = if options.history is some(file) { file.path() } else { "history.log" }
 
   // Whatever was added to the input would be read as another request, without end.
+  if is_standard_input("/dev/stdout") { fail error.other("the results can't go in the input") }
   if is_standard_input(harmful_file) {
     fail error.other("the input is the file of harmful requests, so name another with --harmful")
   }
 
   if is_standard_input(history_file) {
     fail error.other("the input is the history file, so name another with --history")
+  }
+
+  // A rerun of that file would take the results for requests.
+  if is_same_regular_file("/dev/stdout", harmful_file) {
+    fail error.other("the results can't go in the file of harmful requests")
   }
 
   Reporter.open(harmful_file, history_file)

@@ -38,14 +38,18 @@ pub type Reporter {
 pub fn Reporter.open(harmful_file: Path, history_file: Path) -> Reporter {
   io.append_lines(harmful_file, [])
 
-  // Both may be /dev/null.
-  if io.stat(harmful_file)?.kind == :file and io.is_same_file(harmful_file, history_file) {
+  if is_same_regular_file(harmful_file, history_file) {
     fail error.other("the history can't go in the file of harmful requests")
   }
 
   is_history_kept = not io.is_same_file(history_file, "/dev/null")
   io.append_lines(history_file, with_time(["a run began"]))
   Reporter { harmful_file, history_file, is_history_kept }
+}
+
+// A terminal, a pipe or /dev/null keeps nothing, so it does no harm to share one.
+pub fn is_same_regular_file(first: Path, second: Path) -> Bool {
+  io.stat(first)?.kind == :file and io.is_same_file(first, second)
 }
 
 // It's told at once, since the run may be killed before it ends.
