@@ -22,6 +22,10 @@ cp requests in
 ln in other
 refused 'the input' < in >> in
 refused 'the input' < in >> other
+
+# It's still the input if a script has read a header from it, or has it open for writing too.
+{ read -r _; refused 'the input'; } < in >> in
+refused 'the input' <> in >&0
 cmp requests in
 
 # Here the shell has emptied the input already.

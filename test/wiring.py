@@ -25,7 +25,7 @@ REFUSALS = {
 }
 
 # The flags that a stream is opened with, and how much of it has been used already.
-INPUTS = {"<": (os.O_RDONLY, 0)}
+INPUTS = {"<": (os.O_RDONLY, 0), "< after a header": (os.O_RDONLY, 1), "<>": (os.O_RDWR, 0)}
 OUTPUTS = {">>": os.O_WRONLY | os.O_APPEND, ">": os.O_WRONLY | os.O_TRUNC, "1<>": os.O_RDWR}
 
 
