@@ -4,5 +4,5 @@ stet 55 sha384:26ddffcae810c9e652173bd82c143449b901fbec22662ef3d37be99e9c436ea6b
 limits src/main.stet
   may edit $--harmful, harmful.txt, $--history, history.log
   may run $1 *
-  may read /dev/null, /dev/stdout
+  may read /dev/null, /dev/stdin, /dev/stdout
   only src/processes may use exec.any_program

@@ -79,9 +79,8 @@ fn open_reporter(options: Options) -> Reporter {
   Reporter.open(harmful_file, history_file)
 }
 
-fn is_standard_input(path: Path) -> Bool {
-  Stdin.stat_file() is :ok(input) and io.stat(path) is some(file) and file.is_same_file(input)
-}
+// `Stdin.stat_file` would miss a file that's partly read, or that's open for writing too.
+fn is_standard_input(path: Path) -> Bool { is_same_regular_file("/dev/stdin", path) }
 
 fn main() -> u8 {
   // The run is held to the limits that the command line gave.
