@@ -17,6 +17,7 @@
 8. Each helper that the history shows starting is shown ending, exactly once.
 9. Stopping a run never gets a request blamed.
 10. The pool never adds its results to the file that it reads its requests from, or to the file of harmful requests.
+11. A helper is never called hung for time in which it owed nothing.
 
 Rule 8 needs a history that can still be written. Rules 1 and 8 need a run that isn't killed outright, as it is by a second Ctrl-C, or by a fatal signal other than SIGINT, SIGTERM, SIGHUP, SIGQUIT and SIGXCPU.
 

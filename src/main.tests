@@ -454,6 +454,32 @@ test "nor is the wait for a signal after another helper's death" with scenarios 
   })
 }
 
+type Lull = Int where 0 <= it <= 3000
+
+test "a helper that answers in time is kept through any lull, whatever it did before" (
+  helpers: Few,
+  lulls: [(Lull, Few); 4],
+  has_warm_up: Bool,
+) with scenarios {
+  sim.set_max_delay(0ms)
+  with_helper(() => {
+    // Each of these requests takes 700 ms. The third kills this helper, and is then answered alone.
+    name = each("helper", "wears-out")
+    option = if has_warm_up { "--warm-up ping" } else { "" }
+    process = start_command("-n {helpers} --timeout 701ms {option} {name}")
+    var sent = 0
+    for (lull_ms, count) in lulls {
+      wait(1ms * lull_ms)
+      process.type_text("slow\n".repeat(count))
+      sent += count
+      expect becomes_true(1m, () => process.stdout().count("\tok\tSLOW\n") == sent)
+    }
+
+    process.close_input()
+    expect process.wait_for_exit(5s) == 0 and not history().contains("hung")
+  })
+}
+
 test "a wrong command line exits with 2" with scenarios {
   with_helper(() => {
     expect run_command(

@@ -34,6 +34,8 @@ data Process {
   received: List<Int> = [],
   has_read: Bool = false,
   unanswered: List<Int> = [],
+  // When its oldest unanswered request became the oldest.
+  busy_since: Duration = 0s,
   has_suspect: Bool = false,
   has_misbehaved: Bool = false,
   is_stopping: Bool = false,
@@ -84,6 +86,7 @@ fn World.check_order(edit self, order: Order) {
 
       process.has_suspect = request.was_sent
       process.received.push(number)
+      if process.unanswered.is_empty() { process.busy_since = @now }
       process.unanswered.push(number)
       request.was_sent = true
     }
@@ -93,6 +96,10 @@ fn World.check_order(edit self, order: Order) {
       process.is_retired = not process.has_misbehaved
         and process.unanswered.is_empty()
         and (process.is_ready or not is_late)
+
+      if not process.has_misbehaved and not process.unanswered.is_empty() {
+        expect @now - process.busy_since >= @policy.timeout
+      }
 
       expect not process.is_stopping
       expect (order is :release(_)) == (process.is_retired and process.is_ready)
@@ -186,6 +193,7 @@ fn World.answer(edit self, slot: Int, number: Int) {
   if @requests[number].is_poison { return @end_process(slot) }
   edit process = @processes[slot]
   if not process.has_misbehaved and not process.is_stopping {
+    if process.unanswered.first() == number { process.busy_since = @now }
     process.unanswered.retain(other => other != number)
     process.has_suspect = false
     @requests[number].was_answered = true

@@ -1,5 +1,5 @@
 #!/bin/sh
-# A helper isn't blamed for time in which the pool wasn't listening to it.
+# A helper isn't blamed for time in which the pool wasn't listening to it, or it owed nothing.
 set -eu
 
 expect_no_replacement() {
@@ -24,3 +24,18 @@ kill -CONT $!
 wait $!
 test "$(cut -f 2 out)" = ok
 expect_no_replacement
+
+# through_lull STARTS COMMAND: a helper that runs COMMAND before each answer waits twice its time
+# limit between two requests. Only that many helpers are started.
+through_lull() {
+  rm history.log
+  { echo a; sleep 3; echo b; } | "$PROGRAM" -n 1 --timeout 1500ms \
+    sh -c "echo ready; while read -r line; do $2; sleep 0.3; echo \"\$line\"; done" > out
+  printf '1\tok\ta\n2\tok\tb\n' | diff - out
+  test "$(grep -c started history.log)" = "$1"
+}
+
+through_lull 1 true
+
+# This time, the helper that waits is one that has cleared a suspect.
+through_lull 2 '[ -e once ] || { touch once; exit 1; }'
