@@ -43,6 +43,11 @@ pub type Helper {
     }
   }
 
+// When the time limit on its oldest request began. While it owes nothing, none is running.
+pub spec fn Helper.busy_since(self) -> Duration? {
+  if @owed.size == 0 { none } else { @waiting_since }
+}
+
 pub fn Helper.new(serial: Int, now: Duration) -> Helper { Helper { serial, waiting_since: now } }
 
 pub fn Helper.is_fresh(self) -> Bool { @dismissal is none and @stage is :fresh }
@@ -56,6 +61,7 @@ pub fn Helper.takes_work(self) -> Bool {
 pub fn Helper.give(edit self, number: Int, now: Duration) {
   proved require @takes_work()
   claim @given == old @given + [number] and @owed == old @owed + [number]
+  claim @busy_since() == ((old self).busy_since() else now)
 
   if @owed.is_empty() { @waiting_since = now }
   @stage = :working
@@ -65,7 +71,7 @@ pub fn Helper.give(edit self, number: Int, now: Duration) {
 
 pub fn Helper.give_suspect(edit self, number: Int, now: Duration) {
   proved require @is_fresh()
-  claim @given == [number] and @stage is :on_trial
+  claim @given == [number] and @stage is :on_trial and @busy_since() == now
 
   @waiting_since = now
   @stage = :on_trial

@@ -116,6 +116,43 @@ pub type Pool {
       }
     }
   }
+  // Only a plan or a reply starts a helper's time, and only a plan finds that it has run out.
+  claim every method except [plan, start_trials, share_out_queue, hear, bury] {
+    every slot: Int { @busy_since(slot) == (old self).busy_since(slot) }
+  }
+  claim every method except [plan, dismiss_late_helpers, bury] {
+    every slot: Int { @calls_hung(slot) == (old self).calls_hung(slot) }
+  }
+
+spec fn Pool.busy_since(self, slot: Int) -> Duration? {
+  if @slots.get(slot) is some(place) and place.helper is some(current) {
+    current.busy_since()
+  } else {
+    none
+  }
+}
+
+spec fn Pool.calls_hung(self, slot: Int) -> Bool {
+  @slots.get(slot) is some(place)
+    and place.helper is some(current)
+    and current.dismissal is some(:hung)
+}
+
+// Whether the slot's helper is trusted, and has had its oldest request for the whole time limit.
+spec fn Pool.is_overdue(self, slot: Int, now: Duration) -> Bool {
+  @trusts(slot) and @busy_since(slot) is some(since) and now - since >= @policy.timeout
+}
+
+// Whether each helper that was busy keeps its time, and each that has become busy starts now.
+spec fn Pool.times_new_work_from(self, now: Duration, earlier: Pool) -> Bool {
+  every slot: Int {
+    if earlier.busy_since(slot) is some(since) {
+      @busy_since(slot) == since
+    } else {
+      @busy_since(slot) is none or @busy_since(slot) == now
+    }
+  }
+}
 
 spec fn Pool.is_vacant(self, slot: Int) -> Bool {
   @slots.get(slot) is some(place) and place.helper is none
@@ -254,6 +291,14 @@ pub fn Pool.hear(edit self, slot: Int, take message: Message, now: Duration) {
     not @trusts(slot)
   }
 
+  // The next request's time starts when the oldest is answered, and no other time changes.
+  claim every place: Int {
+    if @busy_since(place) is some(since) {
+      is_next = @slots[place].owed().first() != (old @slots)[place].owed().first()
+      (old self).busy_since(place) is some(before) and since == if is_next { now } else { before }
+    }
+  }
+
   edit speaker = @slots[slot].helper else panic("only a slot with a helper has output")
   if speaker.hear(message, now) and message is :reply(number, answer) {
     @ledger.answer(number, answer)
@@ -333,6 +378,13 @@ pub fn Pool.plan(edit self, now: Duration) -> List<Order> {
 
   claim if @has_queued() { not @is_hopeless() }
 
+  // A helper is called hung just when its time is up, and none of that was spent owing nothing.
+  claim every slot: Int {
+    @calls_hung(slot) == ((old self).calls_hung(slot) or (old self).is_overdue(slot, now))
+  }
+
+  claim @times_new_work_from(now, old self)
+
   // A process is started for each new helper, and only in a slot that was vacant.
   claim every slot: Int {
     times_started(result, slot)
@@ -357,6 +409,10 @@ fn Pool.is_out_of_work(self) -> Bool { @has_all_input and @ledger.is_settled() }
 
 fn Pool.dismiss_late_helpers(edit self, now: Duration) {
   claim every slot: Int {
+    @calls_hung(slot) == ((old self).calls_hung(slot) or (old self).is_overdue(slot, now))
+  }
+
+  claim every slot: Int {
     if (old self).may_serve_all(slot) { @may_serve_all(slot) }
   }
 
@@ -378,6 +434,7 @@ fn Pool.send_order(self, slot: Int, number: Int) -> Order {
 }
 
 fn Pool.start_trials(edit self, now: Duration, edit orders: List<Order>) {
+  claim @times_new_work_from(now, old self)
   claim every slot: Int {
     if (old self).may_serve_all(slot) { @may_serve_all(slot) }
   }
@@ -459,6 +516,7 @@ fn Pool.least_busy_slot(self) -> Int? {
 }
 
 fn Pool.share_out_queue(edit self, now: Duration, edit orders: List<Order>) {
+  claim @times_new_work_from(now, old self)
   claim every slot: Int {
     if (old self).may_serve_all(slot) { @may_serve_all(slot) }
   }
@@ -549,4 +607,21 @@ fn Pool.fill_vacancies(edit self, now: Duration, edit orders: List<Order>) {
     slot.helper = Helper.new(@last_serial, now)
     orders.push(:start(index, @last_serial))
   }
+}
+
+// However long a helper has owed nothing, the work that it's given next gets the whole time limit.
+// Nothing calls this: it's only here to be proved.
+pub fn is_lull_free(take idle: Pool, slot: Int, given_at: Duration, now: Duration) -> Bool {
+  require idle.slots.get(slot) is some(place)
+    and place.helper is some(current)
+    and current.dismissal is none
+    and current.owed.is_empty()
+
+  require now - given_at < idle.policy.timeout
+  claim result
+
+  var pool = idle
+  _ = pool.plan(given_at)
+  _ = pool.plan(now)
+  pool.slots[slot].helper?.dismissal != :hung
 }
