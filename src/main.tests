@@ -454,6 +454,28 @@ test "nor is the wait for a signal after another helper's death" with scenarios 
   })
 }
 
+test "nor is the time before its request is sent, in which another helper is started"
+    with scenarios {
+  sim.set_max_delay(0ms)
+  with_helper(() => {
+    // The third request kills the first helper. It goes to the second, as a third is started.
+    delay = each(50ms, 150ms, 1s)
+    simulate(replay: "slow(Exec.spawn, 3, {delay})", () => {
+      process = start_command("-n 2 --timeout 701ms wears-out")
+      wait(3s)
+      for request in ["a", "b", "slow"] {
+        process.type_text("{request}\n")
+        wait(1s)
+      }
+
+      process.close_input()
+      expect process.wait_for_exit(1m) == 0
+    })
+
+    expect not history().contains("hung")
+  })
+}
+
 type Lull = Int where 0 <= it <= 3000
 
 test "a helper that answers in time is kept through any lull, whatever it did before" (
