@@ -476,29 +476,34 @@ test "nor is the time before its request is sent, in which another helper is sta
   })
 }
 
-type Lull = Int where 0 <= it <= 3000
+type Millis = Int where 0 <= it <= 3000
 
-test "a helper that answers in time is kept through any lull, whatever it did before" (
+test "a helper that answers in time is never called hung, whatever came before its request" (
   helpers: Few,
-  lulls: [(Lull, Few); 4],
+  lulls: [(Millis, Few); 7],
+  start_ms: Millis,
   has_warm_up: Bool,
 ) with scenarios {
   sim.set_max_delay(0ms)
   with_helper(() => {
-    // Each of these requests takes 700 ms. The third kills this helper, and is then answered alone.
-    name = each("helper", "wears-out")
+    // Each of these requests takes 700 ms. One that kills a worn-out helper is answered alone.
+    (name, slow_start) = each(("helper", helpers), ("wears-out", helpers + 1))
     option = if has_warm_up { "--warm-up ping" } else { "" }
-    process = start_command("-n {helpers} --timeout 701ms {option} {name}")
-    var sent = 0
-    for (lull_ms, count) in lulls {
-      wait(1ms * lull_ms)
-      process.type_text("slow\n".repeat(count))
-      sent += count
-      expect becomes_true(1m, () => process.stdout().count("\tok\tSLOW\n") == sent)
-    }
+    simulate(replay: "slow(Exec.spawn, {slow_start}, {start_ms + 1}ms)", () => {
+      process = start_command("-n {helpers} --timeout 701ms {option} {name}")
+      var sent = 0
+      for (lull_ms, count) in lulls {
+        wait(1ms * lull_ms)
+        process.type_text("slow\n".repeat(count))
+        sent += count
+        expect becomes_true(1m, () => process.stdout().count("\tok\tSLOW\n") == sent)
+      }
 
-    process.close_input()
-    expect process.wait_for_exit(5s) == 0 and not history().contains("hung")
+      process.close_input()
+      expect process.wait_for_exit(1m) == 0
+    })
+
+    expect not history().contains("hung")
   })
 }
 
