@@ -35,7 +35,7 @@ Rule 8 needs a history that can still be written. Rules 1 and 8 need a run that 
 - A helper is replaced only once it, and all that it started, is gone. But if the `stet-exec` process that watches it is killed, what the helper started keeps running.
 - A helper's output is read for at most 0.2 s after it exits, if another program has it open.
 - A line becomes a request once it has been read whole. Input that a signal or an error leaves unread gets no result.
-- A request's `--timeout` starts when it becomes its helper's oldest unanswered one. Time in which the pool is suspended, or waits for its own output, doesn't count, and a limit may be noticed 0.1 s late.
+- A request's `--timeout` starts when it becomes its helper's oldest unanswered one, and not before the pool has begun to send it. Time in which the pool is suspended, or waits for its own output, doesn't count, and a limit may be noticed 0.1 s late.
 - A helper that's dismissed gets SIGTERM, and SIGKILL a second later. One that's merely retired first gets a second to exit, and has its input closed once all of it is written.
 - What a dismissed helper hasn't read is taken back, so a request that it hadn't reached by then gets no strike.
 - A helper that's stopped without being retired gets no more bytes, and its input stays open, so that it can't take half a request for a whole one.

@@ -79,6 +79,11 @@ pub fn Helper.give_suspect(edit self, number: Int, now: Duration) {
   @given = proof_only(@given + [number])
 }
 
+// If its oldest request's time started with that plan, it starts again now that the plan is done.
+pub fn Helper.note_sent(edit self, planned_at: Duration, now: Duration) {
+  if not @owed.is_empty() and @waiting_since == planned_at { @waiting_since = now }
+}
+
 // Returns true if the message is an answer to believe.
 pub fn Helper.hear(edit self, message: Message, now: Duration) -> Bool {
   claim result

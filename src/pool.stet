@@ -116,8 +116,8 @@ pub type Pool {
       }
     }
   }
-  // Only a plan or a reply starts a helper's time, and only a plan finds that it has run out.
-  claim every method except [plan, start_trials, share_out_queue, hear, bury] {
+  // Only new work or a reply starts a helper's time, and only a plan finds that it has run out.
+  claim every method except [plan, start_trials, share_out_queue, note_sent, hear, bury] {
     every slot: Int { @busy_since(slot) == (old self).busy_since(slot) }
   }
   claim every method except [plan, dismiss_late_helpers, bury] {
@@ -403,6 +403,19 @@ pub fn Pool.plan(edit self, now: Duration) -> List<Order> {
   orders
 }
 
+// The orders that were planned at that time have been carried out. That can take a while, as when
+// other helpers are started first, and a helper can't work on a request until it has been sent.
+pub fn Pool.note_sent(edit self, planned_at: Duration, now: Duration) {
+  claim every slot: Int {
+    before = (old self).busy_since(slot)
+    if before == planned_at { @busy_since(slot) == now } else { @busy_since(slot) == before }
+  }
+
+  for edit slot in @slots {
+    if edit slot.helper is some(current) { current.note_sent(planned_at, now) }
+  }
+}
+
 fn Pool.has_queued(self) -> Bool { @last_dequeued < @ledger.request_count }
 
 fn Pool.is_out_of_work(self) -> Bool { @has_all_input and @ledger.is_settled() }
@@ -609,19 +622,26 @@ fn Pool.fill_vacancies(edit self, now: Duration, edit orders: List<Order>) {
   }
 }
 
-// However long a helper has owed nothing, the work that it's given next gets the whole time limit.
+// However long a helper has owed nothing, the work that it's sent next gets the whole time limit.
 // Nothing calls this: it's only here to be proved.
-pub fn is_lull_free(take idle: Pool, slot: Int, given_at: Duration, now: Duration) -> Bool {
+pub fn is_lull_free(
+  take idle: Pool,
+  slot: Int,
+  planned_at: Duration,
+  sent_at: Duration,
+  now: Duration,
+) -> Bool {
   require idle.slots.get(slot) is some(place)
     and place.helper is some(current)
     and current.dismissal is none
     and current.owed.is_empty()
 
-  require now - given_at < idle.policy.timeout
+  require now - sent_at < idle.policy.timeout
   claim result
 
   var pool = idle
-  _ = pool.plan(given_at)
+  _ = pool.plan(planned_at)
+  pool.note_sent(planned_at, sent_at)
   _ = pool.plan(now)
   pool.slots[slot].helper?.dismissal != :hung
 }

@@ -41,14 +41,17 @@ pub fn run(policy: Policy, recipe: Recipe, edit reporter: Reporter) {
 
 fn Runner.serve(edit self, edit reporter: Reporter) {
   while not has_signal_come() {
-    orders = @pool.plan(@watch.elapsed)
+    planned_at = @watch.elapsed
+    orders = @pool.plan(planned_at)
     @processes.obey(orders)
     for order in orders {
       if order is :start(slot, serial) { reporter.history.note_start(slot, serial) }
     }
 
-    // Reporting may wait for a slow reader or a slow disk, which is no helper's fault.
     @watch.advance_to(Clock.monotonic())
+    @pool.note_sent(planned_at, @watch.elapsed)
+
+    // Reporting may wait for a slow reader or a slow disk, which is no helper's fault.
     reporter.report(@pool.take_endings())
     @watch.skip_to(Clock.monotonic())
     if @pool.is_finished() or not reporter.troubles.is_empty() { return }
