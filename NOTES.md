@@ -4,7 +4,6 @@
 - **What if a helper had already been dismissed during a trial when the run is stopped?** Its line gives the reason, and then `it owed request 1` rather than `request 1 failed alone`. That's no strike, since a stop mustn't get a request blamed. As with any trial, the verdict is on the helper that first owed the request.
 - **Should `--depth` have a limit?** The spec says "a few", and any number is accepted. Each reply takes time in proportion to the requests that its helper owes.
 - **Should a helper that dies of every request be caught without `--warm-up`?** Now it makes them all harmful, as the spec allows. The pool could stop instead, if no request has been answered, but that would also stop a rerun of harmful.txt.
-- **Should the pool make do with fewer helpers if the hard `ulimit -n` is too low for them all?** Now they use up the descriptors, so the history can't be saved, and the run stops with code 3 and says why. A limit of 1,024 is too low for 400 helpers.
 
 ## Rules that must always hold
 1. Every request ends with exactly one answer or one recorded failure.
@@ -27,6 +26,7 @@ Rule 8 needs a history that can still be written. Rules 1 and 8 need a run that 
 - A request is harmful once it has failed alone twice, or `--strikes` times, each time on a fresh helper.
 - A line over `--max-reply`, 256 MiB unless it's raised, counts as the helper failing.
 - Results come as they arrive, each with its number, and not in the order of the input.
+- Too low a hard `ulimit -n` stops the run with code 3. The pool doesn't make do with fewer helpers.
 - A helper has failed to start if it ends before it's ready, or without reading any request while some are waiting.
 - After a failed start, that place in the pool waits 0.5 s, doubling up to 30 s, and tries again for as long as the run lasts.
 - Queued requests fail as `no_helper` only while every place has used up `--start-tries`. Suspects fail sooner, once no fresh helper is on its way, so that working helpers aren't given up for ones that won't start.

@@ -56,6 +56,8 @@ They go before the helper. All that follows the helper's name is passed to it.
 | `--harmful PATH` | harmful.txt | Where to add the harmful requests |
 | `--history PATH` | history.log | Where to add the history |
 
+Each helper takes 8 file descriptors, so the hard limit on open files, `ulimit -H -n`, has to be at least **8 × helpers + 32**. That's 64 for the default 4 helpers, and 8,224 for 1,024. A limit of 1,024 is enough for 124. Add one for each descriptor that the pool inherits besides the standard three. It raises the soft limit by itself. With too low a limit, the run stops with code 3, perhaps well after it began.
+
 ## Writing a helper
 1. Print the line `ready` once you've started.
 2. Read lines of the form `NUMBER REQUEST`. For each, print the line `NUMBER ANSWER` and flush it. You may answer in any order.
