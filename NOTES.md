@@ -1,9 +1,7 @@
 # Notes
 
 ## Open questions
-- **What if a helper had already been dismissed during a trial when the run is stopped?** Its line gives the reason, and then `it owed request 1` rather than `request 1 failed alone`. That's no strike, since a stop mustn't get a request blamed. As with any trial, the verdict is on the helper that first owed the request.
-- **Should `--depth` have a limit?** The spec says "a few", and any number is accepted. Each reply takes time in proportion to the requests that its helper owes.
-- **Should a helper that dies of every request be caught without `--warm-up`?** Now it makes them all harmful, as the spec allows. The pool could stop instead, if no request has been answered, but that would also stop a rerun of harmful.txt.
+- **Should a refusal be silent if standard error goes to the refused file too?** With `< in >> in 2>&1` or `>> harmful.txt 2>&1`, the run can't both say why it's refused and add nothing to a file. It says why, as the other refusals do, so that one line is added, and a rerun would take it for a request.
 
 ## Rules that must always hold
 1. Every request ends with exactly one answer or one recorded failure.
@@ -23,8 +21,10 @@ Rule 8 needs a history that can still be written. Rules 1 and 8 need a run that 
 ## Other rules
 - A helper shows that it has started by printing `ready`, or by answering the `--warm-up` request. One that has had only its warm-up counts as fresh.
 - A helper that gets ready and then dies of every request makes them all harmful, unless `--warm-up` gives a request that's known to be good.
+- A helper that was dismissed during a trial gives no strike if the run is then stopped. Its line gives the reason, and then `it owed request 1` rather than `request 1 failed alone`.
 - A request is harmful once it has failed alone twice, or `--strikes` times, each time on a fresh helper.
 - A line over `--max-reply`, 256 MiB unless it's raised, counts as the helper failing.
+- `--depth` has no limit. Each reply takes time in proportion to the requests that its helper owes.
 - Results come as they arrive, each with its number, and not in the order of the input.
 - Too low a hard `ulimit -n` stops the run with code 3. The pool doesn't make do with fewer helpers.
 - A helper has failed to start if it ends before it's ready, or without reading any request while some are waiting.
@@ -42,7 +42,8 @@ Rule 8 needs a history that can still be written. Rules 1 and 8 need a run that 
 - A harmful request is saved to its file before its result is printed. If either file can't be written, that's told at once, and the run stops.
 - Once a write of the results has failed, no more are printed, since it may have left half a line.
 - Lines that couldn't be added to the history are tried again as the run stops. But if the failed write may have left some of them there, nothing more is added.
-- Neither file may be the one that standard input is redirected from, and they can't be the same file.
+- Neither file may be the one that standard input is redirected from, and they can't be the same file. Like rule 10, that's checked once, as the run begins, and only of regular files.
+- With `> log 2> log`, the shell opens the file twice, so the results and standard error overwrite each other, along with a history that's sent there. `> log 2>&1` loses nothing.
 - A signal may reach the helpers too. So a helper whose end the pool hasn't seen by the time of the signal, or saw within 10 ms before it, counts as stopped with the run, even if it had crashed.
 - A save waits for another program's lock on its file for as long as it takes, but only 3 s after a signal. It then fails, and the results are still printed.
 - A write to either file can't be interrupted. If it's stuck, on a hung disk or a pipe that nobody reads, the run is killed 30 s after a signal, without its last results.

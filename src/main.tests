@@ -397,7 +397,12 @@ test "a request is given up after exactly as many failed starts as were asked fo
 
 test "a helper gets as many requests at once as were asked for" with scenarios {
   with_helper(() => {
-    (option, owed) = each(("--depth 1", "request 1"), ("", "requests 1, 2, 3, 4"))
+    (option, owed) = each(
+      ("--depth 1", "request 1"),
+      ("", "requests 1, 2, 3, 4"),
+      ("--depth {Int.max_value()}", "requests 1, 2, 3, 4, 5"),
+    )
+
     _ = run_command("-n 1 {option} helper", input: "crash\nb\nc\nd\ne\n")
     expect history().lines()[2] == "helper 1 exited with code 1 after 0 answers; it owed {owed}"
   })
