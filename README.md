@@ -77,6 +77,7 @@ The pool decides what to do from its records, and touches no process itself. The
 - A retry that fails is counted against its request, as a strike or as a time that it went unread, and the request ends if that count reaches its limit.
 - A request is only left in the queue while no helper has room for it, and some place is still in use: it has tries left, or a helper that has been given work.
 - Apart from one that keeps going unread, no request fails as `no_helper` while such a place is waiting for a new helper. If no suspect is waiting, any such place is enough.
+- A trusted helper is called hung just when a plan finds that its oldest request has had the whole `--timeout`. That time starts when the request becomes the oldest, or when the pool is told that it was sent. So none of it is time in which the helper owed nothing.
 - The pool never retires a helper that owes a request, and closing the pool blames none.
 - There are `--helpers` places, and a helper is started only in one that's vacant. None owes more than `--depth` requests.
 
@@ -91,12 +92,14 @@ These are proved of the loop around the pool:
 - That the records match what happens: parsing replies, the bytes on the pipes, printing each ending once and saving the files.
 - Finding out whether a helper read a request, and that one that's being stopped can't take half a request for a whole one.
 - That helpers get started, that suspects get their trials and that a run always finishes.
-- Which ends count as failed starts, and that a sound helper isn't dismissed. A pool that dismissed every helper would pass the proofs.
-- The time limits, the pauses between starts, `--max-reply`, `--warm-up` and the verdicts.
+- Which ends count as failed starts, and that a sound helper isn't dismissed for some reason other than hanging. A pool that dismissed every helper would pass the proofs.
+- That the pool is told the right times, and when its requests have been sent.
+- `--start-timeout`, the pauses between starts, `--max-reply`, `--warm-up` and the verdicts.
+- That the results stay out of the input and the file of harmful requests, and how many descriptors a run needs.
 - That the history is complete, and that a signal is noticed in time to keep a request from being blamed.
 - That a place is only called vacant once its processes are gone, and that none outlives the pool.
 
-src/rules.tests sets the pool against helpers that misbehave at random, or leave requests unread, and checks each strike and verdict, and that the run finishes even if they never stop. src/main.tests runs the whole program on a simulated machine, with faults, and audits the history of runs that are stopped at random. The scripts in test/ use real processes, with 200,000 requests and a reply of 256 MiB.
+src/rules.tests sets the pool against helpers that misbehave at random, or leave requests unread, and checks each strike and verdict, and that the run finishes even if they never stop. src/main.tests runs the whole program on a simulated machine, with faults, and audits the history of runs that are stopped at random. The scripts in test/ use real processes, with 200,000 requests and a reply of 256 MiB. test/wiring.py tries every way in which the input, the results and the two files can be shared.
 
 That a reply or an end comes from a place that has a helper is checked at run time.
 
