@@ -1,7 +1,7 @@
 # Notes
 
 ## Open questions
-- **Should a refusal be silent if standard error goes to the refused file too?** With `< in >> in 2>&1` or `>> harmful.txt 2>&1`, the run can't both say why it's refused and add nothing to a file. It says why, as the other refusals do, so that one line is added, and a rerun would take it for a request.
+None.
 
 ## Rules that must always hold
 1. Every request ends with exactly one answer or one recorded failure.
@@ -15,6 +15,9 @@
 9. Stopping a run never gets a request blamed.
 10. The pool never adds its results to the file that it reads its requests from, or to the file of harmful requests.
 11. A helper is never called hung for time in which it owed nothing.
+12. A recalled result is one that this same request, by number and bytes, really got from this same helper command.
+13. Once I've seen a request's `ok` or `harmful`, no run on that journal sends it to a helper again, unless I ask with `--retry-harmful`, or the journal was cut off or couldn't be written.
+14. A kill never leaves a harmful request recalled and unsaved.
 
 Rule 8 needs a history that can still be written. Rules 1 and 8 need a run that isn't killed outright, as it is by a second Ctrl-C, or by a fatal signal other than SIGINT, SIGTERM, SIGHUP, SIGQUIT and SIGXCPU.
 
@@ -49,3 +52,14 @@ Rule 8 needs a history that can still be written. Rules 1 and 8 need a run that 
 - A write to either file can't be interrupted. If it's stuck, on a hung disk or a pipe that nobody reads, the run is killed 30 s after a signal, without its last results.
 - The history's counts have commas, as in `9,999 requests interrupted`.
 - After a signal, the last results wait up to 30 s for a reader, once the helpers are stopped and the history is finished. A second Ctrl-C ends the run at once, and loses them.
+- A refusal always says why on standard error, even if that's the refused file.
+- A refusal over the journal changes no file that exists, but may leave an empty file where the journal was missing.
+- A run waits 0.2 s for a journal that's in use, in case its holder has just been killed.
+- A journal belongs to its helper from the time that a run begins, even if it has no results yet.
+- Two kinds of damage at a journal's end count as a cut: a last line with no newline, such as the zeros that a power cut may leave, and the refusal that `2>> journal` adds. Any other is refused.
+- A harmful request that couldn't be saved to its file is remembered as unsaved. The run that recalls it saves it.
+- With `--retry-harmful`, a request that's harmful again is saved again.
+- A request whose result can't be read from the journal ends as `interrupted`, and no helper gets it.
+- A journal that's moved, removed, cut or altered during a run stops it with code 3, once a read or a write runs into that.
+- The journal is synced as a run begins, and as it ends unless a signal stopped it. In between, a power cut loses what the system hadn't written yet.
+- Helpers are started before any input is read, even if every request then turns out to be recalled.
