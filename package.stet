@@ -2,7 +2,7 @@ stet 55 sha384:26ddffcae810c9e652173bd82c143449b901fbec22662ef3d37be99e9c436ea6b
 
 // All that this program may access. If its code needs more, stet check says what to add.
 limits src/main.stet
-  may edit $--harmful, harmful.txt, $--history, history.log
+  may edit $--harmful, harmful.txt, $--history, history.log, $--journal
   may run $1 *
-  may read /dev/null, /dev/stdin, /dev/stdout
+  may read /dev/null, /dev/stdin, /dev/stdout, /dev/stderr
   only src/processes may use exec.any_program

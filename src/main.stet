@@ -5,6 +5,7 @@ import exec
 import io
 import sockets
 import system
+import ./journal { Journal, Refusal }
 import ./ledger
 import ./pool { Count, HelperCount, Policy, TimeLimit }
 import ./processes { Recipe }
@@ -24,16 +25,17 @@ const time_to_stop = 30s
 
 // Keeps copies of a helper running, and has them answer the lines of standard input.
 data Options {
-  helpers: HelperCount = 4,        // how many copies to keep running
-  depth: Count = 4,                // how many requests may be outstanding on each
-  timeout: TimeLimit = 30s,        // how long a helper may take over one request
+  helpers: HelperCount = 4,  // how many copies to keep running
+  depth: Count = 4,  // how many requests may be outstanding on each
+  timeout: TimeLimit = 30s,  // how long a helper may take over one request
   start_timeout: TimeLimit = 60s,  // how long a helper may take to get ready
-  start_tries: Count = 3,          // how many failed starts in a row it takes to give up
-  strikes: Count = 2,              // how many times a request has to fail alone to be harmful
-  max_reply: Megabytes = 256,      // the longest line that a helper may send, in MiB
-  warm_up: Line?,                  // a harmless request, whose answer shows that a helper is ready
-  harmful: cli.File?,              // where to add the harmful requests (default harmful.txt)
-  history: cli.File?,              // where to add the history of replacements (default history.log)
+  start_tries: Count = 3,  // how many failed starts in a row it takes to give up
+  strikes: Count = 2,  // how many times a request has to fail alone to be harmful
+  max_reply: Megabytes = 256,  // the longest line that a helper may send, in MiB
+  warm_up: Line?,  // a harmless request, whose answer shows that a helper is ready
+  harmful: cli.File?,  // where to add the harmful requests (default harmful.txt)
+  history: cli.File?,  // where to add the history of replacements (default history.log)
+  journal: cli.File?,  // where to remember results, so that a run can be picked up again
   helper: cli.Setting,
   arguments: cli.Rest,
 }
@@ -76,7 +78,20 @@ fn open_reporter(options: Options) -> Reporter {
     fail error.other("the results can't go in the file of harmful requests")
   }
 
-  Reporter.open(harmful_file, history_file)
+  words = ["{options.helper.text()}"] + options.arguments.texts()
+  opened = options.journal.map(file => open_journal(file.path(), words, harmful_file, history_file))
+  Reporter.open(harmful_file, history_file, opened)
+}
+
+fn open_journal(path: Path, words: [Text], harmful_file: Path, history_file: Path) -> Journal {
+  // Only a file that exists can be recognized under another name.
+  if io.stat(path) is none { _ = io.open_to_write(path, durable: false) }
+  others: List<Path> = ["/dev/stdin", "/dev/stdout", "/dev/stderr", harmful_file, history_file]
+  if io.stat(path)?.kind != :file or others.any(other => is_same_regular_file(other, path)) {
+    fail Refusal.not_its_own
+  }
+
+  Journal.open(path, words)
 }
 
 // `Stdin.stat_file` would miss a file that's partly read, or that's open for writing too.

@@ -6,7 +6,7 @@ import tasks
 import unix
 import server/scenarios {
   CommandResult, HostProcess, becomes_true, read_file, run_command, set_disk_fault, start_command,
-  wait,
+  wait, write_file,
 }
 
 type Crash {}
@@ -739,5 +739,81 @@ test "a signal at any point after a run begins is in its history" with scenarios
     set_disk_fault(:ok)
     if read_file("history.log") is none | some("") { return }
     check_history(CommandResult { exit_code: 143, stderr: process.stderr() })
+  })
+}
+
+// Runs a command that has to be refused, and leave the files as they were.
+fn check_refused(arguments: Str, message: Str) {
+  names = ["journal", "history.log", "harmful.txt"].filter(name => read_file(name) is not none)
+  before = names.map(name => read_file(name))
+  expect run_command(arguments, input: "a\n")
+    == CommandResult { exit_code: 2, stderr: "warmpool: {message}\n" }
+  expect names.map(name => read_file(name)) == before
+}
+
+test "the journal needs a file of its own" with scenarios {
+  with_helper(() => {
+    if each(true, false) { _ = run_command("--journal journal helper", input: "a\n") }
+    options = each(
+      "journal --harmful ./journal",
+      "journal --history ./journal",
+      "history.log",
+      ".",
+      "/dev/null",
+    )
+    check_refused("--journal {options} helper", "the journal needs a file of its own")
+  })
+}
+
+test "a journal is for the helper that it was made with, whatever the pool's options"
+    with scenarios {
+  with_helper(() => {
+    expect run_command("--journal journal helper a b").exit_code == 0
+    for command in ["silent a b", "helper", "helper a b other", "helper 'a b'", "helper a b ''"] {
+      check_refused("--journal journal {command}", "the journal is for another helper")
+    }
+
+    expect run_command("-n 2 --warm-up ping --journal ./journal helper a b").exit_code == 0
+  })
+}
+
+test "a file of results isn't a journal" with scenarios {
+  with_helper(() => {
+    write_file("journal", each("1\tok\ta one\n2\tfailed\tharmful\n", "1", "\n"))
+    check_refused("--journal journal helper", "the journal is damaged, or isn't one")
+  })
+}
+
+test "a journal is in use until its run ends or is killed" with scenarios {
+  with_helper(() => {
+    process = start_command("--journal journal helper")
+    wait(3s)
+    check_refused("--journal journal helper", "the journal is in use")
+    if each(true, false) { process.signal(:kill) } else { process.close_input() }
+    expect process.wait_for_exit(5s) is not none
+    expect run_command("--journal journal helper").exit_code == 0
+  })
+}
+
+test "a run that's refused for another reason doesn't begin or mend its journal" with scenarios {
+  with_helper(() => {
+    write_file("journal", each("", "%warm"))
+    check_refused(
+      "--journal journal --history harmful.txt helper",
+      "the history can't go in the file of harmful requests",
+    )
+  })
+}
+
+test "a journal that can't be written stops the run, and each request gets its result"
+    with scenarios {
+  with_helper(() => {
+    process = start_command("-n 1 --depth 1 --journal journal --history /dev/null helper")
+    wait(1s)
+    set_disk_fault(:full)
+    process.type_text("a\nslow\n")
+    expect process.wait_for_exit(1m) == 3
+    expect results(process.stdout()) == "1 ok A, 2 failed interrupted"
+    expect process.stderr() == "warmpool: \"journal\": the disk is full\n"
   })
 }

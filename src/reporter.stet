@@ -1,5 +1,5 @@
-// What the user gets: a line on standard output for each request, a file of the harmful ones, and
-// the history.
+// What the user gets: a line on standard output for each request, a file of the harmful ones, the
+// history, and any journal.
 import error
 import io
 import system
@@ -7,6 +7,8 @@ import tasks
 import time
 import unix
 import ./history { History, Stop }
+import ./journal { Journal }
+import ./journal_lines { Entry, Fate }
 import ./ledger { Ending }
 
 // After a signal, how long results wait for their reader before the helpers are stopped.
@@ -15,9 +17,10 @@ const brief_wait = 100ms
 // After a signal, how long a save waits for another program's lock on its file.
 const lock_wait = 3s
 
-pub type Reporter {
+pub unique type Reporter {
   harmful_file: Path,
   history_file: Path,
+  journal: Journal?,
   pub readonly is_history_kept: Bool,
   pub history: History = History.new(),
   pub readonly failure_count: Int = 0,
@@ -35,7 +38,11 @@ pub type Reporter {
 }
 
 // Makes the files if they're missing, so that one that can't be written is found before any work.
-pub fn Reporter.open(harmful_file: Path, history_file: Path) -> Reporter {
+pub fn Reporter.open(
+  harmful_file: Path,
+  history_file: Path,
+  take journal: Journal? = none,
+) -> Reporter {
   io.append_lines(harmful_file, [])
 
   if is_same_regular_file(harmful_file, history_file) {
@@ -44,7 +51,14 @@ pub fn Reporter.open(harmful_file: Path, history_file: Path) -> Reporter {
 
   is_history_kept = not io.is_same_file(history_file, "/dev/null")
   io.append_lines(history_file, with_time(["a run began"]))
-  Reporter { harmful_file, history_file, is_history_kept }
+  var reporter = Reporter { harmful_file, history_file, journal, is_history_kept }
+
+  // Nothing can refuse the run now, so the journal may be changed.
+  if edit reporter.journal is some(kept) {
+    kept.begin() catch e { reporter.note_trouble(e) }
+  }
+
+  reporter
 }
 
 // A terminal, a pipe or /dev/null keeps nothing, so it does no harm to share one.
@@ -69,7 +83,8 @@ pub fn Reporter.report(edit self, endings: [Ending]) {
   if endings.is_empty() and lines.is_empty() { return }
   @failure_count += endings.count(ending => ending.outcome is not :answered(_))
   @interrupted_count += endings.count(ending => ending.outcome is :unserved(:interrupted))
-  @save_harmful(endings)
+  are_harmful_saved = @save_harmful(endings)
+  @remember(endings, are_harmful_saved)
   @save_history(lines)
   @print(endings)
 }
@@ -77,6 +92,11 @@ pub fn Reporter.report(edit self, endings: [Ending]) {
 // If a signal or an error stopped the run, the history's last line says so. That doesn't wait for
 // the reader of the last results.
 pub fn Reporter.finish(edit self, received: unix.SignalKind?) {
+  // After a signal, a long sync could use up the time that's left for the last results.
+  if received is none and edit @journal is some(kept) {
+    kept.sync() catch e { @note_trouble(e) }
+  }
+
   stop = received.map(signal => Stop.signal(signal))
     else @troubles.first().map(trouble => Stop.error(trouble))
     else return
@@ -89,10 +109,32 @@ pub fn Reporter.finish(edit self, received: unix.SignalKind?) {
   @write_unprinted()
 }
 
-fn Reporter.save_harmful(edit self, endings: [Ending]) {
+fn Reporter.remember(edit self, endings: [Ending], are_harmful_saved: Bool) {
+  edit kept = @journal else return
+  entries = endings.filter_map(ending => entry_for(ending, are_harmful_saved))
+  kept.add(entries) catch e { @note_trouble(e) }
+}
+
+fn entry_for(ending: Ending, is_saved: Bool) -> Entry? {
+  harmful: Fate = if is_saved { :harmful } else { :unsaved }
+  entry = Entry { number: ending.number, fate: harmful, request: ending.request, answer: [] }
+  match ending.outcome {
+    :answered(answer) => Entry { ..entry, fate: :ok, answer }
+    :harmful(_) => entry
+    :unserved(_) => none
+  }
+}
+
+// Returns false if any is left unsaved.
+fn Reporter.save_harmful(edit self, endings: [Ending]) -> Bool {
   lines = harmful_lines(endings)
-  if lines.is_empty() { return }
-  append_lines(@harmful_file, lines) catch e { @note_trouble(e) }
+  if lines.is_empty() { return true }
+  append_lines(@harmful_file, lines) catch e {
+    @note_trouble(e)
+    return false
+  }
+
+  true
 }
 
 // The requests are saved as they came, so the file can be the input of another run.
