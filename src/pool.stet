@@ -53,17 +53,16 @@ pub type Pool {
   policy: Policy,
   ledger: Ledger,
   slots: List<Slot>,
-  // The requests after this number are queued for their first helper.
-  last_dequeued: Int = 0,
+  // The requests that are waiting for their first helper.
+  queue: Deque<Int> = Deque(),
   // The requests that are waiting for a fresh helper to themselves.
   suspects: Deque<Int> = Deque(),
   last_serial: Int = 0,
   has_all_input: Bool = false,
 }
   // No request is lost or in two places. Until it ends, it's queued, a suspect or with one helper.
-  claim 0 <= @last_dequeued <= @ledger.request_count
   claim every number: Int {
-    times_queued = if @last_dequeued < number <= @ledger.request_count { 1 } else { 0 }
+    times_queued = @queue.items().count_of(number)
     times_queued + @suspects.items().count_of(number) + times_owed(@slots, number)
       == if @ledger.is_open(number) { 1 } else { 0 }
   }
@@ -228,6 +227,7 @@ pub fn Pool.submit(edit self, take request: List<u8>) {
   claim @ledger.request_count == old @ledger.request_count + 1
 
   @ledger.add(request)
+  @queue.push_back(@ledger.request_count)
 }
 
 pub fn Pool.end_input(edit self) { @has_all_input = true }
@@ -416,7 +416,7 @@ pub fn Pool.note_sent(edit self, planned_at: Duration, now: Duration) {
   }
 }
 
-fn Pool.has_queued(self) -> Bool { @last_dequeued < @ledger.request_count }
+fn Pool.has_queued(self) -> Bool { not @queue.is_empty() }
 
 fn Pool.is_out_of_work(self) -> Bool { @has_all_input and @ledger.is_settled() }
 
@@ -542,8 +542,7 @@ fn Pool.share_out_queue(edit self, now: Duration, edit orders: List<Order>) {
   claim if @has_queued() { @is_full() }
 
   while @has_queued() and @least_busy_slot() is some(index) {
-    @last_dequeued += 1
-    number = @last_dequeued
+    number = @queue.pop_front() else panic("the queue isn't empty")
     edit chosen = @slots[index].helper else panic("the least busy slot has a helper")
     chosen.give(number, now)
     orders.push(@send_order(index, number))
@@ -556,7 +555,7 @@ fn Pool.give_up_without_helpers(edit self) {
   }
 
   claim if @has_queued() and @is_full() { not @is_hopeless() }
-  claim @last_dequeued >= old @last_dequeued and @is_full() == (old self).is_full()
+  claim @queue.size <= old @queue.size and @is_full() == (old self).is_full()
   claim only_adds_excuses(old @ledger.unreported, @ledger.unreported, :no_helper)
 
   // A helper on trial will make way for the next suspect, whichever way the trial ends.
@@ -566,17 +565,17 @@ fn Pool.give_up_without_helpers(edit self) {
   }
 
   if not @slots.all(slot => slot.is_down(@policy.start_tries)) { return }
-  while @has_queued() {
-    @last_dequeued += 1
-    @ledger.give_up(@last_dequeued, :no_helper)
-  }
+  while @queue.pop_front() is some(number) { @ledger.give_up(number, :no_helper) }
 }
 
 fn Pool.retire_if_out_of_work(edit self) {
   claim if @has_queued() { identical(self, old self) }
 
   if not @is_out_of_work() { return }
-  prove not @has_queued() by { prove not @ledger.is_open(@ledger.request_count) }
+  prove not @has_queued() by {
+    prove if @queue.items().first() is some(number) { @ledger.is_open(number) }
+  }
+
   prove every slot in @slots { slot.owed().is_empty() } by {
     prove if slot.owed().first() is some(number) { times_owed(@slots, number) > 0 }
   }
