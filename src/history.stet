@@ -51,6 +51,11 @@ pub fn History.note_stopped(edit self, stopped: Helper) {
   if stopped.dismissal is not none { @begin_inquiry(stopped) }
 }
 
+pub fn History.note_recalled(edit self, count: Int) {
+  if count == 0 { return }
+  @unsaved.push("{count.with_noun("request", "requests")} recalled from the journal")
+}
+
 pub fn History.note_run_stopped(edit self, stop: Stop, interrupted_count: Int) {
   cause = match stop {
     :signal(signal) => "signal {signal.number}"
@@ -70,6 +75,10 @@ fn History.begin_inquiry(edit self, ended: Helper) {
 }
 
 pub fn History.note_ending(edit self, ending: Ending) {
+  if ending.outcome is :recalled(:harmful | :unsaved) {
+    @unsaved.push("request {ending.number} is harmful: recalled from the journal")
+  }
+
   if not @inquiries.suspects(ending.number) { return }
   fate = match ending.outcome {
     :answered(_) => "was answered alone"
@@ -77,6 +86,7 @@ pub fn History.note_ending(edit self, ending: Ending) {
       "is harmful: it failed alone on {name_all("helper", strikes.map(strike => strike.helper))}"
     }
     :unserved(_) => "couldn't be retried"
+    :recalled(_) => panic("no helper owes a recalled request")
   }
 
   @unsaved.push("request {ending.number} {fate}")

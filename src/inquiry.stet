@@ -30,6 +30,7 @@ pub fn Inquiries.note(edit self, ending: Ending) -> (Int, Verdict)? {
     :answered(_) => {}
     :harmful(_) => inquiry.culprits.push(ending.number)
     :unserved(_) => inquiry.has_gap = true
+    :recalled(_) => panic("no helper owes a recalled request")
   }
 
   if not inquiry.pending.is_empty() { return none }

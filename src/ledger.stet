@@ -1,5 +1,6 @@
 // Every request that has been read, from then until its one ending is handed out to be printed.
 import ./helper { Strike }
+import ./journal_lines { Fate }
 
 // How many times a request has to fail alone to be harmful.
 pub type StrikeLimit = Int where it >= 1
@@ -7,7 +8,7 @@ pub type StrikeLimit = Int where it >= 1
 // Why a request got no answer, through no fault of its own.
 pub type Excuse = no_helper | interrupted
 
-pub type Outcome = answered(List<u8>) | harmful(List<Strike>) | unserved(Excuse)
+pub type Outcome = answered(List<u8>) | harmful(List<Strike>) | unserved(Excuse) | recalled(Fate)
 pub data Ending { number: Int, request: List<u8>, outcome: Outcome }
 
 data Entry {
@@ -122,6 +123,12 @@ pub fn Ledger.add(edit self, take request: List<u8>) {
 
   @request_count += 1
   @open[@request_count] = Entry { request }
+}
+
+// Adds a request that ended in an earlier run, and so is never open.
+pub fn Ledger.add_recalled(edit self, take request: List<u8>, fate: Fate) {
+  @request_count += 1
+  @unreported.push(Ending { number: @request_count, request, outcome: :recalled(fate) })
 }
 
 pub fn Ledger.is_settled(self) -> Bool { @open.is_empty() }

@@ -25,17 +25,17 @@ const time_to_stop = 30s
 
 // Keeps copies of a helper running, and has them answer the lines of standard input.
 data Options {
-  helpers: HelperCount = 4,  // how many copies to keep running
-  depth: Count = 4,  // how many requests may be outstanding on each
-  timeout: TimeLimit = 30s,  // how long a helper may take over one request
+  helpers: HelperCount = 4,        // how many copies to keep running
+  depth: Count = 4,                // how many requests may be outstanding on each
+  timeout: TimeLimit = 30s,        // how long a helper may take over one request
   start_timeout: TimeLimit = 60s,  // how long a helper may take to get ready
-  start_tries: Count = 3,  // how many failed starts in a row it takes to give up
-  strikes: Count = 2,  // how many times a request has to fail alone to be harmful
-  max_reply: Megabytes = 256,  // the longest line that a helper may send, in MiB
-  warm_up: Line?,  // a harmless request, whose answer shows that a helper is ready
-  harmful: cli.File?,  // where to add the harmful requests (default harmful.txt)
-  history: cli.File?,  // where to add the history of replacements (default history.log)
-  journal: cli.File?,  // where to remember results, so that a run can be picked up again
+  start_tries: Count = 3,          // how many failed starts in a row it takes to give up
+  strikes: Count = 2,              // how many times a request has to fail alone to be harmful
+  max_reply: Megabytes = 256,      // the longest line that a helper may send, in MiB
+  warm_up: Line?,                  // a harmless request, whose answer shows that a helper is ready
+  harmful: cli.File?,              // where to add the harmful requests (default harmful.txt)
+  history: cli.File?,              // where to add the history of replacements (default history.log)
+  journal: cli.File?,              // where to remember results, for a later run to recall
   helper: cli.Setting,
   arguments: cli.Rest,
 }

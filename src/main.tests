@@ -5,8 +5,8 @@ import sockets
 import tasks
 import unix
 import server/scenarios {
-  CommandResult, HostProcess, becomes_true, read_file, run_command, set_disk_fault, start_command,
-  wait, write_file,
+  CommandResult, HostProcess, becomes_true, read_file, read_file_bytes, run_command, set_disk_fault,
+  start_command, wait, write_file,
 }
 
 type Crash {}
@@ -33,6 +33,10 @@ fn serve(line: Str) {
     "half" => {
       io.write_stdout("{number} HA")
       fail Crash {}
+    }
+    "aloud" => {
+      Log.line("serving {number}")
+      io.write_stdout("{number} ALOUD\n")
     }
     else => io.write_stdout("{number} {request.upper_ascii()}\n")
   }
@@ -815,5 +819,100 @@ test "a journal that can't be written stops the run, and each request gets its r
     expect process.wait_for_exit(1m) == 3
     expect results(process.stdout()) == "1 ok A, 2 failed interrupted"
     expect process.stderr() == "warmpool: \"journal\": the disk is full\n"
+  })
+}
+
+test "a stopped run is picked up where it stopped" with scenarios {
+  with_helper(() => {
+    (command, input) = ("-n 1 --depth 1 --journal journal helper", "aloud\nslow\naloud\n")
+    expect results(stop_after(2500ms, :term, command, input).stdout())
+      == "1 ok ALOUD, 2 failed interrupted, 3 failed interrupted"
+    expect not history().contains("recalled")
+
+    stdout = "1\tok\tALOUD\n2\tok\tSLOW\n3\tok\tALOUD\n"
+    expect run_command(command, input) == CommandResult { stdout, stderr: "serving 3\n" }
+    expect history().ends_with("\n1 request recalled from the journal")
+
+    // Other input makes it forget nothing, and a last line needs no newline to be recalled.
+    expect run_command(command, "b\naloud\n")
+      == CommandResult { stdout: "1\tok\tB\n2\tok\tALOUD\n", stderr: "serving 2\n" }
+    expect run_command(command, input.trim()) == CommandResult { stdout }
+    expect history().ends_with("\n3 requests recalled from the journal")
+  })
+}
+
+test "a recall waits for no helper, and a stopped run's last line stays last" with scenarios {
+  with_helper(() => {
+    _ = run_command("--history /dev/null --journal journal helper", "a\ncrash\nc\n")
+    process = start_command("-n 1 --journal journal helper")
+    process.type_text("new\ncrash\nc\n")
+    expect becomes_true(100ms, () => process.stdout() == "2\tfailed\tharmful\n3\tok\tC\n")
+    process.signal(:term)
+    expect process.wait_for_exit(5s) == 143 and read_file("harmful.txt") == "crash\n"
+    expect history() == """
+      a run began
+      helper 1 started
+      request 2 is harmful: recalled from the journal
+      helper 1 was stopped with the run before it was ready
+      2 requests recalled from the journal
+      the run was stopped by signal 15; 1 request interrupted
+      """
+  })
+}
+
+test "a request whose result can't be read from the journal goes to no helper" with scenarios {
+  with_helper(() => {
+    _ = run_command("-n 1 --journal journal helper", "aloud\nb\n")
+    process = start_command("-n 1 --journal journal helper")
+    wait(3s)
+    scenarios.main_host().edit_disk(disk => {
+      disk.files["journal"] = disk.files["journal"].replace("ALOUD", "QUIET")
+    })
+
+    process.type_text("aloud\nb\n")
+    expect process.wait_for_exit(5s) == 3
+    expect results(process.stdout()) == "1 failed interrupted, 2 ok B"
+    expect process.stderr().starts_with("warmpool: \"journal\": ")
+    expect history().contains("\nhelper 1 was stopped with the run after 0 answers\n")
+  })
+}
+
+const resumable = "-n 1 --depth 1 --strikes 1 --history /dev/null --journal journal helper"
+const noisy_input = "aloud\ncrash aloud\n"
+
+// Picks up a run of that input, which has to get all its results, and returns what the helpers
+// said.
+fn finish_noisy_run() -> Text {
+  run = run_command(resumable, noisy_input)
+  expect results(run.stdout) == "1 ok ALOUD, 2 failed harmful" and run.exit_code == 1
+  expect read_file("harmful.txt") is some(saved) and saved.lines().has("crash aloud")
+  run.stderr
+}
+
+test "wherever a run is killed, what it printed is recalled, and what's harmful gets saved"
+    with scenarios {
+  with_helper(() => {
+    killed = simulate(only: [:crash], () => run_command(resumable, noisy_input))
+    said = finish_noisy_run()
+    if killed.stdout.contains("1\tok") { expect not said.contains("serving") }
+    if killed.stdout.contains("harmful") { expect not said.contains("crashing") }
+  })
+}
+
+test "whatever else fails, just the results that were cut from the journal are run again"
+    with scenarios {
+  with_helper(() => {
+    _ = simulate(() => run_command(resumable, noisy_input))
+    left = (read_file_bytes("journal") else []).utf8_lossy()
+    whole_lines = left.cut_last('\n').0
+
+    // A torn write leaves zeros. Short of the last line, they look like any other damage.
+    if whole_lines.bytes.has(0) {
+      return check_refused(resumable, "the journal is damaged, or isn't one")
+    }
+
+    said = finish_noisy_run()
+    expect said.contains("serving") != whole_lines.contains("\tALOUD\t")
+    expect said.contains("crashing") != whole_lines.contains("\tcrash aloud\t")
   })
 }

@@ -1,6 +1,7 @@
 // Decides which helper gets which request, and when one is started or stopped. It touches no
 // process and no clock: it's told what happened, and `plan` returns what to do about it.
 import ./helper { Helper, Strike }
+import ./journal_lines { Fate }
 import ./ledger { Ending, Ledger, is_justified, only_adds_excuses, times_ended }
 import ./protocol { Message }
 
@@ -86,11 +87,12 @@ pub type Pool {
         }
     }
   }
-  // Requests only come in by `submit`, and until `close`, endings only leave by `take_endings`.
-  claim every method except [submit] { @ledger.request_count == old @ledger.request_count }
+  // Requests only come in by `submit` or `recall`, and until `close`, endings only leave by
+  // `take_endings`.
+  claim every method except [submit, recall] { @ledger.request_count == old @ledger.request_count }
   claim every method except [take_endings] { @ledger.reported == old @ledger.reported }
-  // A request only ends for a reply, a helper's end or a plan, whose own claims say when.
-  claim every method except [hear, bury, plan, give_up_without_helpers, take_endings] {
+  // A request only ends for a reply, a helper's end, a plan or a recall, whose own claims say when.
+  claim every method except [hear, bury, plan, give_up_without_helpers, recall, take_endings] {
     @ledger.unreported == old @ledger.unreported
   }
   // A slot is only filled by `plan`, and only vacated when its process is gone.
@@ -228,6 +230,18 @@ pub fn Pool.submit(edit self, take request: List<u8>) {
 
   @ledger.add(request)
   @queue.push_back(@ledger.request_count)
+}
+
+pub fn Pool.next_number(self) -> Int { @ledger.request_count + 1 }
+
+// Takes a request whose result is in the journal. It ends at once, so no helper can get it.
+pub fn Pool.recall(edit self, take request: List<u8>, fate: Fate) {
+  claim @ledger.request_count == old @ledger.request_count + 1
+  claim @ledger.unreported.last() is some(ending)
+    and @ledger.unreported == old @ledger.unreported + [ending]
+    and ending == Ending { number: @ledger.request_count, request, outcome: :recalled(fate) }
+
+  @ledger.add_recalled(request, fate)
 }
 
 pub fn Pool.end_input(edit self) { @has_all_input = true }

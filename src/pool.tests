@@ -26,6 +26,7 @@ fn Pool.endings(edit self) -> Text {
     :answered(_) => "{ending.number} answered"
     :harmful(_) => "{ending.number} harmful"
     :unserved(excuse) => "{ending.number} {excuse.name}"
+    :recalled(_) => "{ending.number} recalled"
   })
 
   described.join(", ")
@@ -267,4 +268,11 @@ test "when no fresh helper can start, the suspects fail and the warm helpers car
   pool.ends_without_reading(0, 0s)
   pool.submit("r".bytes)
   expect pool.orders() == "send 1: 3 r" and pool.endings() == "1 no_helper"
+}
+
+test "a recalled request takes its number and ends, ahead of the queue" {
+  var pool = warm_pool(usual, 1)
+  pool.recall("r".bytes, each(Fate.all))
+  pool.submit("r".bytes)
+  expect pool.endings() == "2 recalled" and pool.orders() == "send 0: 1 r, send 0: 3 r"
 }

@@ -7,7 +7,7 @@ import tasks
 import time
 import unix
 import ./history { History, Stop }
-import ./journal { Journal }
+import ./journal { Journal, Memory }
 import ./journal_lines { Entry, Fate }
 import ./ledger { Ending }
 
@@ -17,6 +17,12 @@ const brief_wait = 100ms
 // After a signal, how long a save waits for another program's lock on its file.
 const lock_wait = 3s
 
+// How much is gathered for one write, give or take a result.
+const batch_bytes = 1 << 18
+
+// A recalled answer stays in the journal until its turn, since a little input may recall a lot.
+type Waiting = line(List<u8>) | recalled_answer(number: Int, request: List<u8>)
+
 pub unique type Reporter {
   harmful_file: Path,
   history_file: Path,
@@ -25,14 +31,17 @@ pub unique type Reporter {
   pub history: History = History.new(),
   pub readonly failure_count: Int = 0,
   interrupted_count: Int = 0,
+  recalled_count: Int = 0,
   // What couldn't be read or written. Any of these ends the run.
   pub readonly troubles: List<io.Error> = [],
   // Lines that couldn't be saved go ahead of the next ones, so that the history has no gap.
   unsaved_history: Text = "",
   // A failed save may have left some of those lines, and another would repeat them.
   is_history_broken: Bool = false,
-  // The results that the reader hasn't taken yet. Only a signal leaves any here.
+  // The results that the reader hasn't taken yet, and those behind them. Only a signal leaves any
+  // here.
   unprinted: List<u8> = [],
+  waiting: Deque<Waiting> = Deque(),
   // A failed write may have left part of a line, and the next would read as the rest of it.
   is_output_broken: Bool = false,
 }
@@ -73,6 +82,21 @@ pub fn Reporter.note_trouble(edit self, trouble: io.Error) {
   @troubles.push(trouble)
 }
 
+pub fn Reporter.has_journal(self) -> Bool { @journal is not none }
+
+// How the request ended in an earlier run. It's none for a trouble too, which ends this run.
+pub fn Reporter.look_up(edit self, number: Int, request: [u8]) -> Fate? {
+  @find(number, request)?.fate
+}
+
+fn Reporter.find(edit self, number: Int, request: [u8]) -> Memory? {
+  kept = try @journal
+  kept.find(number, request) catch e {
+    @note_trouble(e)
+    none
+  }
+}
+
 // An ending is only handed out once, so a signal mustn't lose any of this.
 pub fn Reporter.report(edit self, endings: [Ending]) {
   // Whoever sees "harmful" in the output finds that request in the file, or has been told why not.
@@ -81,8 +105,9 @@ pub fn Reporter.report(edit self, endings: [Ending]) {
   for ending in endings { @history.note_ending(ending) }
   lines = @history.take_lines()
   if endings.is_empty() and lines.is_empty() { return }
-  @failure_count += endings.count(ending => ending.outcome is not :answered(_))
+  @failure_count += endings.count(ending => ending.outcome is not :answered(_) | :recalled(:ok))
   @interrupted_count += endings.count(ending => ending.outcome is :unserved(:interrupted))
+  @recalled_count += endings.count(ending => ending.outcome is :recalled(_))
   are_harmful_saved = @save_harmful(endings)
   @remember(endings, are_harmful_saved)
   @save_history(lines)
@@ -97,6 +122,9 @@ pub fn Reporter.finish(edit self, received: unix.SignalKind?) {
     kept.sync() catch e { @note_trouble(e) }
   }
 
+  // Failing to save that line stops a run that had gone well.
+  @history.note_recalled(@recalled_count)
+  if received is none { @save_history(@history.take_lines()) }
   stop = received.map(signal => Stop.signal(signal))
     else @troubles.first().map(trouble => Stop.error(trouble))
     else return
@@ -120,8 +148,8 @@ fn entry_for(ending: Ending, is_saved: Bool) -> Entry? {
   entry = Entry { number: ending.number, fate: harmful, request: ending.request, answer: [] }
   match ending.outcome {
     :answered(answer) => Entry { ..entry, fate: :ok, answer }
-    :harmful(_) => entry
-    :unserved(_) => none
+    :harmful(_) | :recalled(:unsaved) => entry
+    :unserved(_) | :recalled(:ok | :harmful) => none
   }
 }
 
@@ -141,7 +169,9 @@ fn Reporter.save_harmful(edit self, endings: [Ending]) -> Bool {
 fn harmful_lines(endings: [Ending]) -> List<u8> {
   var lines = List<u8>()
   for ending in endings {
-    if ending.outcome is :harmful(_) { lines.extend(concat([ending.request, "\n"])) }
+    if ending.outcome is :harmful(_) | :recalled(:unsaved) {
+      lines.extend(concat([ending.request, "\n"]))
+    }
   }
 
   lines
@@ -194,32 +224,62 @@ fn with_time(lines: [Text]) -> Text {
 // stalled can't keep the history from being finished. `finish` prints what's left.
 fn Reporter.print(edit self, endings: [Ending]) {
   if endings.is_empty() or @is_output_broken { return }
-  @unprinted.append(endings.flat_map(ending => result_line(ending)))
+  for ending in endings { @waiting.push_back(result_of(ending)) }
   @write_unprinted()
   if tasks.is_canceled() { tasks.uncanceled(brief_wait, () => @write_unprinted()) }
 }
 
 fn Reporter.write_unprinted(edit self) {
-  if @unprinted.is_empty() { return }
-  match Stdout.write_unbuffered(@unprinted, more_ms: 0) {
-    :done => @unprinted = []
-    :torn(count) => @unprinted.remove_range(0, count)
-    :canceled | :timed_out => {}
-    :failed(reason) => @give_up_printing(reason)
-    :malformed => @give_up_printing(:other)
+  loop {
+    @gather_batch()
+    if @unprinted.is_empty() { return }
+    match Stdout.write_unbuffered(@unprinted, more_ms: 0) {
+      :done => @unprinted = []
+      :torn(count) => return @unprinted.remove_range(0, count)
+      :canceled | :timed_out => return
+      :failed(reason) => @give_up_printing(reason)
+      :malformed => @give_up_printing(:other)
+    }
   }
+}
+
+fn Reporter.gather_batch(edit self) {
+  while @unprinted.size < batch_bytes and @waiting.pop_front() is some(next) {
+    line = match take next {
+      :line(ready) => ready
+      :recalled_answer(number, request) => @recalled_line(number, request)
+    }
+
+    @unprinted.append(line)
+  }
+}
+
+fn Reporter.recalled_line(edit self, number: Int, request: [u8]) -> List<u8> {
+  if @find(number, request) is some(memory) { return answer_line(number, memory.answer) }
+
+  // The journal can't be read any longer, so the request isn't recalled after all.
+  @recalled_count -= 1
+  @failure_count += 1
+  @interrupted_count += 1
+  failure_line(number, "interrupted")
 }
 
 fn Reporter.give_up_printing(edit self, reason: system.FsError) {
   @is_output_broken = true
   @unprinted = []
+  @waiting = Deque()
   @note_trouble(io.Error { path: "standard output", reason })
 }
 
-fn result_line(ending: Ending) -> List<u8> {
+fn result_of(ending: Ending) -> Waiting {
   match ending.outcome {
-    :answered(answer) => concat(["{ending.number}\tok\t", answer, "\n"])
-    :harmful(_) => concat(["{ending.number}\tfailed\tharmful\n"])
-    :unserved(excuse) => concat(["{ending.number}\tfailed\t{excuse.name}\n"])
+    :answered(answer) => :line(answer_line(ending.number, answer))
+    :recalled(:ok) => :recalled_answer(ending.number, ending.request)
+    :harmful(_) | :recalled(:harmful | :unsaved) => :line(failure_line(ending.number, "harmful"))
+    :unserved(excuse) => :line(failure_line(ending.number, excuse.name))
   }
 }
+
+fn answer_line(number: Int, answer: [u8]) -> List<u8> { concat(["{number}\tok\t", answer, "\n"]) }
+
+fn failure_line(number: Int, why: Str) -> List<u8> { concat(["{number}\tfailed\t{why}\n"]) }

@@ -1,7 +1,7 @@
-import system { FakeDisk, FakeLog, FakeStdout }
+import system { FakeDisk, FakeLog, FakeStdin, FakeStdout }
 
 with Fs, Disk, FileInfo, FileControl = FakeDisk.new(), Log = FakeLog.new()
-with Stdout, Console = FakeStdout.new()
+with Stdout, Console = FakeStdout.new(), Stdin = FakeStdin.new("")
 
 fn opened() -> Reporter { Reporter.open("harmful.txt", "history.log") }
 
@@ -37,4 +37,43 @@ test "each error is told once, and the history names the first" {
   expect Log.lines
     == [`warmpool: "first": the disk is full`, `warmpool: "second": the disk is full`]
   expect io.read_text("history.log").contains(`the run was stopped by an error ("first": `)
+}
+
+fn with_journal() -> Reporter {
+  Reporter.open("harmful.txt", "history.log", Journal.open("journal", ["helper"]))
+}
+
+fn Reporter.recall(edit self, number: Int, request: [u8]) -> Ending {
+  fate = @look_up(number, request) else panic("it's in the journal")
+  Ending { number, request, outcome: :recalled(fate) }
+}
+
+test "a harmful request that couldn't be saved is recalled, and saved then, once" {
+  var first = with_journal()
+  Fs.denied = ["harmful.txt"]
+  first.report([Ending { number: 1, request: "boom".bytes, outcome: :harmful([]) }])
+  Fs.denied = []
+  expect first.troubles.size == 1 and io.read_text("harmful.txt") == ""
+  _ = take first
+  for _ in 0..2 {
+    var later = with_journal()
+    later.report([later.recall(1, "boom")])
+    expect io.read_text("harmful.txt") == "boom\n"
+  }
+
+  expect Stdout.out == "1\tfailed\tharmful\n".repeat(3)
+}
+
+test "an answer that's lost between its recall and its turn counts as interrupted" {
+  var first = with_journal()
+  first.report([answered(1)])
+  _ = take first
+  var reporter = with_journal()
+  ending = reporter.recall(1, "")
+  io.open_to_write("journal").resize(0)
+  reporter.report([ending])
+  reporter.finish(none)
+  expect Stdout.out == "1\tok\tA\n1\tfailed\tinterrupted\n" and reporter.failure_count == 1
+  told = io.read_text("history.log")
+  expect told.ends_with("; 1 request interrupted\n") and not told.contains("recalled")
 }

@@ -18,6 +18,7 @@ type Deed =
 
 type Step =
   | submit(is_poison: Bool)
+  | recall
   | act(Place, Deed)
   | act_twice(Place, Deed, Deed)  // The pool hears both before it plans.
   | all_act(Deed)
@@ -44,6 +45,7 @@ data Process {
 
 data Request {
   is_poison: Bool,
+  is_recalled: Bool = false,
   was_sent: Bool = false,
   was_answered: Bool = false,
   // The helpers that it failed alone on, when it was retried.
@@ -82,7 +84,7 @@ fn World.check_order(edit self, order: Order) {
       expect process.is_ready and not process.has_misbehaved and not process.is_stopping
       expect process.unanswered.size < @policy.depth and not process.has_suspect
       if request.was_sent { expect process.received.is_empty() }
-      expect request.witnesses.size < @policy.strikes
+      expect request.witnesses.size < @policy.strikes and not request.is_recalled
 
       process.has_suspect = request.was_sent
       process.received.push(number)
@@ -121,6 +123,7 @@ fn World.check_ending(edit self, ending: Ending) {
     }
     :unserved(:no_helper) => expect @useless_helpers >= @policy.start_tries
     :unserved(:interrupted) => expect @is_stopped
+    :recalled(_) => expect request.is_recalled
   }
 
   @history.note_ending(ending)
@@ -243,6 +246,11 @@ fn World.take_step(edit self, step: Step) {
       @requests[number] = Request { is_poison }
       @pool.submit(copy "question {number}".bytes)
     }
+    :recall => {
+      number = @requests.size + 1
+      @requests[number] = Request { is_poison: false, is_recalled: true }
+      @pool.recall(copy "question {number}".bytes, :ok)
+    }
     :act(place, deed) => @act(Int(place), deed)
     :act_twice(place, first, second) => for deed in [first, second] { @act(Int(place), deed) }
     :all_act(deed) => for slot in 0..@policy.helpers { @act(slot, deed) }
@@ -297,7 +305,7 @@ test "a run finishes even if the helpers never mend their ways" (
   var trial = world(sizes.0, sizes.1, sizes.2, sizes.3)
   for _ in 0..requests { trial.take_step(:submit(false)) }
   trial.pool.end_input()
-  steps = habit.filter(step => step is not :submit(_))
+  steps = habit.filter(step => step is not :submit(_) | :recall)
   for _ in 0..500 {
     if gets_ready { trial.take_step(:all_act(:get_ready)) }
     for step in steps.first_items(4) { trial.take_step(step) }

@@ -1,7 +1,6 @@
 // The event loop, which joins the input, the pool, the processes and the output.
 import io
 import tasks
-import ./history { History }
 import ./pool { Policy, Pool }
 import ./processes { News, Processes, Recipe }
 import ./protocol { Lines }
@@ -40,7 +39,8 @@ pub fn run(policy: Policy, recipe: Recipe, edit reporter: Reporter) {
 }
 
 fn Runner.serve(edit self, edit reporter: Reporter) {
-  while not has_signal_come() {
+  // A request whose result couldn't be read from the journal mustn't be planned for.
+  while not has_signal_come() and reporter.troubles.is_empty() {
     planned_at = @watch.elapsed
     orders = @pool.plan(planned_at)
     @processes.obey(orders)
@@ -55,11 +55,11 @@ fn Runner.serve(edit self, edit reporter: Reporter) {
     reporter.report(@pool.take_endings())
     @watch.skip_to(Clock.monotonic())
     if @pool.is_finished() or not reporter.troubles.is_empty() { return }
-    @wait_and_listen(edit reporter.history)
+    @wait_and_listen(edit reporter)
   }
 }
 
-fn Runner.wait_and_listen(edit self, edit history: History) {
+fn Runner.wait_and_listen(edit self, edit reporter: Reporter) {
   // A helper's end is only held against it, or against a request, if the run isn't being stopped.
   claim before Pool.bury(_, _, _, _) { last has_signal_come returned false }
 
@@ -93,11 +93,12 @@ fn Runner.wait_and_listen(edit self, edit history: History) {
       :message(slot, message) => @pool.hear(slot, message, now)
       // The signal may have been sent to the helper too, so it counts as stopped with the run.
       :gone(_, _, _) if has_signal_come() => {}
-      :gone(slot, status, has_read) => history.note_end(@pool.bury(slot, has_read, now), status)
+      :gone(slot, status, has_read) =>
+        reporter.history.note_end(@pool.bury(slot, has_read, now), status)
     }
   }
 
-  if input is some(read) { @accept_input(read) }
+  if input is some(read) { @accept_input(read, edit reporter) }
 }
 
 // That includes a dismissed helper's end, since a signal may be why it printed something wrong.
@@ -113,15 +114,25 @@ fn read_if(is_wanted: Bool) -> Stdin.read? {
   none
 }
 
-fn Runner.accept_input(edit self, read: Stdin.read) {
+fn Runner.accept_input(edit self, read: Stdin.read, edit reporter: Reporter) {
   match read {
-    :ok(chunk) => for request in take @input.add(chunk) { @pool.submit(request) }
+    :ok(chunk) => for request in take @input.add(chunk) { @accept(request, edit reporter) }
     :closed => {
-      if not @input.unfinished.is_empty() { @pool.submit(@input.unfinished) }
+      if not @input.unfinished.is_empty() { @accept(@input.unfinished, edit reporter) }
       @pool.end_input()
     }
     :timed_out | :canceled => {}
     :failed(reason) => fail io.Error { path: "standard input", reason }
     :malformed => fail io.Error { path: "standard input", reason: :other }
+  }
+
+  // Reading the journal is no helper's fault.
+  if reporter.has_journal() { @watch.skip_to(Clock.monotonic()) }
+}
+
+fn Runner.accept(edit self, take request: List<u8>, edit reporter: Reporter) {
+  match reporter.look_up(@pool.next_number(), request) {
+    some(fate) => @pool.recall(request, fate)
+    none => @pool.submit(request)
   }
 }
