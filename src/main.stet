@@ -36,9 +36,10 @@ data Options {
   harmful: cli.File?,              // where to add the harmful requests (default harmful.txt)
   history: cli.File?,              // where to add the history of replacements (default history.log)
   journal: cli.File?,              // where to remember results, for a later run to recall
+  retry_harmful: Bool,             // run the requests that the journal calls harmful again
   helper: cli.Setting,
   arguments: cli.Rest,
-}
+} where not retry_harmful or journal is not none, "--retry-harmful needs --journal"
 
 type Megabytes = Int where 1 <= it <= 1 << 30
 type Line = Text where not it.contains("\n"), "has to be one line"
@@ -80,7 +81,7 @@ fn open_reporter(options: Options) -> Reporter {
 
   words = ["{options.helper.text()}"] + options.arguments.texts()
   opened = options.journal.map(file => open_journal(file.path(), words, harmful_file, history_file))
-  Reporter.open(harmful_file, history_file, opened)
+  Reporter.open(harmful_file, history_file, opened, options.retry_harmful)
 }
 
 fn open_journal(path: Path, words: [Text], harmful_file: Path, history_file: Path) -> Journal {

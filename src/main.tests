@@ -525,6 +525,7 @@ test "a wrong command line exits with 2" with scenarios {
         "--strikes 0 helper",
         "--warm-up 'a\nb' helper",
         "--timeout 0s helper",
+        "--retry-harmful helper",
       )
     ).exit_code == 2
     Exec.only_scripts = true
@@ -914,5 +915,23 @@ test "whatever else fails, just the results that were cut from the journal are r
     said = finish_noisy_run()
     expect said.contains("serving") != whole_lines.contains("\tALOUD\t")
     expect said.contains("crashing") != whole_lines.contains("\tcrash aloud\t")
+  })
+}
+
+test "a harmful request that's retried keeps its result until it gets a new one" with scenarios {
+  with_helper(() => {
+    for (options, printed, times_saved) in [
+      ("--timeout 500ms", "2 failed harmful", 1),
+      ("--retry-harmful --start-timeout 1s", "2 failed no_helper", 1),
+      ("", "2 failed harmful", 1),
+      ("--retry-harmful --timeout 500ms", "2 failed harmful", 2),
+      ("--retry-harmful", "2 ok SLOW", 2),
+      ("--start-timeout 1s", "2 ok SLOW", 2),
+    ] {
+      run = run_command("-n 1 --journal journal {options} helper", "a\nslow\n")
+      expect results(run.stdout) == "1 ok A, {printed}"
+      expect run.exit_code == if printed.contains("failed") { 1 } else { 0 }
+      expect read_file("harmful.txt") == "slow\n".repeat(times_saved)
+    }
   })
 }

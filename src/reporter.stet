@@ -27,6 +27,7 @@ pub unique type Reporter {
   harmful_file: Path,
   history_file: Path,
   journal: Journal?,
+  retries_harmful: Bool,
   pub readonly is_history_kept: Bool,
   pub history: History = History.new(),
   pub readonly failure_count: Int = 0,
@@ -51,6 +52,7 @@ pub fn Reporter.open(
   harmful_file: Path,
   history_file: Path,
   take journal: Journal? = none,
+  retries_harmful: Bool = false,
 ) -> Reporter {
   io.append_lines(harmful_file, [])
 
@@ -60,7 +62,7 @@ pub fn Reporter.open(
 
   is_history_kept = not io.is_same_file(history_file, "/dev/null")
   io.append_lines(history_file, with_time(["a run began"]))
-  var reporter = Reporter { harmful_file, history_file, journal, is_history_kept }
+  var reporter = Reporter { harmful_file, history_file, journal, retries_harmful, is_history_kept }
 
   // Nothing can refuse the run now, so the journal may be changed.
   if edit reporter.journal is some(kept) {
@@ -84,9 +86,11 @@ pub fn Reporter.note_trouble(edit self, trouble: io.Error) {
 
 pub fn Reporter.has_journal(self) -> Bool { @journal is not none }
 
-// How the request ended in an earlier run. It's none for a trouble too, which ends this run.
+// How the request ended in an earlier run, if it's to be recalled. It's none for a trouble too,
+// which ends this run.
 pub fn Reporter.look_up(edit self, number: Int, request: [u8]) -> Fate? {
-  @find(number, request)?.fate
+  fate = try @find(number, request)?.fate
+  if fate is :ok or not @retries_harmful { fate } else { none }
 }
 
 fn Reporter.find(edit self, number: Int, request: [u8]) -> Memory? {
