@@ -42,6 +42,8 @@ fn key(number: Int, request: [u8]) -> u64 { xxh.xxh64(request, u64(number)) }
 // Locks the file, which is made if it's missing, and checks all of it. `words` are the helper's
 // name and arguments. Nothing is written until `begin`, so the run may still be refused.
 pub fn Journal.open(path: Path, words: [Text]) -> Journal {
+  claim io.Appender.add never called and io.Appender.cut_to never called
+
   log = io.open_appender(path, wait: lock_wait) catch io.Error { reason: :busy, .. } {
     fail Refusal.in_use
   }
@@ -114,6 +116,17 @@ pub fn Journal.sync(edit self) { @log.sync() }
 
 // The newest result that an earlier run got for this request.
 pub fn Journal.find(self, number: Int, request: [u8]) -> Memory? {
+  // It's never another request's result, even if their keys clash.
+  claim if succeeds and result is some(memory) {
+    any io.File.read_exact(_, at, _) returned some(line) {
+      @seal.parse(line, at) is some(entry)
+        and entry.number == number
+        and entry.request == request
+        and entry.fate == memory.fate
+        and entry.answer == memory.answer
+    }
+  }
+
   var next: Place? = @newest.get(key(number, request))
   while next is some(place) {
     // The lock doesn't keep other programs out, so the line is checked again.

@@ -16,6 +16,9 @@ import ./runner
 claim never uses ledger.Ledger.answer except [pool.Pool.hear]
 claim never uses ledger.Ledger.add_strike except [pool.Pool.bury]
 
+// No request gets into the pool without being looked up in any journal.
+claim never uses pool.Pool.submit except [runner.Runner.accept]
+
 // The rules on `wait_and_listen` hold for the whole program.
 claim never uses pool.Pool.hear except [runner.Runner.wait_and_listen]
 claim never uses pool.Pool.bury except [runner.Runner.wait_and_listen]

@@ -27,7 +27,7 @@ pub unique type Reporter {
   harmful_file: Path,
   history_file: Path,
   journal: Journal?,
-  retries_harmful: Bool,
+  pub readonly retries_harmful: Bool,
   pub readonly is_history_kept: Bool,
   pub history: History = History.new(),
   pub readonly failure_count: Int = 0,
@@ -106,6 +106,14 @@ pub fn Reporter.report(edit self, endings: [Ending]) {
   // Whoever sees "harmful" in the output finds that request in the file, or has been told why not.
   claim before Reporter.print(_, printed) { Reporter.save_harmful(_, printed) returned _ }
 
+  // A kill loses nothing that was printed, and the journal is told whether that save was made.
+  claim before Reporter.print(_, printed) { Reporter.remember(_, printed, _) returned _ }
+  claim before Reporter.remember(_, ended, are_saved) {
+    last Reporter.save_harmful(_, ended) returned are_saved
+  }
+
+  claim if Journal.find failed _ { not @troubles.is_empty() }
+
   for ending in endings { @history.note_ending(ending) }
   lines = @history.take_lines()
   if endings.is_empty() and lines.is_empty() { return }
@@ -148,6 +156,17 @@ fn Reporter.remember(edit self, endings: [Ending], are_harmful_saved: Bool) {
 }
 
 fn entry_for(ending: Ending, is_saved: Bool) -> Entry? {
+  claim if ending.outcome is :answered(_) | :harmful(_) { result is not none }
+  claim if result is some(made) {
+    made.number == ending.number
+      and made.request == ending.request
+      and if made.fate is :ok {
+        ending.outcome is :answered(given) and made.answer == given
+      } else {
+        ending.outcome is :harmful(_) | :recalled(:unsaved) and (made.fate is :harmful) == is_saved
+      }
+  }
+
   harmful: Fate = if is_saved { :harmful } else { :unsaved }
   entry = Entry { number: ending.number, fate: harmful, request: ending.request, answer: [] }
   match ending.outcome {
@@ -234,6 +253,8 @@ fn Reporter.print(edit self, endings: [Ending]) {
 }
 
 fn Reporter.write_unprinted(edit self) {
+  claim if Journal.find failed _ or not (old @troubles).is_empty() { not @troubles.is_empty() }
+
   loop {
     @gather_batch()
     if @unprinted.is_empty() { return }
@@ -248,6 +269,8 @@ fn Reporter.write_unprinted(edit self) {
 }
 
 fn Reporter.gather_batch(edit self) {
+  claim if Journal.find failed _ or not (old @troubles).is_empty() { not @troubles.is_empty() }
+
   while @unprinted.size < batch_bytes and @waiting.pop_front() is some(next) {
     line = match take next {
       :line(ready) => ready

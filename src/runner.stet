@@ -1,6 +1,7 @@
 // The event loop, which joins the input, the pool, the processes and the output.
 import io
 import tasks
+import ./journal { Journal }
 import ./pool { Policy, Pool }
 import ./processes { News, Processes, Recipe }
 import ./protocol { Lines }
@@ -26,6 +27,9 @@ pub fn run(policy: Policy, recipe: Recipe, edit reporter: Reporter) {
   // The processes are only told what the pool has just decided.
   claim before Processes.obey(_, orders) { last Pool.plan(_, _) returned orders }
 
+  // A request that the journal may have is never sent just because the journal couldn't be read.
+  claim before Processes.obey(_, _) { Journal.find never failed }
+
   var runner = Runner {
     pool: Pool.new(policy),
     processes: Processes.new(recipe),
@@ -41,6 +45,8 @@ pub fn run(policy: Policy, recipe: Recipe, edit reporter: Reporter) {
 fn Runner.serve(edit self, edit reporter: Reporter) {
   // A request whose result couldn't be read from the journal mustn't be planned for.
   while not has_signal_come() and reporter.troubles.is_empty() {
+    invariant Journal.find never failed or not reporter.troubles.is_empty()
+
     planned_at = @watch.elapsed
     orders = @pool.plan(planned_at)
     @processes.obey(orders)
@@ -75,6 +81,8 @@ fn Runner.wait_and_listen(edit self, edit reporter: Reporter) {
   claim before Pool.hear(_, slot, message, _) {
     any Processes.take_news(_) returned found { found.has(:message(slot, message)) }
   }
+
+  claim if Journal.find failed _ { not reporter.troubles.is_empty() }
 
   wants_input = @pool.wants_input()
   (_, input) =
@@ -115,8 +123,14 @@ fn read_if(is_wanted: Bool) -> Stdin.read? {
 }
 
 fn Runner.accept_input(edit self, read: Stdin.read, edit reporter: Reporter) {
+  claim if Journal.find failed _ { not reporter.troubles.is_empty() }
+
   match read {
-    :ok(chunk) => for request in take @input.add(chunk) { @accept(request, edit reporter) }
+    :ok(chunk) => for request in take @input.add(chunk) {
+      invariant Journal.find never failed or not reporter.troubles.is_empty()
+
+      @accept(request, edit reporter)
+    }
     :closed => {
       if not @input.unfinished.is_empty() { @accept(@input.unfinished, edit reporter) }
       @pool.end_input()
@@ -131,6 +145,23 @@ fn Runner.accept_input(edit self, read: Stdin.read, edit reporter: Reporter) {
 }
 
 fn Runner.accept(edit self, take request: List<u8>, edit reporter: Reporter) {
+  // Only `--retry-harmful` queues a request that the journal has, and never one that was answered.
+  claim before Pool.submit(pool, queued) {
+    not (old reporter).has_journal()
+      or Journal.find failed _
+      or any Journal.find(_, number, sought) returned found {
+        number == pool.next_number()
+          and sought == queued
+          and if found is some(memory) { memory.fate is not :ok and old reporter.retries_harmful }
+      }
+  }
+
+  claim before Pool.recall(pool, recalled, fate) {
+    any Journal.find(_, number, sought) returned some(memory) {
+      number == pool.next_number() and sought == recalled and memory.fate == fate
+    }
+  }
+
   match reporter.look_up(@pool.next_number(), request) {
     some(fate) => @pool.recall(request, fate)
     none => @pool.submit(request)
