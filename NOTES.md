@@ -56,10 +56,11 @@ Rule 8 needs a history that can still be written. Rules 1 and 8 need a run that 
 - A refusal over the journal changes no file that exists, but may leave an empty file where the journal was missing.
 - A run waits 0.2 s for a journal that's in use, in case its holder has just been killed.
 - A journal belongs to its helper from the time that a run begins, even if it has no results yet.
-- Two kinds of damage at a journal's end count as a cut: a last line with no newline, such as the zeros that a power cut may leave, and the refusal that `2>> journal` adds. Any other is refused.
+- Two kinds of damage at a journal's end count as a cut: a last line with no newline, such as the zeros that a power cut may leave, and the refusal that `2>> journal` adds. Any other is refused, and so is a file of nothing but zeros.
 - A harmful request that couldn't be saved to its file is remembered as unsaved. The run that recalls it saves it.
 - With `--retry-harmful`, a request that's harmful again is saved again.
 - A request whose result can't be read from the journal ends as `interrupted`, and no helper gets it.
 - A journal that's moved, removed, cut or altered during a run stops it with code 3, once a read or a write runs into that.
-- The journal is synced as a run begins, and as it ends unless a signal stopped it. In between, a power cut loses what the system hadn't written yet.
+- The journal is synced as a run begins, and as it ends unless a signal stopped it. In between, a power cut loses what the system hadn't written yet. A sync that fails drops that run's results from it.
+- Input is only read while no request is queued, so a line that would be recalled may wait to be read.
 - Helpers are started before any input is read, even if every request then turns out to be recalled.

@@ -40,6 +40,36 @@ The run is refused if standard output is a regular file that's also the input or
 
 The exit code is 0 if every request was answered, 1 if some failed, 2 if the run couldn't begin, and 3 if something couldn't be read or written.
 
+## Picking up a run
+With `--journal PATH`, each `ok` and `harmful` is remembered before it's printed. If the run is stopped, killed or left without helpers, repeat the command. You get all the results, and the helpers get only the unfinished work. Here `head` stands in for a stop:
+
+    $ printf 'one\nboom\nthree\n' > requests
+    $ head -n 2 requests | tmp/warmpool -n 1 --journal journal examples/shout.sh
+    1	ok	ONE
+    2	failed	harmful
+    $ tmp/warmpool -n 1 --journal journal examples/shout.sh < requests
+    1	ok	ONE
+    2	failed	harmful
+    3	ok	THREE
+
+The second run's history reads:
+
+    helper 1 started
+    request 2 is harmful: recalled from the journal
+    helper 1 was retired after 1 answer
+    2 requests recalled from the journal
+
+A request is recalled if the journal has one with the same number and the same bytes. Other input makes it forget nothing, so it only grows: remove it to start afresh. Once you've mended the helper, `--retry-harmful` runs the harmful requests again.
+
+A journal that's cut off loses only the results that were cut. If it can't be read or written during a run, the run stops with code 3. These refusals exit with code 2, start no helper and change no file that exists:
+
+| Message | Why |
+|-|-|
+| `the journal needs a file of its own` | It isn't a regular file, or it's also a standard stream, the history or the file of harmful requests |
+| `the journal is in use` | Another run has it now |
+| `the journal is for another helper` | The helper's name or arguments differ, as typed. The pool's options may differ |
+| `the journal is damaged, or isn't one` | It's some other file, or has been altered. Its checksums catch accidents, and not forgery |
+
 ## Options
 They go before the helper. All that follows the helper's name is passed to it.
 
@@ -55,8 +85,10 @@ They go before the helper. All that follows the helper's name is passed to it.
 | `--warm-up REQUEST` | | A harmless request, whose answer shows that a helper is ready |
 | `--harmful PATH` | harmful.txt | Where to add the harmful requests |
 | `--history PATH` | history.log | Where to add the history |
+| `--journal PATH` | | Where to remember results, for a later run to recall |
+| `--retry-harmful` | | Run the requests that the journal calls harmful again |
 
-Each helper takes 8 file descriptors, so the hard limit on open files, `ulimit -H -n`, has to be at least **8 × helpers + 32**. That's 64 for the default 4 helpers, and 8,224 for 1,024. A limit of 1,024 is enough for 124. Add one for each descriptor that the pool inherits besides the standard three. It raises the soft limit by itself. With too low a limit, the run stops with code 3, perhaps well after it began.
+Each helper takes 8 file descriptors, so the hard limit on open files, `ulimit -H -n`, has to be at least **8 × helpers + 32**. That's 64 for the default 4 helpers, and 8,224 for 1,024. A limit of 1,024 is enough for 124. Add one for a journal, and one for each descriptor that the pool inherits besides the standard three. It raises the soft limit by itself. With too low a limit, the run stops with code 3, perhaps well after it began.
 
 ## Writing a helper
 1. Print the line `ready` once you've started.
@@ -71,7 +103,7 @@ Leave the input pipe at its usual 64 KiB. The pool takes back what a dismissed h
 
 ## What's proved
 The pool decides what to do from its records, and touches no process itself. These are proved of those records and decisions, whatever the helpers do:
-- Each request that's put in the pool is handed out with exactly one ending, by the time that the pool is closed. Until it ends, it's in just one place: the queue, the suspects or one helper.
+- Each request that's put in the pool is handed out with exactly one ending, by the time that the pool is closed. Until it ends, it's in just one place: the queue, the suspects or one helper. One that's recalled ends as it's put in, so it's never in any of them.
 - A reply becomes a request's answer just when its helper is still trusted and owes that number. A reply with any other number dismisses the helper for good, and no work is addressed to a dismissed helper.
 - A request ends as harmful just when it gets `--strikes` strikes, each from a different helper. A strike comes only from a helper that was given no other request, didn't answer that one, and was found to have read it. A helper's end blames no other request.
 - A retry that fails is counted against its request, as a strike or as a time that it went unread, and the request ends if that count reaches its limit.
@@ -88,7 +120,14 @@ These are proved of the loop around the pool:
 - A retired helper's input isn't closed while some of it is waiting to be written.
 - A helper's end, and any strike, is only counted after finding that no signal has come.
 
+These are proved of a run with a journal:
+- Each request is looked up by its number and bytes, and is recalled only with the kind of result that was found. One that's found is only queued if it's harmful and the run retries those. Once a lookup has failed, no more requests are sent.
+- A lookup only returns what it read from a line whose checksum, number and request all match. That's checked on every lookup.
+- Adding results to the journal is tried before they're printed, and after trying to save the harmful requests. Each entry has its own request's number, bytes and answer.
+
 ## What's only tested
+- That the journal's lines read back as they were written, that a lookup finds the newest result if there is one, and that this is what's printed.
+- The journal's refusals, what survives a kill or a cut, and that a recalled harmful request has been saved.
 - That the records match what happens: parsing replies, the bytes on the pipes, printing each ending once and saving the files.
 - Finding out whether a helper read a request, and that one that's being stopped can't take half a request for a whole one.
 - That helpers get started, that suspects get their trials and that a run always finishes.
@@ -99,11 +138,21 @@ These are proved of the loop around the pool:
 - That the history is complete, and that a signal is noticed in time to keep a request from being blamed.
 - That a place is only called vacant once its processes are gone, and that none outlives the pool.
 
-src/rules.tests sets the pool against helpers that misbehave at random, or leave requests unread, and checks each strike and verdict, and that the run finishes even if they never stop. src/main.tests runs the whole program on a simulated machine, with faults, and audits the history of runs that are stopped at random. The scripts in test/ use real processes, with 200,000 requests and a reply of 256 MiB. test/wiring.py tries every way in which the input, the results and the two files can be shared.
+src/rules.tests sets the pool against helpers that misbehave at random, or leave requests unread, and checks each strike and verdict, and that the run finishes even if they never stop. src/main.tests runs the whole program on a simulated machine, with faults, and audits the history of runs that are stopped at random. The scripts in test/ use real processes, with 200,000 requests and a reply of 256 MiB. test/wiring.py tries every way in which the input, the results and the two files can be shared. src/journal.tests cuts and alters a journal at every byte, and test/journal.py kills real runs and picks them up.
 
 That a reply or an end comes from a place that has a helper is checked at run time.
 
 ## Speed
 With `cat` as the helper, ten million requests took 14 s on four cores, in under 15 MB. A request of 256 MiB with a reply as long took 1 s and 1.6 GB.
+
+slow/million.py measures the journal, with a million requests and 2 GB of answers, printed to a file:
+
+| Run | Time | Memory |
+|-|-|-|
+| With no journal | 5 s | 14 MB |
+| With a new journal, which is synced at the end | 17 s | 15 MB |
+| With everything recalled | 7 s | 46 MB |
+
+The journal holds each request and answer, and about 30 bytes more. A run first reads all of it, and keeps about 35 bytes in memory for each result that's there. With short answers, writing it added 0.5 s for each million requests.
 
 Each failure of a helper holds the pool up for 10 ms, to see whether a signal for the whole run is behind it.
