@@ -55,6 +55,7 @@ test "requests whose keys clash are told apart" {
 }
 
 test "a cut at any byte loses only what was cut, and the journal can be added to" {
+  run_as_written()
   ends = fill()
   size = each(0..=ends[2])
   zeros = if size < title.size { 0 } else { each(0, 100) }
@@ -70,6 +71,7 @@ test "a cut at any byte loses only what was cut, and the journal can be added to
 }
 
 test "a journal with a byte changed, added or removed is refused, unless that's its last" {
+  run_as_written()
   size = fill()[2]
   var altered = io.read("journal")
   at = each(0..size - 1)
