@@ -150,7 +150,7 @@ slow/million.py measures the journal, with a million requests and 2 GB of answer
 | Run | Time | Memory |
 |-|-|-|
 | With no journal | 5 s | 14 MB |
-| With a new journal, which is synced at the end | 17 s | 15 MB |
+| With a new journal, which is synced at the end | 8 to 17 s | 15 MB |
 | With everything recalled | 7 s | 46 MB |
 
 The journal holds each request and answer, and about 30 bytes more. A run first reads all of it, and keeps about 35 bytes in memory for each result that's there. With short answers, writing it added 0.5 s for each million requests.
