@@ -1,7 +1,7 @@
 # Notes
 
 ## Open questions
-None.
+- May a repeat be called harmful for failing on a helper that has done other work? The ticket asks only for one that owes nothing, but doesn't lift rule 3, which is SPEC.md's. So a repeat always gets a fresh helper, which meets both. That can cost one more start for each repeat.
 
 ## Rules that must always hold
 1. Every request ends with exactly one answer or one recorded failure.
@@ -18,6 +18,8 @@ None.
 12. A recalled result is one that this same request, by number and bytes, really got from this same helper command.
 13. Once I've seen a request's `ok` or `harmful`, no run on that journal sends it to a helper again, unless I ask with `--retry-harmful`, or the journal was cut off or couldn't be written.
 14. A kill never leaves a harmful request recalled and unsaved.
+15. A repeat never takes another request down with it.
+16. A request is only treated as a repeat if its bytes are exactly those of one that ended `harmful` in this run.
 
 Rule 8 needs a history that can still be written. Rules 1 and 8 need a run that isn't killed outright, as it is by a second Ctrl-C, or by a fatal signal other than SIGINT, SIGTERM, SIGHUP, SIGQUIT and SIGXCPU.
 
@@ -25,7 +27,13 @@ Rule 8 needs a history that can still be written. Rules 1 and 8 need a run that 
 - A helper shows that it has started by printing `ready`, or by answering the `--warm-up` request. One that has had only its warm-up counts as fresh.
 - A helper that gets ready and then dies of every request makes them all harmful, unless `--warm-up` gives a request that's known to be good.
 - A helper that was dismissed during a trial gives no strike if the run is then stopped. Its line gives the reason, and then `it owed request 1` rather than `request 1 failed alone`.
-- A request is harmful once it has failed alone twice, or `--strikes` times, each time on a fresh helper.
+- A request is harmful once it has failed alone twice, or `--strikes` times, each time on a fresh helper. For a repeat, once is enough.
+- A request is a repeat if, when it's first sent, the run's latest `ok` or `harmful` for the same bytes was `harmful`. A recalled result counts from when its line is read, even for an earlier line that's still queued.
+- A repeat holds up the queue until some helper owes nothing. If no helper is fresh, that one is retired for it, and the queue goes on while the repeat waits for the next fresh helper, ahead of any suspects.
+- The last helper that takes work isn't retired for a repeat if others are waiting already, until `--helpers` × `--depth` of them are, or the input is over and the queue is empty.
+- A copy that's waiting for a fresh helper goes back to the front of the queue if its line is answered meanwhile.
+- A repeat that its helper never read hasn't had its try. It stays a repeat, and is sent again. It fails as `no_helper` when a suspect would.
+- A helper that fails on a repeat gets no verdict, as in any other trial.
 - A line over `--max-reply`, 256 MiB unless it's raised, counts as the helper failing.
 - `--depth` has no limit. Each reply takes time in proportion to the requests that its helper owes.
 - Results come as they arrive, each with its number, and not in the order of the input.
