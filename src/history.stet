@@ -5,7 +5,7 @@ import io
 import unix
 import ./helper { Dismissal, Helper }
 import ./inquiry { Inquiries, Verdict }
-import ./ledger { Ending }
+import ./ledger { Ending, Grounds }
 import ./pool { Burial }
 
 // What cut a run short.
@@ -79,12 +79,14 @@ pub fn History.note_ending(edit self, ending: Ending) {
     @unsaved.push("request {ending.number} is harmful: recalled from the journal")
   }
 
-  if not @inquiries.suspects(ending.number) { return }
+  // A repeat is part of no inquiry.
+  if not @inquiries.suspects(ending.number) and ending.outcome is not :harmful(:repeat(_)) {
+    return
+  }
+
   fate = match ending.outcome {
     :answered(_) => "was answered alone"
-    :harmful(strikes) => {
-      "is harmful: it failed alone on {name_all("helper", strikes.map(strike => strike.helper))}"
-    }
+    :harmful(grounds) => "is harmful: it failed alone on {describe_grounds(grounds)}"
     :unserved(_) => "couldn't be retried"
     :recalled(_) => panic("no helper owes a recalled request")
   }
@@ -101,6 +103,13 @@ fn History.note_verdict(edit self, serial: Int, verdict: Verdict) {
   }
 
   @unsaved.push("verdict on helper {serial}: {finding}")
+}
+
+fn describe_grounds(grounds: Grounds) -> Text {
+  match grounds {
+    :strikes(strikes) => name_all("helper", strikes.map(strike => strike.helper))
+    :repeat(strike) => "helper {strike.helper}, and repeats a harmful request"
+  }
 }
 
 fn describe_dismissal(reason: Dismissal) -> Text {

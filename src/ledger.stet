@@ -8,7 +8,10 @@ pub type StrikeLimit = Int where it >= 1
 // Why a request got no answer, through no fault of its own.
 pub type Excuse = no_helper | interrupted
 
-pub type Outcome = answered(List<u8>) | harmful(List<Strike>) | unserved(Excuse) | recalled(Fate)
+// Why a request is harmful. A repeat of a harmful request needs only one strike.
+pub type Grounds = strikes(List<Strike>) | repeat(Strike)
+
+pub type Outcome = answered(List<u8>) | harmful(Grounds) | unserved(Excuse) | recalled(Fate)
 pub data Ending { number: Int, request: List<u8>, outcome: Outcome }
 
 data Entry {
@@ -16,6 +19,8 @@ data Entry {
   strikes: List<Strike> = [],
   // How many of its trials in a row have ended without the helper reading it.
   misses: Int = 0,
+  // Whether its line was harmful when it was first sent.
+  is_repeat: Bool = false,
 }
 
 // Each strike is against that very request, and each comes from a different helper.
@@ -26,8 +31,10 @@ spec fn are_independent(strikes: [Strike], number: Int) -> Bool {
 }
 
 pub spec fn is_justified(ending: Ending, limit: Int) -> Bool {
-  if ending.outcome is :harmful(strikes) {
-    strikes.size == limit and are_independent(strikes, ending.number)
+  match ending.outcome {
+    :harmful(:strikes(strikes)) => strikes.size == limit and are_independent(strikes, ending.number)
+    :harmful(:repeat(strike)) => strike.request == ending.number
+    else => true
   }
 }
 
@@ -45,6 +52,8 @@ pub type Ledger {
   // Requests are numbered from 1 up to this.
   pub readonly request_count: Int = 0,
   open: Map<Int, Entry> = Map(),
+  // The lines whose latest `ok` or `harmful` in this run was `harmful`.
+  harmful_lines: Set<List<u8>> = Set(),
   pub readonly unreported: List<Ending> = [],
   pub readonly reported: ProofOnly<List<Ending>> = proof_only([]),
   // The serial number of each helper that has given a strike.
@@ -69,6 +78,10 @@ pub spec fn Ledger.is_open(self, number: Int) -> Bool { @open.has(number) }
 
 pub spec fn Ledger.strikes_against(self, number: Int) -> [Strike] {
   if @open.get(number) is some(entry) { entry.strikes } else { [] }
+}
+
+pub spec fn Ledger.is_repeat(self, number: Int) -> Bool {
+  @open.get(number) is some(entry) and entry.is_repeat
 }
 
 pub spec fn Ledger.misses_of(self, number: Int) -> Int {
@@ -103,14 +116,18 @@ spec fn Ledger.agrees_apart_from(self, number: Int, earlier: Ledger) -> Bool {
 // harmful, and no other request is touched.
 pub spec fn Ledger.has_added(self, strike: Strike, earlier: Ledger) -> Bool {
   strikes = earlier.strikes_against(strike.request) + [strike]
-  is_counted = if strikes.size < @strike_limit {
+  is_repeat = earlier.is_repeat(strike.request)
+  is_counted = if not is_repeat and strikes.size < @strike_limit {
     @strikes_against(strike.request) == strikes and @unreported == earlier.unreported
   } else {
     @unreported.last() is some(ending)
       and @unreported == earlier.unreported + [ending]
       and ending.number == strike.request
-      and ending.outcome is :harmful(listed)
-      and listed == strikes
+      and ending.outcome is :harmful(grounds)
+      and match grounds {
+        :strikes(listed) => not is_repeat and listed == strikes
+        :repeat(only) => is_repeat and only == strike
+      }
   }
 
   is_counted and @agrees_apart_from(strike.request, earlier)
@@ -128,6 +145,7 @@ pub fn Ledger.add(edit self, take request: List<u8>) {
 // Adds a request that ended in an earlier run, and so is never open.
 pub fn Ledger.add_recalled(edit self, take request: List<u8>, fate: Fate) {
   @request_count += 1
+  if fate is :ok { forget(edit @harmful_lines, request) } else { @harmful_lines.add(request) }
   @unreported.push(Ending { number: @request_count, request, outcome: :recalled(fate) })
 }
 
@@ -140,10 +158,31 @@ pub fn Ledger.request(self, number: Int) -> [u8] {
   entry.request
 }
 
+// Whether the request would be a repeat, if it were first sent now.
+pub fn Ledger.has_harmful_line(self, number: Int) -> Bool {
+  not @harmful_lines.is_empty()
+    and @open.get(number) is some(entry)
+    and @harmful_lines.has(entry.request)
+}
+
+// The request is being sent for the first time. It stays a repeat, whatever becomes of its line.
+pub fn Ledger.mark_repeat(edit self, number: Int) {
+  proved require @has_harmful_line(number)
+
+  edit entry = @open.get(number) else panic("only an open request is sent")
+  entry.is_repeat = true
+}
+
+// A run with no harmful request doesn't pay for hashing its lines.
+fn forget(edit lines: Set<List<u8>>, line: [u8]) {
+  if not lines.is_empty() { lines.swap_remove(line) }
+}
+
 pub fn Ledger.answer(edit self, number: Int, take answer: List<u8>) {
   proved require @is_open(number)
 
   entry = @open.swap_remove(number) else panic("only an open request is answered")
+  forget(edit @harmful_lines, entry.request)
   @unreported.push(Ending { number, request: entry.request, outcome: :answered(answer) })
 }
 
@@ -164,12 +203,14 @@ pub fn Ledger.add_strike(edit self, strike: Strike) -> Bool {
   entry.strikes.push(strike)
   entry.misses = 0
   @witnesses = proof_only(@witnesses + [strike.helper])
-  if entry.strikes.size < @strike_limit {
+  if not entry.is_repeat and entry.strikes.size < @strike_limit {
     @open[number] = entry
     return false
   }
 
-  @unreported.push(Ending { number, request: entry.request, outcome: :harmful(entry.strikes) })
+  grounds: Grounds = if entry.is_repeat { :repeat(strike) } else { :strikes(entry.strikes) }
+  @harmful_lines.add(entry.request)
+  @unreported.push(Ending { number, request: entry.request, outcome: :harmful(grounds) })
   true
 }
 

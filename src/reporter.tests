@@ -51,7 +51,7 @@ fn Reporter.recall(edit self, number: Int, request: [u8]) -> Ending {
 test "a harmful request that couldn't be saved is recalled, and saved then, once" {
   var first = with_journal()
   Fs.denied = ["harmful.txt"]
-  first.report([Ending { number: 1, request: "boom".bytes, outcome: :harmful([]) }])
+  first.report([Ending { number: 1, request: "boom".bytes, outcome: :harmful(:strikes([])) }])
   Fs.denied = []
   expect first.troubles.size == 1 and io.read_text("harmful.txt") == ""
   _ = take first

@@ -116,7 +116,8 @@ fn World.check_ending(edit self, ending: Ending) {
   request.has_ended = true
   match ending.outcome {
     :answered(answer) => expect request.was_answered and answer == "answer {ending.number}"
-    :harmful(strikes) => {
+    :harmful(:repeat(_)) => panic("no two requests are alike")
+    :harmful(:strikes(strikes)) => {
       expect strikes.map(strike => strike.helper) == request.witnesses
       expect Set.of(request.witnesses).size == @policy.strikes
       request.is_harmful = true
