@@ -30,7 +30,7 @@ Rule 8 needs a history that can still be written. Rules 1 and 8 need a run that 
 - A request is harmful once it has failed alone twice, or `--strikes` times, each time on a fresh helper. For a repeat, once is enough.
 - A request is a repeat if, when it's first sent, the run's latest `ok` or `harmful` for the same bytes was `harmful`. A recalled result counts from when its line is read, even for an earlier line that's still queued.
 - A repeat holds up the queue until some helper owes nothing. If no helper is fresh, that one is retired for it, and the queue goes on while the repeat waits for the next fresh helper, ahead of any suspects.
-- The last helper that takes work isn't retired for a repeat if others are waiting already, until `--helpers` × `--depth` of them are, or the input is over and the queue is empty.
+- No helper is retired as a repeat leaves the queue if others are waiting already, until more than `--helpers` × `--depth` are. But whenever the queue is empty, idle helpers make way for them, unless some place's last start failed and more input may come.
 - A copy that's waiting for a fresh helper goes back to the front of the queue if its line is answered meanwhile.
 - A repeat that its helper never read hasn't had its try. It stays a repeat, and is sent again. It fails as `no_helper` when a suspect would.
 - A helper that fails on a repeat gets no verdict, as in any other trial.

@@ -58,12 +58,14 @@ pub type Pool {
   queue: Deque<Int> = Deque(),
   // The requests that are waiting for a fresh helper to themselves.
   suspects: Deque<Int> = Deque(),
+  // Copies of harmful lines, which are waiting for that too, but have never been sent.
+  repeats: Deque<Int> = Deque(),
   last_serial: Int = 0,
   has_all_input: Bool = false,
 }
-  // No request is lost or in two places. Until it ends, it's queued, a suspect or with one helper.
+  // No request is lost or in two places. Until it ends, it's waiting or with one helper.
   claim every number: Int {
-    times_queued = @queue.items().count_of(number)
+    times_queued = @queue.items().count_of(number) + @repeats.items().count_of(number)
     times_queued + @suspects.items().count_of(number) + times_owed(@slots, number)
       == if @ledger.is_open(number) { 1 } else { 0 }
   }
@@ -118,7 +120,16 @@ pub type Pool {
     }
   }
   // Only new work or a reply starts a helper's time, and only a plan finds that it has run out.
-  claim every method except [plan, start_trials, share_out_queue, note_sent, hear, bury] {
+  claim every method except [
+    plan,
+    start_repeats,
+    start_trials,
+    share_out_queue,
+    set_aside_repeat,
+    note_sent,
+    hear,
+    bury,
+  ] {
     every slot: Int { @busy_since(slot) == (old self).busy_since(slot) }
   }
   claim every method except [plan, dismiss_late_helpers, bury] {
@@ -201,11 +212,11 @@ spec fn Pool.is_hopeless(self) -> Bool {
   every slot in @slots { not slot.is_worth_waiting_for(@policy.start_tries) }
 }
 
-// Whether the slot may serve every request that's waiting. A suspect needs a new helper.
+// Whether the slot may serve every request that's waiting. A trial needs a new helper.
 spec fn Pool.may_serve_all(self, slot: Int) -> Bool {
   @slots.get(slot) is some(place)
     and place.is_worth_waiting_for(@policy.start_tries)
-    and (@suspects.size == 0 or place.awaits_new_helper())
+    and (@count_awaiting_trial() == 0 or place.awaits_new_helper())
 }
 
 spec fn Slot.awaits_new_helper(self) -> Bool {
@@ -357,7 +368,7 @@ pub fn Pool.bury(edit self, slot: Int, has_read: Bool, now: Duration) -> Burial 
 
   // A helper that says it's ready and then dies is no better than one that never says so. But one
   // that nobody needed may just have quit for lack of work.
-  was_needed = @has_queued() or not @suspects.is_empty()
+  was_needed = @has_queued() or @count_awaiting_trial() > 0
   is_false_start = not has_read and (ended.stage is :starting or was_needed)
   false_starts = if is_false_start { @slots[slot].false_starts + 1 } else { 0 }
   pause = if has_read { 0s } else { pause_after(false_starts) }
@@ -407,6 +418,8 @@ pub fn Pool.plan(edit self, now: Duration) -> List<Order> {
 
   var orders = List<Order>()
   @dismiss_late_helpers(now)
+  @requeue_answered_lines()
+  @start_repeats(now, edit orders)
   @start_trials(now, edit orders)
   @make_way_for_suspects()
   @share_out_queue(now, edit orders)
@@ -431,6 +444,8 @@ pub fn Pool.note_sent(edit self, planned_at: Duration, now: Duration) {
 }
 
 fn Pool.has_queued(self) -> Bool { not @queue.is_empty() }
+
+fn Pool.count_awaiting_trial(self) -> Int { @suspects.size + @repeats.size }
 
 fn Pool.is_out_of_work(self) -> Bool { @has_all_input and @ledger.is_settled() }
 
@@ -458,6 +473,26 @@ fn Pool.send_order(self, slot: Int, number: Int) -> Order {
     and receiver.owed.has(number)
 
   :send(slot, protocol.request_line(number, @ledger.request(number)))
+}
+
+// A copy whose line has been answered while it waited is an ordinary request after all.
+fn Pool.requeue_answered_lines(edit self) {
+  for at in reverse 0..@repeats.size {
+    if not @ledger.has_harmful_line(@repeats[at]) { @queue.push_front(@repeats.remove(at)) }
+  }
+}
+
+// A repeat's one try is a trial, since a used helper may fail for something that it did before.
+fn Pool.start_repeats(edit self, now: Duration, edit orders: List<Order>) {
+  for index in 0..@slots.size {
+    if @repeats.is_empty() { return }
+    edit current = @slots[index].helper else continue
+    if current.is_fresh() and @repeats.pop_front() is some(number) {
+      @ledger.mark_repeat(number)
+      current.give_suspect(number, now)
+      orders.push(@send_order(index, number))
+    }
+  }
 }
 
 fn Pool.start_trials(edit self, now: Duration, edit orders: List<Order>) {
@@ -496,19 +531,25 @@ fn Pool.count_expected_helpers(self) -> Int {
   @slots.count(slot => slot.expects_fresh_helper(@policy.start_tries))
 }
 
-// Each suspect needs a fresh helper, so a used one has to make way. That's the one that has just
-// finished a trial. The others stay warm for the queue, unless nothing more can join it.
+// Each suspect or repeat needs a fresh helper, so a used one has to make way. That's the one that
+// has just finished a trial. The others stay warm for the queue, unless nothing more can join it.
 fn Pool.make_way_for_suspects(edit self) {
   claim every slot: Int {
     if (old self).may_serve_all(slot) { @may_serve_all(slot) }
   }
 
   is_queue_over = @has_all_input and not @has_queued()
-  var shortfall = @suspects.size - @count_expected_helpers()
+
+  // Repeats don't wait to find that out, unless they'd trade warm helpers for ones that won't
+  // start.
+  are_starts_sound = @slots.all(slot => slot.false_starts == 0)
+  is_lull_for_repeats = not @has_queued() and not @repeats.is_empty() and are_starts_sound
+  can_spare_warm = is_queue_over or is_lull_for_repeats
+  var shortfall = @count_awaiting_trial() - @count_expected_helpers()
   for edit slot in @slots {
     edit current = slot.helper else continue
     if current.dismissal is not none or not current.owed.is_empty() { continue }
-    can_make_way = current.stage is :cleared or (current.stage is :working and is_queue_over)
+    can_make_way = current.stage is :cleared or (current.stage is :working and can_spare_warm)
     if shortfall > 0 and can_make_way {
       current.dismiss(:retired)
       shortfall -= 1
@@ -556,11 +597,34 @@ fn Pool.share_out_queue(edit self, now: Duration, edit orders: List<Order>) {
   claim if @has_queued() { @is_full() }
 
   while @has_queued() and @least_busy_slot() is some(index) {
-    number = @queue.pop_front() else panic("the queue isn't empty")
+    number = @queue[0]
     edit chosen = @slots[index].helper else panic("the least busy slot has a helper")
-    chosen.give(number, now)
-    orders.push(@send_order(index, number))
+    if @ledger.has_harmful_line(number) {
+      // If later requests went ahead, there might never be a helper that owes nothing.
+      if not chosen.owed.is_empty() { return }
+      @set_aside_repeat(index, now, edit orders)
+    } else {
+      @queue.pop_front()
+      chosen.give(number, now)
+      orders.push(@send_order(index, number))
+    }
   }
+}
+
+// Takes a repeat off the front of the queue. Unless a fresh helper is ready for it, the idle one in
+// that slot makes way for one.
+fn Pool.set_aside_repeat(edit self, idle_slot: Int, now: Duration, edit orders: List<Order>) {
+  @repeats.push_back(@queue.pop_front() else panic("the queue isn't empty"))
+  @start_repeats(now, edit orders)
+  if @repeats.is_empty() or @can_repeats_take_turns() { return }
+  edit idle = @slots[idle_slot].helper else panic("the idle slot has a helper")
+  idle.dismiss(:retired)
+}
+
+// A repeat can wait its turn in the place that an earlier one cleared, which saves a start. But
+// if more could wait than the helpers may owe, a long input of them would be read into memory.
+fn Pool.can_repeats_take_turns(self) -> Bool {
+  @repeats.size > 1 and @repeats.size.ceil_div(@policy.helpers) <= @policy.depth
 }
 
 fn Pool.give_up_without_helpers(edit self) {
@@ -576,6 +640,7 @@ fn Pool.give_up_without_helpers(edit self) {
   has_trial = @slots.any(slot => slot.helper is some(current) and current.stage is :on_trial)
   if not has_trial and @count_expected_helpers() == 0 {
     while @suspects.pop_front() is some(number) { @ledger.give_up(number, :no_helper) }
+    while @repeats.pop_front() is some(number) { @ledger.give_up(number, :no_helper) }
   }
 
   if not @slots.all(slot => slot.is_down(@policy.start_tries)) { return }

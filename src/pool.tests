@@ -272,7 +272,118 @@ test "when no fresh helper can start, the suspects fail and the warm helpers car
 
 test "a recalled request takes its number and ends, ahead of the queue" {
   var pool = warm_pool(usual, 1)
-  pool.recall("r".bytes, each(Fate.all))
+  pool.recall("other".bytes, each(Fate.all))
   pool.submit("r".bytes)
   expect pool.endings() == "2 recalled" and pool.orders() == "send 0: 1 r, send 0: 3 r"
+}
+
+fn Pool.reads(edit self, lines: Str) {
+  for line in lines.words() { @submit(line.bytes) }
+}
+
+// A pool whose helpers have each answered a request, and which has then recalled "bad" as harmful.
+fn wary_pool(policy: Policy) -> Pool {
+  var pool = warm_pool(policy, policy.helpers)
+  _ = pool.orders()
+  for slot in 0..policy.helpers { pool.says(slot, "{slot + 1} done") }
+  pool.recall("bad".bytes, :harmful)
+  _ = pool.endings()
+  pool
+}
+
+test "a repeat gets one try, alone on a fresh helper, while the input is still open" {
+  var pool = wary_pool(Policy { ..usual, strikes: each(1, 2, 9) })
+  pool.reads("r bad r")
+  expect pool.orders() == "send 0: 3 r"
+  pool.says(0, "3 done")
+  expect pool.orders() == "release 0"
+  pool.ends(0)
+  expect pool.replace_helper(0) == "send 0: 4 bad" and pool.orders() == ""
+  pool.ends(0)
+  expect pool.endings() == "3 answered, 4 harmful" and pool.replace_helper(0) == "send 0: 5 r"
+}
+
+test "no helper is retired for a repeat if one is fresh" {
+  var pool = wary_pool(Policy { ..usual, helpers: 2 })
+  pool.ends(1)
+  expect pool.replace_helper(1) == ""
+  pool.reads("bad r r r")
+  expect pool.orders() == "send 1: 4 bad, send 0: 5 r, send 0: 6 r"
+}
+
+test "the first helper to owe nothing makes way for a repeat, and the others carry on" {
+  var pool = wary_pool(Policy { ..usual, helpers: 2 })
+  pool.reads("r r bad r")
+  expect pool.orders() == "send 0: 4 r, send 1: 5 r"
+  pool.says(1, "5 done")
+  expect pool.orders() == "send 0: 7 r, release 1" and pool.wants_input()
+}
+
+test "repeats take turns in one place while the queue goes on, until too many are waiting" {
+  var pool = wary_pool(Policy { ..usual, helpers: 2 })
+  pool.reads("bad bad bad bad r")
+  expect pool.orders() == "send 1: 8 r, release 0"
+  pool.says(1, "8 done")
+  pool.reads("bad bad")
+  expect pool.orders() == "release 1" and not pool.wants_input()
+}
+
+test "repeats don't wait for the input to end while helpers have nothing to do" {
+  var pool = wary_pool(Policy { ..usual, helpers: 3 })
+  pool.reads("bad bad")
+  expect pool.orders() == "release 0" and pool.orders() == "release 1" and pool.orders() == ""
+}
+
+test "once a repeat is answered, the copies that were waiting are ordinary again" {
+  var pool = wary_pool(Policy { ..usual, helpers: 2 })
+  pool.reads("bad bad bad bad r")
+  expect pool.orders() == "send 1: 8 r, release 0"
+  pool.ends(0)
+  expect pool.replace_helper(0) == "send 0: 4 bad"
+  pool.says(0, "4 done")
+  expect pool.orders() == "send 0: 5 bad, send 0: 6 bad, send 1: 7 bad"
+  pool.ends(1)
+  expect pool.endings() == "4 answered"
+}
+
+test "a copy that was sent before its line was harmful needs all its strikes" {
+  var pool = warm_pool(usual, 1)
+  _ = pool.orders()
+  pool.recall("r".bytes, :harmful)
+  pool.ends(0)
+  expect pool.endings() == "2 recalled"
+  for ended in ["", "1 harmful"] {
+    expect pool.replace_helper(0) == "send 0: 1 r"
+    pool.ends(0)
+    expect pool.endings() == ended
+  }
+}
+
+test "a repeat that wasn't read still has its one try" {
+  var pool = warm_pool(usual, 1)
+  pool.recall("r".bytes, :harmful)
+  expect pool.orders() == "send 0: 1 r"
+  pool.ends_without_reading(0, 0s)
+  expect pool.replace_helper(0, 1m) == "send 0: 1 r" and pool.endings() == "2 recalled"
+  pool.ends(0)
+  expect pool.endings() == "1 harmful"
+}
+
+test "when no fresh helper can start, repeats fail without blame and cost no more helpers" {
+  var pool = wary_pool(Policy { ..usual, helpers: 2, start_tries: 1 })
+  pool.reads("bad bad r")
+  expect pool.orders() == "send 1: 6 r, release 0"
+  pool.ends(0)
+  expect pool.orders() == "start 0"
+  pool.ends_without_reading(0, 0s)
+  pool.says(1, "6 done")
+  expect pool.orders() == "" and pool.endings() == "6 answered, 4 no_helper, 5 no_helper"
+}
+
+test "a repeat doesn't count on a place whose helper may never get ready" {
+  var pool = wary_pool(Policy { ..usual, helpers: 2 })
+  pool.ends(1)
+  expect pool.orders() == "start 1"
+  pool.reads("bad")
+  expect pool.orders() == "release 0"
 }
