@@ -1,6 +1,7 @@
 // Sets the pool against helpers that misbehave at random, and checks the rules in NOTES.md from
 // the helpers' side. The bookkeeping here shares nothing with the pool's.
 import ./history { History }
+import ./journal_lines { Fate }
 import ./ledger { Ending }
 import ./pool { Order, Policy, Pool }
 
@@ -16,9 +17,17 @@ type Deed =
   | invent_a_number
   | babble
 
+// The lines that several requests may have.
+table Common | line: Str {
+  plain      | "same"
+  padded     | "same "
+}
+
 type Step =
   | submit(is_poison: Bool)
   | recall
+  | submit_copy(Common, is_poison: Bool)
+  | recall_copy(Common, Fate)
   | act(Place, Deed)
   | act_twice(Place, Deed, Deed)  // The pool hears both before it plans.
   | all_act(Deed)
@@ -44,15 +53,23 @@ data Process {
 }
 
 data Request {
+  line: Text,
   is_poison: Bool,
   is_recalled: Bool = false,
   was_sent: Bool = false,
+  is_repeat: Bool = false,
   was_answered: Bool = false,
   // The helpers that it failed alone on, when it was retried.
   witnesses: List<Int> = [],
   has_ended: Bool = false,
   is_harmful: Bool = false,
 }
+
+fn Request.strikes_needed(self, policy: Policy) -> Int {
+  if @is_repeat { 1 } else { policy.strikes }
+}
+
+data Result { line: Text, is_harmful: Bool }
 
 // A helper's failure that has had no verdict yet.
 data Failure { serial: Int, owed: List<Int> }
@@ -66,6 +83,8 @@ data World {
   is_stopped: Bool = false,
   processes: Map<Int, Process> = Map(),
   requests: Map<Int, Request> = Map(),
+  // Each `ok` and `harmful` so far, oldest first.
+  results: List<Result> = [],
   useless_helpers: Int = 0,
   now: Duration = 0s,
 }
@@ -80,13 +99,18 @@ fn World.check_order(edit self, order: Order) {
       number = line.cut(' ').0.to_int() else panic("a request has a number")
       edit process = @processes[slot]
       edit request = @requests[number]
-      expect line == "{number} question {number}\n" and not request.has_ended
+      expect line == "{number} {request.line}\n" and not request.has_ended
       expect process.is_ready and not process.has_misbehaved and not process.is_stopping
       expect process.unanswered.size < @policy.depth and not process.has_suspect
-      if request.was_sent { expect process.received.is_empty() }
-      expect request.witnesses.size < @policy.strikes and not request.is_recalled
+      if not request.was_sent {
+        request.is_repeat =
+          @results.last_where(past => past.line == request.line)?.is_harmful == true
+      }
 
-      process.has_suspect = request.was_sent
+      process.has_suspect = request.was_sent or request.is_repeat
+      if process.has_suspect { expect process.received.is_empty() }
+      expect request.witnesses.size < request.strikes_needed(@policy) and not request.is_recalled
+
       process.received.push(number)
       if process.unanswered.is_empty() { process.busy_since = @now }
       process.unanswered.push(number)
@@ -112,14 +136,17 @@ fn World.check_order(edit self, order: Order) {
 
 fn World.check_ending(edit self, ending: Ending) {
   edit request = @requests[ending.number]
-  expect not request.has_ended and ending.request == "question {ending.number}"
+  expect not request.has_ended and ending.request == request.line
   request.has_ended = true
   match ending.outcome {
     :answered(answer) => expect request.was_answered and answer == "answer {ending.number}"
-    :harmful(:repeat(_)) => panic("no two requests are alike")
+    :harmful(:repeat(strike)) => {
+      expect request.is_repeat and request.witnesses == [strike.helper]
+      request.is_harmful = true
+    }
     :harmful(:strikes(strikes)) => {
       expect strikes.map(strike => strike.helper) == request.witnesses
-      expect Set.of(request.witnesses).size == @policy.strikes
+      expect Set.of(request.witnesses).size == @policy.strikes and not request.is_repeat
       request.is_harmful = true
     }
     :unserved(:no_helper) => expect @useless_helpers >= @policy.start_tries
@@ -184,7 +211,11 @@ fn World.stop(take self) {
 fn World.end_process(edit self, slot: Int) {
   process = @processes.swap_remove(slot) else panic("it's running")
   if process.has_suspect and process.has_read and process.received is [only] {
-    @requests[only].witnesses.push(process.serial)
+    edit request = @requests[only]
+    request.witnesses.push(process.serial)
+    if request.witnesses.size == request.strikes_needed(@policy) {
+      @results.push(Result { line: request.line, is_harmful: true })
+    }
   }
 
   if not process.has_read { @useless_helpers += 1 }
@@ -201,6 +232,7 @@ fn World.answer(edit self, slot: Int, number: Int) {
     process.unanswered.retain(other => other != number)
     process.has_suspect = false
     @requests[number].was_answered = true
+    @results.push(Result { line: @requests[number].line, is_harmful: false })
   }
 
   @pool.hear(slot, :reply(number, copy "answer {number}".bytes), @now)
@@ -240,18 +272,23 @@ fn World.act(edit self, slot: Int, deed: Deed) {
   }
 }
 
+fn World.submit(edit self, line: Str, is_poison: Bool) {
+  @requests[@requests.size + 1] = Request { line, is_poison }
+  @pool.submit(copy line.bytes)
+}
+
+fn World.recall(edit self, line: Str, fate: Fate) {
+  @requests[@requests.size + 1] = Request { line, is_poison: false, is_recalled: true }
+  @results.push(Result { line, is_harmful: fate is not :ok })
+  @pool.recall(copy line.bytes, fate)
+}
+
 fn World.take_step(edit self, step: Step) {
   match step {
-    :submit(is_poison) => {
-      number = @requests.size + 1
-      @requests[number] = Request { is_poison }
-      @pool.submit(copy "question {number}".bytes)
-    }
-    :recall => {
-      number = @requests.size + 1
-      @requests[number] = Request { is_poison: false, is_recalled: true }
-      @pool.recall(copy "question {number}".bytes, :ok)
-    }
+    :submit(is_poison) => @submit("question {@requests.size + 1}", is_poison)
+    :recall => @recall("question {@requests.size + 1}", :ok)
+    :submit_copy(common, is_poison) => @submit(common.line, is_poison)
+    :recall_copy(common, fate) => @recall(common.line, fate)
     :act(place, deed) => @act(Int(place), deed)
     :act_twice(place, first, second) => for deed in [first, second] { @act(Int(place), deed) }
     :all_act(deed) => for slot in 0..@policy.helpers { @act(slot, deed) }
@@ -302,11 +339,18 @@ test "a run finishes even if the helpers never mend their ways" (
   requests: Small,
   habit: List<Step>,
   gets_ready: Bool,
+  has_repeats: Bool,
 ) {
   var trial = world(sizes.0, sizes.1, sizes.2, sizes.3)
   for _ in 0..requests { trial.take_step(:submit(false)) }
+  if has_repeats {
+    trial.take_step(:recall_copy(:plain, :harmful))
+    for _ in 0..requests { trial.take_step(:submit_copy(:plain, false)) }
+  }
+
   trial.pool.end_input()
-  steps = habit.filter(step => step is not :submit(_) | :recall)
+  steps =
+    habit.filter(step => step is not :submit(_) | :recall | :submit_copy(_, _) | :recall_copy(_, _))
   for _ in 0..500 {
     if gets_ready { trial.take_step(:all_act(:get_ready)) }
     for step in steps.first_items(4) { trial.take_step(step) }
@@ -341,4 +385,23 @@ test "with sound helpers, exactly the poisonous requests go unanswered" (
   expect trial.verdicts.all(verdict => verdict.contains(": the fault of request"))
   named = trial.verdicts.flat_map(verdict => verdict.words().filter_map(number_in))
   expect named.sorted() == trial.requests.keys().filter(number => poisons[number - 1])
+}
+
+test "with sound helpers and open input, only the poisonous copies of a line go unanswered" (
+  sizes: (Small, Small, Small, Small),
+  bursts: List<(Common, Bool, Small, Small)>,
+) {
+  var trial = world(sizes.0, sizes.1, sizes.2, sizes.3)
+  trial.take_step(:recall_copy(:plain, :harmful))
+  for (common, is_poison, copies, turns) in bursts {
+    trial.take_step(:submit(false))
+    for _ in 0..copies { trial.take_step(:submit_copy(common, is_poison)) }
+    for _ in 0..turns { trial.take_step(:all_behave) }
+  }
+
+  trial.calm_down()
+  expect trial.requests.all(
+    (_, request) => request.is_recalled or request.was_answered != request.is_poison
+  )
+  expect trial.requests.all((_, request) => request.is_harmful == request.is_poison)
 }
