@@ -188,6 +188,11 @@ pub fn Ledger.answer(edit self, number: Int, take answer: List<u8>) {
 
 pub fn Ledger.give_up(edit self, number: Int, excuse: Excuse) {
   proved require @is_open(number)
+  claim every other: Int {
+    if other != number {
+      @has_harmful_line(other) == (old self).has_harmful_line(other)
+    }
+  }
 
   entry = @open.swap_remove(number) else panic("only an open request is given up")
   @unreported.push(Ending { number, request: entry.request, outcome: :unserved(excuse) })

@@ -122,7 +122,7 @@ pub type Pool {
   // Only new work or a reply starts a helper's time, and only a plan finds that it has run out.
   claim every method except [
     plan,
-    start_repeats,
+    start_repeat,
     start_trials,
     share_out_queue,
     set_aside_repeat,
@@ -208,6 +208,17 @@ spec fn Pool.is_full(self) -> Bool {
   every slot in @slots { not slot.has_room(@policy.depth) }
 }
 
+spec fn Pool.is_repeat_next(self) -> Bool {
+  @queue.items().first() is some(next) and @ledger.has_harmful_line(next)
+}
+
+// Whether no helper has room for the front of the queue. For a repeat, it has to owe nothing.
+spec fn Pool.is_held_up(self) -> Bool {
+  every slot in @slots {
+    not slot.has_room(if @is_repeat_next() { 1 } else { @policy.depth })
+  }
+}
+
 spec fn Pool.is_hopeless(self) -> Bool {
   every slot in @slots { not slot.is_worth_waiting_for(@policy.start_tries) }
 }
@@ -217,6 +228,15 @@ spec fn Pool.may_serve_all(self, slot: Int) -> Bool {
   @slots.get(slot) is some(place)
     and place.is_worth_waiting_for(@policy.start_tries)
     and (@count_awaiting_trial() == 0 or place.awaits_new_helper())
+}
+
+spec fn Pool.may_be_served(self) -> Bool {
+  any slot in 0..@slots.size { @may_serve_all(slot) }
+}
+
+// Whether each copy that's waiting to be a repeat still has a harmful line.
+spec fn Pool.are_repeats_current(self) -> Bool {
+  every number in @repeats.items() { @ledger.has_harmful_line(number) }
 }
 
 spec fn Slot.awaits_new_helper(self) -> Bool {
@@ -399,7 +419,7 @@ pub fn Pool.plan(edit self, now: Duration) -> List<Order> {
   }
 
   // Requests aren't kept in the queue while a helper has room, or for ones that only fail to start.
-  claim if @has_queued() { @is_full() }
+  claim if @has_queued() { @is_held_up() }
 
   claim if @has_queued() { not @is_hopeless() }
 
@@ -419,7 +439,6 @@ pub fn Pool.plan(edit self, now: Duration) -> List<Order> {
   var orders = List<Order>()
   @dismiss_late_helpers(now)
   @requeue_answered_lines()
-  @start_repeats(now, edit orders)
   @start_trials(now, edit orders)
   @make_way_for_suspects()
   @share_out_queue(now, edit orders)
@@ -477,25 +496,32 @@ fn Pool.send_order(self, slot: Int, number: Int) -> Order {
 
 // A copy whose line has been answered while it waited is an ordinary request after all.
 fn Pool.requeue_answered_lines(edit self) {
+  claim @are_repeats_current()
+  claim every slot: Int {
+    if (old self).may_serve_all(slot) { @may_serve_all(slot) }
+  }
+
   for at in reverse 0..@repeats.size {
     if not @ledger.has_harmful_line(@repeats[at]) { @queue.push_front(@repeats.remove(at)) }
   }
 }
 
 // A repeat's one try is a trial, since a used helper may fail for something that it did before.
-fn Pool.start_repeats(edit self, now: Duration, edit orders: List<Order>) {
-  for index in 0..@slots.size {
-    if @repeats.is_empty() { return }
-    edit current = @slots[index].helper else continue
-    if current.is_fresh() and @repeats.pop_front() is some(number) {
-      @ledger.mark_repeat(number)
-      current.give_suspect(number, now)
-      orders.push(@send_order(index, number))
-    }
-  }
+fn Pool.start_repeat(edit self, slot: Int, now: Duration, edit orders: List<Order>) {
+  proved require @slots.get(slot) is some(place) and place.has_fresh_helper()
+  proved require @are_repeats_current()
+  claim @are_repeats_current()
+
+  number = @repeats.pop_front() else panic("a repeat is waiting")
+  edit fresh = @slots[slot].helper else panic("the slot has a fresh helper")
+  @ledger.mark_repeat(number)
+  fresh.give_suspect(number, now)
+  orders.push(@send_order(slot, number))
 }
 
 fn Pool.start_trials(edit self, now: Duration, edit orders: List<Order>) {
+  proved require @are_repeats_current()
+  claim @are_repeats_current()
   claim @times_new_work_from(now, old self)
   claim every slot: Int {
     if (old self).may_serve_all(slot) { @may_serve_all(slot) }
@@ -508,12 +534,17 @@ fn Pool.start_trials(edit self, now: Duration, edit orders: List<Order>) {
 
   for index in 0..@slots.size {
     edit current = @slots[index].helper else continue
-    if current.is_fresh() and @suspects.pop_front() is some(number) {
+    if not current.is_fresh() { continue }
+    if not @repeats.is_empty() {
+      @start_repeat(index, now, edit orders)
+    } else if @suspects.pop_front() is some(number) {
       current.give_suspect(number, now)
       orders.push(@send_order(index, number))
     }
   }
 }
+
+fn Slot.has_fresh_helper(self) -> Bool { @helper is some(current) and current.is_fresh() }
 
 // A slot that's down goes on trying to start a helper, but no request waits for it.
 fn Slot.is_down(self, start_tries: Int) -> Bool {
@@ -564,14 +595,18 @@ fn Pool.least_busy_slot(self) -> Int? {
       and slot.helper is some(current)
       and current.takes_work()
       and current.owed.size < @policy.depth
+      and every other in @slots { not other.has_room(current.owed.size) }
   } else {
     @is_full()
   }
 
   var best: Int? = none, fewest: Int = @policy.depth
   for index, slot in @slots {
-    invariant if best is none {
-      fewest == @policy.depth and every at in 0..index { not @slots[at].has_room(@policy.depth) }
+    invariant every at in 0..index { not @slots[at].has_room(fewest) }
+    invariant if best is some(at) {
+      @slots.get(at) is some(place) and fewest == place.owed().size
+    } else {
+      fewest == @policy.depth
     }
 
     if slot.helper is some(current) and current.takes_work() and current.owed.size < fewest {
@@ -584,17 +619,16 @@ fn Pool.least_busy_slot(self) -> Int? {
 }
 
 fn Pool.share_out_queue(edit self, now: Duration, edit orders: List<Order>) {
+  proved require @are_repeats_current()
   claim @times_new_work_from(now, old self)
-  claim every slot: Int {
-    if (old self).may_serve_all(slot) { @may_serve_all(slot) }
-  }
+  claim if (old self).may_be_served() { @may_be_served() }
 
   claim (old self).trusts_receivers(old orders, orders)
   claim every slot: Int {
     times_started(orders, slot) == times_started(old orders, slot)
   }
 
-  claim if @has_queued() { @is_full() }
+  claim if @has_queued() { @is_held_up() }
 
   while @has_queued() and @least_busy_slot() is some(index) {
     number = @queue[0]
@@ -614,11 +648,25 @@ fn Pool.share_out_queue(edit self, now: Duration, edit orders: List<Order>) {
 // Takes a repeat off the front of the queue. Unless a fresh helper is ready for it, the idle one in
 // that slot makes way for one.
 fn Pool.set_aside_repeat(edit self, idle_slot: Int, now: Duration, edit orders: List<Order>) {
+  proved require @slots.get(idle_slot) is some(place) and place.has_room(1)
+  proved require @is_repeat_next() and @are_repeats_current()
+  claim @are_repeats_current() and @times_new_work_from(now, old self)
+  claim every slot: Int {
+    if (old self).may_serve_all(slot) { @may_serve_all(slot) or @may_serve_all(idle_slot) }
+  }
+
+  claim (old self).trusts_receivers(old orders, orders)
+  claim every slot: Int {
+    times_started(orders, slot) == times_started(old orders, slot)
+  }
+
   @repeats.push_back(@queue.pop_front() else panic("the queue isn't empty"))
-  @start_repeats(now, edit orders)
-  if @repeats.is_empty() or @can_repeats_take_turns() { return }
-  edit idle = @slots[idle_slot].helper else panic("the idle slot has a helper")
-  idle.dismiss(:retired)
+  if @slots.find_where(slot => slot.has_fresh_helper()) is some(fresh_slot) {
+    @start_repeat(fresh_slot, now, edit orders)
+  } else if not @can_repeats_take_turns() {
+    edit idle = @slots[idle_slot].helper else panic("the idle slot has a helper")
+    idle.dismiss(:retired)
+  }
 }
 
 // A repeat can wait its turn in the place that an earlier one cleared, which saves a start. But
@@ -628,19 +676,22 @@ fn Pool.can_repeats_take_turns(self) -> Bool {
 }
 
 fn Pool.give_up_without_helpers(edit self) {
-  claim every slot: Int {
-    if (old self).may_serve_all(slot) { @ledger.unreported == old @ledger.unreported }
-  }
+  claim if (old self).may_be_served() { @ledger.unreported == old @ledger.unreported }
 
-  claim if @has_queued() and @is_full() { not @is_hopeless() }
-  claim @queue.size <= old @queue.size and @is_full() == (old self).is_full()
+  claim if @has_queued() and @is_held_up() { not @is_hopeless() }
+  claim @queue.size <= old @queue.size
+  claim if @has_queued() { @is_held_up() == (old self).is_held_up() }
   claim only_adds_excuses(old @ledger.unreported, @ledger.unreported, :no_helper)
 
   // A helper on trial will make way for the next suspect, whichever way the trial ends.
   has_trial = @slots.any(slot => slot.helper is some(current) and current.stage is :on_trial)
   if not has_trial and @count_expected_helpers() == 0 {
-    while @suspects.pop_front() is some(number) { @ledger.give_up(number, :no_helper) }
-    while @repeats.pop_front() is some(number) { @ledger.give_up(number, :no_helper) }
+    while (@suspects.pop_front() else @repeats.pop_front()) is some(number) {
+      invariant @is_repeat_next() == (old self).is_repeat_next()
+
+      @ledger.give_up(number, :no_helper)
+      prove if @queue.items().first() is some(next) { @ledger.is_open(next) }
+    }
   }
 
   if not @slots.all(slot => slot.is_down(@policy.start_tries)) { return }
@@ -665,7 +716,7 @@ fn Pool.retire_if_out_of_work(edit self) {
 }
 
 fn Pool.stop_dismissed_helpers(edit self, edit orders: List<Order>) {
-  claim @is_full() == (old self).is_full() and @is_hopeless() == (old self).is_hopeless()
+  claim @is_held_up() == (old self).is_held_up() and @is_hopeless() == (old self).is_hopeless()
   claim (old self).trusts_receivers(old orders, orders)
   claim every slot: Int {
     times_started(orders, slot) == times_started(old orders, slot)
@@ -684,7 +735,7 @@ fn Pool.stop_dismissed_helpers(edit self, edit orders: List<Order>) {
 }
 
 fn Pool.fill_vacancies(edit self, now: Duration, edit orders: List<Order>) {
-  claim @is_full() == (old self).is_full() and @is_hopeless() == (old self).is_hopeless()
+  claim @is_held_up() == (old self).is_held_up() and @is_hopeless() == (old self).is_hopeless()
   claim (old self).trusts_receivers(old orders, orders)
   claim every slot: Int {
     times_started(orders, slot) - times_started(old orders, slot)
