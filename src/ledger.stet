@@ -47,6 +47,23 @@ pub spec fn times_ended(endings: [Ending], number: Int) -> Int {
   endings.count(ending => ending.number == number)
 }
 
+spec fn condemns(ending: Ending, line: [u8]) -> Bool {
+  ending.request == line and ending.outcome is :harmful(_) | :recalled(:harmful | :unsaved)
+}
+
+spec fn times_harmful(endings: [Ending], line: [u8]) -> Int {
+  endings.count(ending => condemns(ending, line))
+}
+
+// Whether the latest `ok` or `harmful` for exactly those bytes was `harmful`.
+spec fn was_last_harmful(endings: [Ending], line: [u8]) -> Bool {
+  claim if result { times_harmful(endings, line) > 0 }
+
+  last = endings.last() else return false
+  if last.request == line and last.outcome is :answered(_) | :recalled(:ok) { return false }
+  condemns(last, line) or was_last_harmful(endings[..endings.size - 1], line)
+}
+
 pub type Ledger {
   pub readonly strike_limit: StrikeLimit,
   // Requests are numbered from 1 up to this.
@@ -73,6 +90,13 @@ pub type Ledger {
   }
   // A request is only harmful with enough strikes against that very request.
   claim every ending in @unreported { is_justified(ending, @strike_limit) }
+  claim every line: List<u8> {
+    @harmful_lines.has(line) == was_last_harmful(@reported + @unreported, line)
+  }
+  // A request is only a repeat if one with exactly its bytes has ended as harmful in this run.
+  claim every _, entry in @open {
+    if entry.is_repeat { times_harmful(@reported + @unreported, entry.request) > 0 }
+  }
 
 pub spec fn Ledger.is_open(self, number: Int) -> Bool { @open.has(number) }
 
@@ -160,6 +184,10 @@ pub fn Ledger.request(self, number: Int) -> [u8] {
 
 // Whether the request would be a repeat, if it were first sent now.
 pub fn Ledger.has_harmful_line(self, number: Int) -> Bool {
+  claim result
+    == (@open.get(number) is some(entry)
+      and was_last_harmful(@reported + @unreported, entry.request))
+
   not @harmful_lines.is_empty()
     and @open.get(number) is some(entry)
     and @harmful_lines.has(entry.request)
