@@ -97,6 +97,11 @@ pub type Ledger {
   claim every _, entry in @open {
     if entry.is_repeat { times_harmful(@reported + @unreported, entry.request) > 0 }
   }
+  claim every method except [mark_repeat] {
+    every number: Int {
+      @is_repeat(number) == ((old self).is_repeat(number) and @is_open(number))
+    }
+  }
 
 pub spec fn Ledger.is_open(self, number: Int) -> Bool { @open.has(number) }
 

@@ -76,6 +76,18 @@ pub type Pool {
     }
   }
   claim every slot in @slots { slot.owed().size <= @policy.depth }
+  // A repeat takes no other request down with it: a helper that owes one has had nothing else.
+  claim every slot in @slots {
+    if slot.helper is some(current) and current.stage is not :on_trial {
+      every number in current.owed { not @ledger.is_repeat(number) }
+    }
+  }
+  // A request only becomes a repeat as it's sent.
+  claim every number: Int {
+    if @ledger.is_repeat(number) {
+      @queue.items().count_of(number) + @repeats.items().count_of(number) == 0
+    }
+  }
   claim @ledger.strike_limit == @policy.strikes and @slots.size == @policy.helpers
   claim every method { @policy == old @policy }
   // No serial number is used twice, so a helper that has given a strike never gives another.
@@ -490,6 +502,9 @@ fn Pool.send_order(self, slot: Int, number: Int) -> Order {
     and place.helper is some(receiver)
     and receiver.dismissal is none
     and receiver.owed.has(number)
+
+  // A line that's harmful is never sent as ordinary work.
+  proved require if @ledger.has_harmful_line(number) { @slots[slot].helper?.stage == :on_trial }
 
   :send(slot, protocol.request_line(number, @ledger.request(number)))
 }
