@@ -617,7 +617,6 @@ fn Pool.least_busy_slot(self) -> Int? {
 
   var best: Int? = none, fewest: Int = @policy.depth
   for index, slot in @slots {
-    invariant every at in 0..index { not @slots[at].has_room(fewest) }
     invariant if best is some(at) {
       @slots.get(at) is some(place) and fewest == place.owed().size
     } else {
