@@ -12,7 +12,7 @@ Each line of input is a request, numbered from 1. Each gets one line of output a
 
 | Failure | Meaning |
 |-|-|
-| `harmful` | It failed alone on a fresh helper, `--strikes` times |
+| `harmful` | It failed alone on a fresh helper, `--strikes` times, or once if it's a repeat |
 | `no_helper` | No helper could be started for it, or none would read it |
 | `interrupted` | A signal or an error stopped the run first |
 
@@ -39,6 +39,23 @@ Harmful requests are added to harmful.txt just as they came, so that you can try
 The run is refused if standard output is a regular file that's also the input or the file of harmful requests, by whatever name or link. It then starts no helper, and makes or changes no file. That can't save the requests from `< in > in`, where the shell has emptied the file already. A terminal, a pipe or /dev/null may be shared, and the history may share a file with the results, as in `--history /dev/stderr > log 2>&1`.
 
 The exit code is 0 if every request was answered, 1 if some failed, 2 if the run couldn't begin, and 3 if something couldn't be read or written.
+
+## Repeats
+Once a line has ended as `harmful`, each later copy of it is a *repeat*, and gets just one try, whatever `--strikes` says. It has a helper to itself, so no other request is retried because of it. If it's answered it's `ok`, and later copies are ordinary again. If the helper dies, hangs or breaks the protocol, it's `harmful`, with its own line in harmful.txt and in any journal:
+
+    $ printf 'boom\nboom\n' | tmp/warmpool -n 1 --depth 1 examples/shout.sh
+    1	failed	harmful
+    2	failed	harmful
+
+The history then has:
+
+    request 1 is harmful: it failed alone on helpers 2, 3
+    ...
+    request 2 is harmful: it failed alone on helper 4, and repeats a harmful request
+
+What counts is this run's latest `ok` or `harmful` for exactly the same bytes, at the time that a copy is first sent. One that had been sent already is investigated as usual. Recalled results count too, and a copy that can be recalled still is. With `--retry-harmful`, the journal's harmful results make nothing a repeat.
+
+The one try is on a fresh helper, since a used one may fail for reasons of its own. If none is fresh, a helper that owes nothing is replaced, without waiting for more input, and the others carry on. So a repeat costs one or two starts.
 
 ## Picking up a run
 With `--journal PATH`, each `ok` and `harmful` is remembered before it's printed. If the run is stopped, killed or left without helpers, repeat the command. You get all the results, and the helpers get only the unfinished work. Here `head` stands in for a stop:
@@ -103,12 +120,14 @@ Leave the input pipe at its usual 64 KiB. The pool takes back what a dismissed h
 
 ## What's proved
 The pool decides what to do from its records, and touches no process itself. These are proved of those records and decisions, whatever the helpers do:
-- Each request that's put in the pool is handed out with exactly one ending, by the time that the pool is closed. Until it ends, it's in just one place: the queue, the suspects or one helper. One that's recalled ends as it's put in, so it's never in any of them.
+- Each request that's put in the pool is handed out with exactly one ending, by the time that the pool is closed. Until it ends, it's in just one place: the queue, the suspects, the waiting repeats or one helper. One that's recalled ends as it's put in, so it's never in any of them.
 - A reply becomes a request's answer just when its helper is still trusted and owes that number. A reply with any other number dismisses the helper for good, and no work is addressed to a dismissed helper.
-- A request ends as harmful just when it gets `--strikes` strikes, each from a different helper. A strike comes only from a helper that was given no other request, didn't answer that one, and was found to have read it. A helper's end blames no other request.
+- A request ends as harmful just when it gets `--strikes` strikes, each from a different helper, or one if it's a repeat. A strike comes only from a helper that was given no other request, didn't answer that one, and was found to have read it. A helper's end blames no other request.
+- A request is only a repeat if one with exactly its bytes has ended as harmful in this run, or been recalled as that. When it becomes one, that's the latest `ok` or `harmful` for those bytes. While it is, no request with those bytes is sent as ordinary work.
+- A helper that owes a repeat has been given no other request, so its end makes no other a suspect.
 - A retry that fails is counted against its request, as a strike or as a time that it went unread, and the request ends if that count reaches its limit.
-- A request is only left in the queue while no helper has room for it, and some place is still in use: it has tries left, or a helper that has been given work.
-- Apart from one that keeps going unread, no request fails as `no_helper` while such a place is waiting for a new helper. If no suspect is waiting, any such place is enough.
+- A request is only left in the queue while no helper has room for the first one there, and some place is still in use: it has tries left, or a helper that has been given work. For a repeat, room means owing nothing.
+- Apart from one that keeps going unread, no request fails as `no_helper` while such a place is waiting for a new helper. If no suspect or repeat is waiting, any such place is enough.
 - A trusted helper is called hung just when a plan finds that its oldest request has had the whole `--timeout`. That time starts when the request becomes the oldest, or when the pool is told that it was sent. So none of it is time in which the helper owed nothing.
 - The pool never retires a helper that owes a request, and closing the pool blames none.
 - There are `--helpers` places, and a helper is started only in one that's vacant. None owes more than `--depth` requests.
@@ -130,7 +149,8 @@ These are proved of a run with a journal:
 - The journal's refusals, what survives a kill or a cut, and that a recalled harmful request has been saved.
 - That the records match what happens: parsing replies, the bytes on the pipes, printing each ending once and saving the files.
 - Finding out whether a helper read a request, and that one that's being stopped can't take half a request for a whole one.
-- That helpers get started, that suspects get their trials and that a run always finishes.
+- That helpers get started, that suspects and repeats get their trials, even while the input is open, and that a run always finishes.
+- That a copy whose line is harmful when it's first sent is counted as a repeat, and that one that was sent earlier isn't.
 - Which ends count as failed starts, and that a sound helper isn't dismissed for some reason other than hanging. A pool that dismissed every helper would pass the proofs.
 - That the pool is told the right times, and when its requests have been sent.
 - `--start-timeout`, the pauses between starts, `--max-reply`, `--warm-up` and the verdicts.
@@ -138,7 +158,7 @@ These are proved of a run with a journal:
 - That the history is complete, and that a signal is noticed in time to keep a request from being blamed.
 - That a place is only called vacant once its processes are gone, and that none outlives the pool.
 
-src/rules.tests sets the pool against helpers that misbehave at random, or leave requests unread, and checks each strike and verdict, and that the run finishes even if they never stop. src/main.tests runs the whole program on a simulated machine, with faults, and audits the history of runs that are stopped at random. The scripts in test/ use real processes, with 200,000 requests and a reply of 256 MiB. test/wiring.py tries every way in which the input, the results and the two files can be shared. src/journal.tests cuts and alters a journal at every byte, and test/journal.py kills real runs and picks them up.
+src/rules.tests sets the pool against helpers that misbehave at random, or leave requests unread, and checks each strike, repeat and verdict, and that the run finishes even if they never stop. src/main.tests runs the whole program on a simulated machine, with faults, and audits the history of runs that are stopped at random. The scripts in test/ use real processes, with 200,000 requests and a reply of 256 MiB. test/wiring.py tries every way in which the input, the results and the two files can be shared. src/journal.tests cuts and alters a journal at every byte, and test/journal.py kills real runs and picks them up.
 
 That a reply or an end comes from a place that has a helper is checked at run time.
 
@@ -154,5 +174,7 @@ slow/million.py measures the journal, with a million requests and 2 GB of answer
 | With everything recalled | 7 s | 46 MB |
 
 The journal holds each request and answer, and about 30 bytes more. A run first reads all of it, and keeps about 35 bytes in memory for each result that's there. With short answers, writing it added 0.5 s for each million requests.
+
+With a helper that takes a second to start, 25 copies of a bad line among 5,000 requests took 20 s and 65 starts. When each copy was investigated, they took 38 s and 131. To recognize repeats, one copy of each harmful line is kept in memory, until that line is answered.
 
 Each failure of a helper holds the pool up for 10 ms, to see whether a signal for the whole run is behind it.
