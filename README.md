@@ -119,35 +119,38 @@ With `--warm-up`, each new helper is sent that request as number 0, and needn't 
 Leave the input pipe at its usual 64 KiB. The pool takes back what a dismissed helper hasn't read, and from a larger pipe that takes several reads. A helper that read at the same instant could get a request with a piece missing. Its answer wouldn't be believed.
 
 ## What's proved
+The pool has a *place* for each of `--helpers`. A place is *in use* while it has `--start-tries` left, or a helper that has been given work. A *suspect* is a request that a failed helper owed, and its *trial* is a retry alone on a fresh helper. A helper is *dismissed* once the pool has decided to stop it, and *retired* if that's for no fault of its own.
+
 The pool decides what to do from its records, and touches no process itself. These are proved of those records and decisions, whatever the helpers do:
-- Each request that's put in the pool is handed out with exactly one ending, by the time that the pool is closed. Until it ends, it's in just one place: the queue, the suspects, the waiting repeats or one helper. One that's recalled ends as it's put in, so it's never in any of them.
-- A reply becomes a request's answer just when its helper is still trusted and owes that number. A reply with any other number dismisses the helper for good, and no work is addressed to a dismissed helper.
-- A request ends as harmful just when it gets `--strikes` strikes, each from a different helper, or one if it's a repeat. A strike comes only from a helper that was given no other request, didn't answer that one, and was found to have read it. A helper's end blames no other request.
-- A request is only a repeat if one with exactly its bytes has ended as harmful in this run, or been recalled as that. When it becomes one, that's the latest `ok` or `harmful` for those bytes. While it is, no request with those bytes is sent as ordinary work.
+- Each request that's put in the pool gets exactly one result, by the time that the pool is closed. Until then, it's either waiting or with just one helper. One that's recalled gets its result at once, and goes to no helper.
+- A reply becomes a request's answer just when its helper owes that number and hasn't been dismissed. A reply with any other number dismisses the helper for good, and a dismissed helper gets no work.
+- A request is found harmful just when it gets `--strikes` strikes, each from a different helper, or one if it's a repeat. A strike comes only from a helper that was given no other request, was found to have read that one, and didn't answer it. No other request is blamed.
+- A request only becomes a repeat if this run's latest `ok` or `harmful` for exactly its bytes is `harmful`, counting recalled results. For as long as that's the latest, each copy that's sent goes alone to a fresh helper.
 - A helper that owes a repeat has been given no other request, so its end makes no other a suspect.
-- A retry that fails is counted against its request, as a strike or as a time that it went unread, and the request ends if that count reaches its limit.
-- A request is only left in the queue while no helper has room for the first one there, and some place is still in use: it has tries left, or a helper that has been given work. For a repeat, room means owing nothing.
-- Apart from one that keeps going unread, no request fails as `no_helper` while such a place is waiting for a new helper. If no suspect or repeat is waiting, any such place is enough.
-- A trusted helper is called hung just when a plan finds that its oldest request has had the whole `--timeout`. That time starts when the request becomes the oldest, or when the pool is told that it was sent. So none of it is time in which the helper owed nothing.
-- The pool never retires a helper that owes a request, and closing the pool blames none.
-- There are `--helpers` places, and a helper is started only in one that's vacant. None owes more than `--depth` requests.
+- Each trial that fails is counted against its request, as a strike or as a time that it went unread. The request ends when either count reaches its limit.
+- Requests are only left in the queue while no helper has room for the first one, and some place is in use. For a repeat, room means owing nothing.
+- No request fails as `no_helper` while a place that's in use is waiting for a new helper. Nor does one fail while any place is in use, unless a suspect or a repeat is waiting: those need a fresh helper, so they can fail while other helpers are working. The exception to both is a request that keeps going unread.
+- A helper is called hung just when the pool finds that its oldest request has had the whole `--timeout`. That time starts when the request becomes the oldest, or when the pool begins to send it, so none of it is time in which the helper owed nothing. It does include the time that the pool takes to pass on the request and read the answer. So it isn't proved that a hang, or a strike for one, is the fault of the helper or the request.
+- The pool never retires a helper that owes a request, and closing the pool blames no request.
+- A helper is only started in a vacant place, and none owes more than `--depth` requests.
 
 These are proved of the loop around the pool:
 - The pool gets the values of `--helpers`, `--depth`, `--strikes`, `--start-tries` and the two timeouts as the command line was read.
-- A run that returns has closed its pool, and passed each ending on to be reported. Saving the harmful requests is tried before their results are printed.
+- A run that returns has closed its pool, and passed each result on to be reported.
+- Reporting has its steps in this order: save the harmful requests, add to any journal, print. What each step writes is only tested.
 - The processes get no orders but the pool's, and the pool hears of no reply or end that they didn't report.
 - A retired helper's input isn't closed while some of it is waiting to be written.
 - A helper's end, and any strike, is only counted after finding that no signal has come.
 
 These are proved of a run with a journal:
-- Each request is looked up by its number and bytes, and is recalled only with the kind of result that was found. One that's found is only queued if it's harmful and the run retries those. Once a lookup has failed, no more requests are sent.
+- Each request is looked up by its number and bytes, and is only recalled with the kind of result that was found. One that's found is only queued if it's harmful and the run retries those. Once a lookup has failed, no more requests are sent.
 - A lookup only returns what it read from a line whose checksum, number and request all match. That's checked on every lookup.
-- Adding results to the journal is tried before they're printed, and after trying to save the harmful requests. Each entry has its own request's number, bytes and answer.
+- The entry that's made for a result has that result's number, request and answer.
 
 ## What's only tested
-- That the journal's lines read back as they were written, that a lookup finds the newest result if there is one, and that this is what's printed.
+- That each `ok` and `harmful` reaches the journal, that its lines read back as they were written, that a lookup finds the newest result if there is one, and that this is what's printed.
 - The journal's refusals, what survives a kill or a cut, and that a recalled harmful request has been saved.
-- That the records match what happens: parsing replies, the bytes on the pipes, printing each ending once and saving the files.
+- That the records match what happens: parsing replies, keeping and sending each request's own bytes, printing each result once and saving the files.
 - Finding out whether a helper read a request, and that one that's being stopped can't take half a request for a whole one.
 - That helpers get started, that suspects and repeats get their trials, even while the input is open, and that a run always finishes.
 - That a copy whose line is harmful when it's first sent is counted as a repeat, and that one that was sent earlier isn't.
