@@ -1,7 +1,7 @@
 # Notes
 
 ## Open questions
-- May a repeat be called harmful for failing on a helper that has done other work? The ticket asks only for one that owes nothing, but doesn't lift rule 3, which is SPEC.md's. So a repeat always gets a fresh helper, which meets both. That can cost one more start for each repeat.
+- Does any helper need its standard error to be a terminal? The pool can only tell that standard error is paused by writing to it, so it passes the helpers' logs on through a pipe. A helper that only uses colors on a terminal no longer does.
 
 ## Rules that must always hold
 1. Every request ends with exactly one answer or one recorded failure.
@@ -20,6 +20,7 @@
 14. A kill never leaves a harmful request recalled and unsaved.
 15. A repeat never takes another request down with it.
 16. A request is only treated as a repeat if its bytes are exactly those of one that ended `harmful` in this run.
+17. No request is blamed, and no helper called hung, because a reader paused or another request was waiting.
 
 Rule 8 needs a history that can still be written. Rules 1 and 8 need a run that isn't killed outright, as it is by a second Ctrl-C, or by a fatal signal other than SIGINT, SIGTERM, SIGHUP, SIGQUIT and SIGXCPU.
 
@@ -46,7 +47,10 @@ Rule 8 needs a history that can still be written. Rules 1 and 8 need a run that 
 - A helper is replaced only once it, and all that it started, is gone. But if the `stet-exec` process that watches it is killed, what the helper started keeps running.
 - A helper's output is read for at most 0.2 s after it exits, if another program has it open.
 - A line becomes a request once it has been read whole. Input that a signal or an error leaves unread gets no result.
-- A request's `--timeout` starts when it becomes its helper's oldest unanswered one, and not before the pool has begun to send it. Time in which the pool is suspended, or waits for its own output, doesn't count, and a limit may be noticed 0.1 s late.
+- A request's `--timeout` starts when it becomes its helper's oldest unanswered one, and not before the pool has begun to send it. A limit may be noticed 0.1 s late.
+- Time in which the pool is suspended or waits for its own output, or in which standard error can't take what has been logged, doesn't count for any helper. That goes for both timeouts, the pause after a failed start and a retired helper's second to exit. So a slow reader of a busy log makes them all longer.
+- A run ends once the helpers' logs have been read, or 5 s after it has finished stopping for a signal. The rest of the log and the closing message are then dropped.
+- If the reader of standard error goes away, the logs are dropped and the run carries on.
 - A helper that's dismissed gets SIGTERM, and SIGKILL a second later. One that's merely retired first gets a second to exit, and has its input closed once all of it is written.
 - What a dismissed helper hasn't read is taken back, so a request that it hadn't reached by then gets no strike.
 - A helper that's stopped without being retired gets no more bytes, and its input stays open, so that it can't take half a request for a whole one.

@@ -112,7 +112,9 @@ Each helper takes 8 file descriptors, so the hard limit on open files, `ulimit -
 2. Read lines of the form `NUMBER REQUEST`. For each, print the line `NUMBER ANSWER` and flush it. You may answer in any order.
 3. Exit when the input ends.
 
-Requests and answers are any bytes but a newline. Print nothing else on standard output, or the helper is replaced. Standard error is passed through. A request may be run more than once, so it should be safe to repeat.
+Requests and answers are any bytes but a newline. Print nothing else on standard output, or the helper is replaced. A request may be run more than once, so it should be safe to repeat.
+
+Standard error is passed on, through a pipe unless it's a file or /dev/null. If its reader pauses, as a pager or Ctrl-S does, helpers that log soon have to wait, and that time doesn't count toward `--timeout` or `--start-timeout`.
 
 With `--warm-up`, each new helper is sent that request as number 0, and needn't print `ready`. Use it if you can: without it, a helper that dies of every request makes them all look harmful.
 
@@ -155,13 +157,14 @@ These are proved of a run with a journal:
 - That helpers get started, that suspects and repeats get their trials, even while the input is open, and that a run always finishes.
 - That a copy whose line is harmful when it's first sent is counted as a repeat, and that one that was sent earlier isn't.
 - Which ends count as failed starts, and that a sound helper isn't dismissed for some reason other than hanging. A pool that dismissed every helper would pass the proofs.
-- That the pool is told the right times, and when its requests have been sent.
+- That the pool is told the right times, which leave out a reader's pauses, and when its requests have been sent.
+- That all that the helpers log arrives, without piling up in memory.
 - `--start-timeout`, the pauses between starts, `--max-reply`, `--warm-up` and the verdicts.
 - That the results stay out of the input and the file of harmful requests, and how many descriptors a run needs.
 - That the history is complete, and that a signal is noticed in time to keep a request from being blamed.
 - That a place is only called vacant once its processes are gone, and that none outlives the pool.
 
-src/rules.tests sets the pool against helpers that misbehave at random, or leave requests unread, and checks each strike, repeat and verdict, and that the run finishes even if they never stop. src/main.tests runs the whole program on a simulated machine, with faults, and audits the history of runs that are stopped at random. The scripts in test/ use real processes, with 200,000 requests and a reply of 256 MiB. test/wiring.py tries every way in which the input, the results and the two files can be shared. src/journal.tests cuts and alters a journal at every byte, and test/journal.py kills real runs and picks them up.
+src/rules.tests sets the pool against helpers that misbehave at random, or leave requests unread, and checks each strike, repeat and verdict, and that the run finishes even if they never stop. src/main.tests runs the whole program on a simulated machine, with faults, and audits the history of runs that are stopped at random. The scripts in test/ use real processes, with 200,000 requests and a reply of 256 MiB. test/wiring.py tries every way in which the input, the results and the two files can be shared. test/readers.py pauses pipes, sockets and terminals at each point in a helper's life. src/journal.tests cuts and alters a journal at every byte, and test/journal.py kills real runs and picks them up.
 
 That a reply or an end comes from a place that has a helper is checked at run time.
 

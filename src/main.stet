@@ -9,6 +9,7 @@ import ./journal { Journal, Refusal }
 import ./ledger
 import ./pool { Count, HelperCount, Policy, TimeLimit }
 import ./processes { Recipe }
+import ./relay { Logs, Relay }
 import ./reporter { Reporter, is_same_regular_file }
 import ./runner
 
@@ -126,10 +127,15 @@ fn main() -> u8 {
     max_line_bytes: options.max_reply << 20,
   }
 
+  with Logs = Relay.open() { run_and_report(options, recipe) }
+}
+
+// Returns the exit code.
+fn run_and_report(options: Options, recipe: Recipe) -> u8 {
   // Signals are caught from before the history says that a run began.
   (opened, received) = sockets.until_signal([:int, :term, :hup, :quit, :xcpu], time_to_stop, () => {
     var reporter = open_reporter(options)
-    runner.run(options.policy(), recipe, edit reporter)
+    relay.keep_flowing(() => runner.run(options.policy(), recipe, edit reporter))
     reporter
   }) catch e {
     return io.report(2, "warmpool: {e}")
@@ -140,10 +146,14 @@ fn main() -> u8 {
   // This only takes effect once main returns, or its time to stop runs out.
   if received is some(signal) { Signals.exit_with_signal(signal) }
   reporter.finish(received)
+  is_log_flowing = relay.finish()
   if not reporter.troubles.is_empty() { return 3 }
 
   // With 0, the runtime would take a write that the signal cut short for lost output.
   if reporter.failure_count == 0 { return received?.exit_code() else 0 }
+
+  // A message that nobody reads would only hold up the stop.
+  if not is_log_flowing { return 1 }
   failures = reporter.failure_count.with_noun("request", "requests")
   hint: LogLine = if reporter.is_history_kept { ", and the history says why" } else { "" }
   io.report(1, "warmpool: {system.unquoted_line(failures)} failed{hint}")

@@ -5,6 +5,7 @@ import tasks
 import ./feed { Feed }
 import ./pool { Order }
 import ./protocol { Lines, Message }
+import ./relay { Logs }
 
 // How long a helper has to exit once its input is closed, and again between SIGTERM and SIGKILL.
 const grace = 1s
@@ -17,7 +18,7 @@ pub data Recipe { command: Command, warm_up: List<u8>?, max_line_bytes: Int }
 
 pub type News = message(slot: Int, Message) | gone(slot: Int, exec.ExitStatus, has_read: Bool)
 
-data Pipes { feed: Feed, output: Lines = Lines.new() }
+data Pipes { feed: Feed, output: Lines = Lines.new(), released_at: Duration? = none }
 
 pub type Processes { recipe: Recipe, children: Children<Int>, pipes: Map<Int, Pipes> = Map() }
 
@@ -30,14 +31,14 @@ pub fn Processes.new(recipe: Recipe) -> Processes {
   Processes { recipe, children: Children<Int>.new(max_queued_bytes: 0) }
 }
 
-pub fn Processes.obey(edit self, orders: [Order]) {
+pub fn Processes.obey(edit self, orders: [Order], now: Duration) {
   for order in orders {
     match order {
       :start(slot, _) => @start(slot)
       :send(slot, line) => @pipes[slot].feed.add_request(line)
       :release(slot) => {
         @pipes[slot].feed.close()
-        @children.set_time_limit(slot, grace)
+        @pipes[slot].released_at = now
       }
       :kill(slot) => {
         // A slot has no pipes if they couldn't be made.
@@ -66,7 +67,7 @@ fn Processes.open_and_start(edit self, slot: Int) -> exec.StartResult {
   options = exec.Start {
     input: :conn(feed.reader.id()),
     output: :pipe,
-    error: :inherit,
+    error: Logs.destination(),
     // Whatever a helper starts ends with it, and the terminal's Ctrl-C reaches only the pool.
     group: :tree(0s),
   }
@@ -76,7 +77,13 @@ fn Processes.open_and_start(edit self, slot: Int) -> exec.StartResult {
 }
 
 // Waits until there may be news, or room in a pipe that was full. Canceling it loses nothing.
-pub fn Processes.wait(edit self) {
+pub fn Processes.wait(edit self, now: Duration) {
+  // The time to exit goes by the stopwatch, or a paused log would lose a helper's last words.
+  for slot, pipes in @pipes {
+    time_left = (pipes.released_at else continue) + grace - now
+    if time_left > 0s { @children.set_time_limit(slot, time_left) }
+  }
+
   full = @pipes.filter_map((_, pipes) => pipes.feed.pending_writer())
   if full.is_empty() { return @children.wait() }
 

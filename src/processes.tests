@@ -1,14 +1,15 @@
 import exec { FakeExec, FakeStreams, Script, Scripts }
 import net
 import sim
+import ./relay { Relay }
 
-with Exec, Scripts = FakeExec.new(), Net = FakeStreams.new()
+with Exec, Scripts = FakeExec.new(), Net = FakeStreams.new(), Logs = Relay.direct()
 
 fn started(script: Script) -> Processes {
   Exec.register("helper", script)
   command = helper_command("helper", [])
   var processes = Processes.new(Recipe { command, warm_up: none, max_line_bytes: 10 })
-  processes.obey([:start(0, 1)])
+  processes.obey([:start(0, 1)], 0s)
   processes
 }
 
@@ -26,8 +27,9 @@ fn Processes.drain_input(self) -> (Int, Bool) {
 // Returns the messages that the helper sends until it's gone.
 fn Processes.hear_out(edit self) -> List<Message> {
   var messages = List<Message>()
+  began = Clock.monotonic()
   loop {
-    @wait()
+    @wait(Clock.monotonic() - began)
     for news in @take_news() {
       :message(_, message) = news else return messages
       messages.push(message)
@@ -38,10 +40,10 @@ fn Processes.hear_out(edit self) -> List<Message> {
 test "a helper that's killed gets no more of a request, and doesn't see its input end" {
   // A simulated child would empty the pipe by itself, so this one doesn't run.
   var processes = started(Script { runnable: false })
-  processes.obey([:send(0, List.filled(200_000, 'a'))])
+  processes.obey([:send(0, List.filled(200_000, 'a'))], 0s)
   expect processes.drain_input() == (65_536, false)
-  processes.obey([:kill(0)])
-  processes.obey([])
+  processes.obey([:kill(0)], 0s)
+  processes.obey([], 0s)
   expect processes.drain_input() == (0, false)
 }
 
@@ -54,7 +56,7 @@ test "a helper that's killed gets SIGTERM, and SIGKILL a second later" {
   sim.set_max_delay(0ms)
   var processes = started(Script { steps: [:sleep(1h)], ignores_signals: true })
   began = Clock.monotonic()
-  processes.obey([:kill(0)])
+  processes.obey([:kill(0)], 0s)
   expect Exec.signals == [:term, :cont]
   _ = processes.hear_out()
   expect Exec.signals.has(:kill) and has_waited(began, 1s)
@@ -65,7 +67,7 @@ test "a helper that's released has its input closed, and a second to exit" {
   (lingering, taken, is_signaled) = each((900ms, 900ms, false), (1h, 1s, true))
   var processes = started(Script { steps: [:read_to_end, :sleep(lingering)] })
   began = Clock.monotonic()
-  processes.obey([:release(0)])
+  processes.obey([:release(0)], 0s)
   _ = processes.hear_out()
   expect Exec.signals.has(:term) == is_signaled and has_waited(began, taken)
 }

@@ -5,6 +5,7 @@ import ./journal { Journal }
 import ./pool { Policy, Pool }
 import ./processes { News, Processes, Recipe }
 import ./protocol { Lines }
+import ./relay { Logs }
 import ./reporter { Reporter }
 import ./stopwatch { Stopwatch, tick }
 
@@ -25,15 +26,15 @@ pub fn run(policy: Policy, recipe: Recipe, edit reporter: Reporter) {
   claim after Pool.take_endings(_) returned endings { Reporter.report(_, endings) called }
 
   // The processes are only told what the pool has just decided.
-  claim before Processes.obey(_, orders) { last Pool.plan(_, _) returned orders }
+  claim before Processes.obey(_, orders, _) { last Pool.plan(_, _) returned orders }
 
   // A request that the journal may have is never sent just because the journal couldn't be read.
-  claim before Processes.obey(_, _) { Journal.find never failed }
+  claim before Processes.obey(_, _, _) { Journal.find never failed }
 
   var runner = Runner {
     pool: Pool.new(policy),
     processes: Processes.new(recipe),
-    watch: Stopwatch.new(Clock.monotonic()),
+    watch: Stopwatch.new(Logs.now()),
   }
 
   runner.serve(edit reporter) catch e { reporter.note_trouble(e) }
@@ -49,17 +50,17 @@ fn Runner.serve(edit self, edit reporter: Reporter) {
 
     planned_at = @watch.elapsed
     orders = @pool.plan(planned_at)
-    @processes.obey(orders)
+    @processes.obey(orders, planned_at)
     for order in orders {
       if order is :start(slot, serial) { reporter.history.note_start(slot, serial) }
     }
 
-    @watch.advance_to(Clock.monotonic())
+    @watch.advance_to(Logs.now())
     @pool.note_sent(planned_at, @watch.elapsed)
 
     // Reporting may wait for a slow reader or a slow disk, which is no helper's fault.
     reporter.report(@pool.take_endings())
-    @watch.skip_to(Clock.monotonic())
+    @watch.skip_to(Logs.now())
     if @pool.is_finished() or not reporter.troubles.is_empty() { return }
     @wait_and_listen(edit reporter)
   }
@@ -85,15 +86,20 @@ fn Runner.wait_and_listen(edit self, edit reporter: Reporter) {
   claim if Journal.find failed _ { not reporter.troubles.is_empty() }
 
   wants_input = @pool.wants_input()
-  (_, input) =
-    tasks.race(() => @processes.wait(), () => tasks.limit_waits(tick, () => read_if(wants_input)))
+  (_, input) = tasks.race(
+    () => @processes.wait(@watch.elapsed),
+    () => tasks.limit_waits(tick, () => read_if(wants_input)),
+  )
 
-  @watch.advance_to(Clock.monotonic())
+  @watch.advance_to(Logs.now())
   now = @watch.elapsed
   all_news = @processes.take_news()
+
+  // What a helper logged comes out ahead of what's reported of it.
+  if not all_news.is_empty() { Logs.pass_on() }
   if all_news.any(news => @is_failure(news)) {
     _ = tasks.sleep(signal_lag)
-    @watch.skip_to(Clock.monotonic())
+    @watch.skip_to(Logs.now())
   }
 
   for news in take all_news {
@@ -141,7 +147,7 @@ fn Runner.accept_input(edit self, read: Stdin.read, edit reporter: Reporter) {
   }
 
   // Reading the journal is no helper's fault.
-  if reporter.has_journal() { @watch.skip_to(Clock.monotonic()) }
+  if reporter.has_journal() { @watch.skip_to(Logs.now()) }
 }
 
 fn Runner.accept(edit self, take request: List<u8>, edit reporter: Reporter) {

@@ -7,15 +7,20 @@ if [ "$(ulimit -H -n)" -lt 1024 ]; then
   exit 0
 fi
 
+mkfifo log
+
 # run LIMIT HELPERS CODE: keeps every helper busy at once, has each replaced, and checks the code.
 run() {
   seq "$2" > in
   code=0
+  # A standard error that isn't a file takes the most descriptors.
+  cat log > err &
   (
     ulimit -n "$1"
     ulimit -S -n 32
     exec "$PROGRAM" -n "$2" --depth 1 --strikes 1 sh -c 'echo ready; read -r line; sleep 1; exit 1'
-  ) < in > out 2> err || code=$?
+  ) < in > out 2> log || code=$?
+  wait
   [ $code = "$3" ] || { echo "$2 helpers under $1: exited with $code: $(cat err)"; exit 1; }
 }
 

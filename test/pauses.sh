@@ -26,3 +26,33 @@ printf 'a\nhang\nb\n' |
     2>&1 > results | { sleep 3; cat > /dev/null; }
 sort -n results > found
 printf '1\tok\ta\n2\tfailed\tharmful\n3\tok\tb\n' | diff - found
+
+# What was logged before a signal still arrives, if the reader soon comes back.
+{
+  "$PROGRAM" -n 1 sh -c 'head -c 100000 /dev/zero >&2; touch logged; exec sleep 60' < results &
+  until [ -e logged ]; do sleep 0.1; done
+  kill $!
+  touch signaled
+} 2>&1 > /dev/null | {
+  until [ -e signaled ]; do sleep 0.1; done
+  sleep 1
+  tr -c -d '\0' | wc -c
+} > found
+echo 100000 | diff - found
+
+# No request is blamed if the reader goes away.
+seq 400 | "$PROGRAM" sh logs.sh 2>&1 > results | true
+test "$(grep -c -w ok results)" = 400
+
+# In a pipe that they share, what a helper logged comes ahead of its answer.
+seq 5000 |
+  "$PROGRAM" sh -c 'echo ready; while read -r n _; do echo "$n log" >&2; echo "$n"; done' 2>&1 |
+  awk '$2 == "log" { seen[$1] = 1 } $2 == "ok" && seen[$1] { n++ } END { print n }' > found
+echo 5000 | diff - found
+
+# A helper that floods the log is still caught when it hangs, and when it won't exit.
+echo a | "$PROGRAM" -n 1 --strikes 1 --timeout 200ms sh -c 'echo ready; read -r _; exec yes >&2' \
+  2>&1 > results | cat > /dev/null
+printf '1\tfailed\tharmful\n' | diff - results
+echo a | "$PROGRAM" -n 1 sh -c 'echo ready; cat; exec yes >&2' 2>&1 > results | cat > /dev/null
+printf '1\tok\ta\n' | diff - results
