@@ -1,4 +1,5 @@
 // Every request that has been read, from then until its one ending is handed out to be printed.
+import cost
 import ./helper { Strike }
 import ./journal_lines { Fate }
 
@@ -192,6 +193,9 @@ pub fn Ledger.has_harmful_line(self, number: Int) -> Bool {
   claim result
     == (@open.get(number) is some(entry)
       and was_last_harmful(@reported + @unreported, entry.request))
+
+  // It's asked in every round, while the helpers' time runs, so a long line mustn't make it slow.
+  claim cost.steps() <= 10
 
   not @harmful_lines.is_empty()
     and @open.get(number) is some(entry)

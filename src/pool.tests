@@ -387,3 +387,26 @@ test "a repeat doesn't count on a place whose helper may never get ready" {
   pool.reads("bad")
   expect pool.orders() == "release 0"
 }
+
+type Wait = for_room | for_idle_helper | as_repeat | as_suspect
+
+// A round moves at most 64 KiB to or from a helper, so slow rounds get a long answer called a hang.
+// If they read the lines that wait, this test runs into its time limit.
+test "a round doesn't take longer for a long line that's waiting, whatever it waits for" {
+  var pool = wary_pool(usual)
+  (good, bad) = (List.filled(16 << 20, u8('g')), List.filled(16 << 20, u8('b')))
+  pool.recall(bad, :harmful)
+  wait = each(Wait.all)
+  lines: List<List<u8>> = match wait {
+    :for_room => [good, good, good, bad]
+    :for_idle_helper => [good, bad, good]
+    :as_repeat => [bad, bad, good]
+    :as_suspect => [good, good]
+  }
+
+  for line in lines { pool.submit(line) }
+  _ = pool.plan(0s)
+  if wait is :as_suspect { pool.ends(0) }
+  _ = pool.plan(0s)
+  for _ in 0..100_000 { expect pool.plan(0s).is_empty() }
+}
