@@ -20,6 +20,8 @@ data Entry {
   strikes: List<Strike> = [],
   // How many of its trials in a row have ended without the helper reading it.
   misses: Int = 0,
+  // Whether its line is harmful now.
+  has_harmful_line: Bool,
   // Whether its line was harmful when it was first sent.
   is_repeat: Bool = false,
 }
@@ -94,6 +96,7 @@ pub type Ledger {
   claim every line: List<u8> {
     @harmful_lines.has(line) == was_last_harmful(@reported + @unreported, line)
   }
+  claim every _, entry in @open { entry.has_harmful_line == @harmful_lines.has(entry.request) }
   // A request is only a repeat if one with exactly its bytes has ended as harmful in this run.
   claim every _, entry in @open {
     if entry.is_repeat { times_harmful(@reported + @unreported, entry.request) > 0 }
@@ -138,8 +141,14 @@ pub spec fn Ledger.has_missed(self, number: Int, limit: Int, earlier: Ledger) ->
 
 spec fn Ledger.agrees_apart_from(self, number: Int, earlier: Ledger) -> Bool {
   every other: Int {
-    if other != number { @open.get(other) == earlier.open.get(other) }
+    if other != number { is_same_request(@open.get(other), earlier.open.get(other)) }
   }
+}
+
+// Whether its line is harmful is no part of a request's own record, as another copy may change it.
+spec fn is_same_request(first: Entry?, second: Entry?) -> Bool {
+  one = first else return second is none
+  second is some(other) and one == Entry { ..other, has_harmful_line: one.has_harmful_line }
 }
 
 // Whether this is the earlier ledger with one more strike. A request's last strike ends it as
@@ -169,13 +178,14 @@ pub fn Ledger.add(edit self, take request: List<u8>) {
   claim @request_count == old @request_count + 1 and @open.has(@request_count)
 
   @request_count += 1
-  @open[@request_count] = Entry { request }
+  has_harmful_line = not @harmful_lines.is_empty() and @harmful_lines.has(request)
+  @open[@request_count] = Entry { request, has_harmful_line }
 }
 
 // Adds a request that ended in an earlier run, and so is never open.
 pub fn Ledger.add_recalled(edit self, take request: List<u8>, fate: Fate) {
   @request_count += 1
-  if fate is :ok { forget(edit @harmful_lines, request) } else { @harmful_lines.add(request) }
+  judge(edit @harmful_lines, edit @open, request, is_harmful: fate is not :ok)
   @unreported.push(Ending { number: @request_count, request, outcome: :recalled(fate) })
 }
 
@@ -197,9 +207,7 @@ pub fn Ledger.has_harmful_line(self, number: Int) -> Bool {
   // It's asked in every round, while the helpers' time runs, so a long line mustn't make it slow.
   claim cost.steps() <= 10
 
-  not @harmful_lines.is_empty()
-    and @open.get(number) is some(entry)
-    and @harmful_lines.has(entry.request)
+  @open.get(number) is some(entry) and entry.has_harmful_line
 }
 
 // The request is being sent for the first time. It stays a repeat, whatever becomes of its line.
@@ -210,16 +218,25 @@ pub fn Ledger.mark_repeat(edit self, number: Int) {
   entry.is_repeat = true
 }
 
-// A run with no harmful request doesn't pay for hashing its lines.
-fn forget(edit lines: Set<List<u8>>, line: [u8]) {
-  if not lines.is_empty() { lines.swap_remove(line) }
+// Notes the line's latest result. A run with no harmful request doesn't pay for hashing its lines.
+fn judge(edit harmful: Set<List<u8>>, edit open: Map<Int, Entry>, line: [u8], is_harmful: Bool) {
+  is_news = if is_harmful {
+    harmful.add(line)
+  } else {
+    not harmful.is_empty() and harmful.swap_remove(line)
+  }
+
+  if not is_news { return }
+  for _, edit entry in open {
+    if entry.request == line { entry.has_harmful_line = is_harmful }
+  }
 }
 
 pub fn Ledger.answer(edit self, number: Int, take answer: List<u8>) {
   proved require @is_open(number)
 
   entry = @open.swap_remove(number) else panic("only an open request is answered")
-  forget(edit @harmful_lines, entry.request)
+  judge(edit @harmful_lines, edit @open, entry.request, is_harmful: false)
   @unreported.push(Ending { number, request: entry.request, outcome: :answered(answer) })
 }
 
@@ -251,7 +268,7 @@ pub fn Ledger.add_strike(edit self, strike: Strike) -> Bool {
   }
 
   grounds: Grounds = if entry.is_repeat { :repeat(strike) } else { :strikes(entry.strikes) }
-  @harmful_lines.add(entry.request)
+  judge(edit @harmful_lines, edit @open, entry.request, is_harmful: true)
   @unreported.push(Ending { number, request: entry.request, outcome: :harmful(grounds) })
   true
 }
