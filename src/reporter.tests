@@ -77,3 +77,42 @@ test "an answer that's lost between its recall and its turn counts as interrupte
   told = io.read_text("history.log")
   expect told.ends_with("; 1 request interrupted\n") and not told.contains("recalled")
 }
+
+// These are alike in the ways that a careless comparison would miss.
+table Line    | text: Str {
+  blank       | ""
+  boom        | "boom"
+  longer      | "boom2"
+  ending      | "oom"
+  with_return | "boom\r"
+  with_mark   | "\u{feff}boom"
+  huge        | "boom"
+}
+
+fn Line.whole(self) -> Text {
+  if self is :huge { @text.repeat(20_000) } else { @text }
+}
+
+fn harmful(line: Str) -> Ending {
+  Ending { number: 1, request: line.bytes, outcome: :harmful(:strikes([])) }
+}
+
+fn lines_of(lines: [Line]) -> Text { lines.map(line => line.whole() + "\n").join("") }
+
+test "a harmful request is added, once for each copy, just if the file didn't begin with its line" (
+  held: List<Line>,
+  lacks_last_newline: Bool,
+  reports: [List<Line>; 3],
+) {
+  is_cut = lacks_last_newline and held.last() is some(last) and last is not :blank
+  before = if is_cut { lines_of(held).trim_suffix("\n") } else { lines_of(held) }
+  io.save("harmful.txt", before)
+  var reporter = opened(), added = ""
+  for lines in reports {
+    reporter.report(lines.map(line => harmful(line.whole())))
+    added.add(lines_of(lines.filter(line => not held.has(line))))
+    expect io.read_text("harmful.txt") == if added == "" { before } else { lines_of(held) + added }
+  }
+
+  expect Stdout.out == "1\tfailed\tharmful\n".repeat(reports.sum(lines => lines.size))
+}
