@@ -21,6 +21,7 @@
 15. A repeat never takes another request down with it.
 16. A request is only treated as a repeat if its bytes are exactly those of one that ended `harmful` in this run.
 17. No request is blamed, and no helper called hung, because a reader paused or another request was waiting.
+18. Retrying the file of harmful requests as it stands never makes it grow.
 
 Rule 8 needs a history that can still be written. Rules 1 and 8 need a run that isn't killed outright, as it is by a second Ctrl-C, or by a fatal signal other than SIGINT, SIGTERM, SIGHUP, SIGQUIT and SIGXCPU.
 
@@ -54,7 +55,8 @@ Rule 8 needs a history that can still be written. Rules 1 and 8 need a run that 
 - A helper that's dismissed gets SIGTERM, and SIGKILL a second later. One that's merely retired first gets a second to exit, and has its input closed once all of it is written.
 - What a dismissed helper hasn't read is taken back, so a request that it hadn't reached by then gets no strike.
 - A helper that's stopped without being retired gets no more bytes, and its input stays open, so that it can't take half a request for a whole one.
-- A harmful request is saved to its file before its result is printed. If either file can't be written, that's told at once, and the run stops.
+- A harmful request is saved to its file before its result is printed. If either file can't be written, or that one can't be read, that's told at once, and the run stops.
+- A line that the file of harmful requests began with counts even if it's the last, and has no newline. It stops counting if it's no longer where it was, as when the file is moved or emptied, so that the request isn't lost.
 - Once a write of the results has failed, no more are printed, since it may have left half a line.
 - Lines that couldn't be added to the history are tried again as the run stops. But if the failed write may have left some of them there, nothing more is added.
 - Neither file may be the one that standard input is redirected from, and they can't be the same file. Like rule 10, that's checked once, as the run begins, and only of regular files.
@@ -70,7 +72,6 @@ Rule 8 needs a history that can still be written. Rules 1 and 8 need a run that 
 - A journal belongs to its helper from the time that a run begins, even if it has no results yet.
 - Two kinds of damage at a journal's end count as a cut: a last line with no newline, such as the zeros that a power cut may leave, and the refusal that `2>> journal` adds. Any other is refused, and so is a file of nothing but zeros.
 - A harmful request that couldn't be saved to its file is remembered as unsaved. The run that recalls it saves it.
-- With `--retry-harmful`, a request that's harmful again is saved again.
 - A request whose result can't be read from the journal ends as `interrupted`, and no helper gets it.
 - A journal that's moved, removed, cut or altered during a run stops it with code 3, once a read or a write runs into that.
 - The journal is synced as a run begins, and as it ends unless a signal stopped it. In between, a power cut loses what the system hadn't written yet. A sync that fails drops that run's results from it.

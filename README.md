@@ -36,12 +36,14 @@ Harmful requests are added to harmful.txt just as they came, so that you can try
 
     tmp/warmpool --harmful again.txt examples/shout.sh < harmful.txt
 
+A request isn't added if the file already held exactly that line when the run began, even with `--retry-harmful`. Any other is added once for each copy, and a file that isn't regular gets them all. So `cat harmful.txt | tmp/warmpool HELPER` leaves the file as it was. But a filter that alters the lines can still feed on the file, and so can a line that another run adds meanwhile. To be safe from those, name another file with `--harmful`.
+
 The run is refused if standard output is a regular file that's also the input or the file of harmful requests, by whatever name or link. It then starts no helper, and makes or changes no file. That can't save the requests from `< in > in`, where the shell has emptied the file already. A terminal, a pipe or /dev/null may be shared, and the history may share a file with the results, as in `--history /dev/stderr > log 2>&1`.
 
 The exit code is 0 if every request was answered, 1 if some failed, 2 if the run couldn't begin, and 3 if something couldn't be read or written.
 
 ## Repeats
-Once a line has ended as `harmful`, each later copy of it is a *repeat*, and gets just one try, whatever `--strikes` says. It has a helper to itself, so no other request is retried because of it. If it's answered it's `ok`, and later copies are ordinary again. If the helper dies, hangs or breaks the protocol, it's `harmful`, with its own line in harmful.txt and in any journal:
+Once a line has ended as `harmful`, each later copy of it is a *repeat*, and gets just one try, whatever `--strikes` says. It has a helper to itself, so no other request is retried because of it. If it's answered it's `ok`, and later copies are ordinary again. If the helper dies, hangs or breaks the protocol, it's `harmful`, and is saved and remembered like any other:
 
     $ printf 'boom\nboom\n' | tmp/warmpool -n 1 --depth 1 examples/shout.sh
     1	failed	harmful
@@ -160,6 +162,7 @@ These are proved of a run with a journal:
 - That the pool is told the right times, which leave out a reader's pauses, and when its requests have been sent.
 - That all that the helpers log arrives, without piling up in memory.
 - `--start-timeout`, the pauses between starts, `--max-reply`, `--warm-up` and the verdicts.
+- That the file of harmful requests gains just the lines that it didn't begin with.
 - That the results stay out of the input and the file of harmful requests, and how many descriptors a run needs.
 - That the history is complete, and that a signal is noticed in time to keep a request from being blamed.
 - That a place is only called vacant once its processes are gone, and that none outlives the pool.

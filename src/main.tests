@@ -920,18 +920,18 @@ test "whatever else fails, just the results that were cut from the journal are r
 
 test "a harmful request that's retried keeps its result until it gets a new one" with scenarios {
   with_helper(() => {
-    for (options, printed, times_saved) in [
-      ("--timeout 500ms", "2 failed harmful", 1),
-      ("--retry-harmful --start-timeout 1s", "2 failed no_helper", 1),
-      ("", "2 failed harmful", 1),
-      ("--retry-harmful --timeout 500ms", "2 failed harmful", 2),
-      ("--retry-harmful", "2 ok SLOW", 2),
-      ("--start-timeout 1s", "2 ok SLOW", 2),
+    for (options, printed) in [
+      ("--timeout 500ms", "2 failed harmful"),
+      ("--retry-harmful --start-timeout 1s", "2 failed no_helper"),
+      ("", "2 failed harmful"),
+      ("--retry-harmful --timeout 500ms", "2 failed harmful"),
+      ("--retry-harmful", "2 ok SLOW"),
+      ("--start-timeout 1s", "2 ok SLOW"),
     ] {
       run = run_command("-n 1 --journal journal {options} helper", "a\nslow\n")
       expect results(run.stdout) == "1 ok A, {printed}"
       expect run.exit_code == if printed.contains("failed") { 1 } else { 0 }
-      expect read_file("harmful.txt") == "slow\n".repeat(times_saved)
+      expect read_file("harmful.txt") == "slow\n"
     }
   })
 }

@@ -6,6 +6,7 @@ import system
 import tasks
 import time
 import unix
+import ./harmful_file { HarmfulFile }
 import ./history { History, Stop }
 import ./journal { Journal, Memory }
 import ./journal_lines { Entry, Fate }
@@ -24,7 +25,7 @@ const batch_bytes = 1 << 18
 type Waiting = line(List<u8>) | recalled_answer(number: Int, request: List<u8>)
 
 pub unique type Reporter {
-  harmful_file: Path,
+  harmful: HarmfulFile,
   history_file: Path,
   journal: Journal?,
   pub readonly retries_harmful: Bool,
@@ -54,15 +55,14 @@ pub fn Reporter.open(
   take journal: Journal? = none,
   retries_harmful: Bool = false,
 ) -> Reporter {
-  io.append_lines(harmful_file, [])
-
+  harmful = HarmfulFile.open(harmful_file)
   if is_same_regular_file(harmful_file, history_file) {
     fail error.other("the history can't go in the file of harmful requests")
   }
 
   is_history_kept = not io.is_same_file(history_file, "/dev/null")
   io.append_lines(history_file, with_time(["a run began"]))
-  var reporter = Reporter { harmful_file, history_file, journal, retries_harmful, is_history_kept }
+  var reporter = Reporter { harmful, history_file, journal, retries_harmful, is_history_kept }
 
   // Nothing can refuse the run now, so the journal may be changed.
   if edit reporter.journal is some(kept) {
@@ -178,9 +178,12 @@ fn entry_for(ending: Ending, is_saved: Bool) -> Entry? {
 
 // Returns false if any is left unsaved.
 fn Reporter.save_harmful(edit self, endings: [Ending]) -> Bool {
-  lines = harmful_lines(endings)
-  if lines.is_empty() { return true }
-  append_lines(@harmful_file, lines) catch e {
+  requests = endings.filter_map(ending => request_to_save(ending))
+  if requests.is_empty() { return true }
+  {
+    lines = tasks.uncanceled(forever, () => @harmful.lines_to_add(requests))
+    if not lines.is_empty() { append_lines(@harmful.path, lines) }
+  } catch e {
     @note_trouble(e)
     return false
   }
@@ -188,16 +191,8 @@ fn Reporter.save_harmful(edit self, endings: [Ending]) -> Bool {
   true
 }
 
-// The requests are saved as they came, so the file can be the input of another run.
-fn harmful_lines(endings: [Ending]) -> List<u8> {
-  var lines = List<u8>()
-  for ending in endings {
-    if ending.outcome is :harmful(_) | :recalled(:unsaved) {
-      lines.extend(concat([ending.request, "\n"]))
-    }
-  }
-
-  lines
+fn request_to_save(ending: Ending) -> [u8]? {
+  if ending.outcome is :harmful(_) | :recalled(:unsaved) { ending.request } else { none }
 }
 
 fn Reporter.save_history(edit self, lines: [Text]) {

@@ -116,3 +116,36 @@ test "a harmful request is added, once for each copy, just if the file didn't be
 
   expect Stdout.out == "1\tfailed\tharmful\n".repeat(reports.sum(lines => lines.size))
 }
+
+test "a line that's no longer in the file is added after all" {
+  io.save("harmful.txt", "first\nboom\n")
+  var reporter = opened()
+  if each(true, false) { reporter.report([harmful("first")]) }
+  left: Text? = each(none, "", "first\nbang\n", "first\nboom2\n", "first boom\n")
+  if left is some(text) { io.save("harmful.txt", text) } else { io.remove("harmful.txt") }
+  reporter.report([harmful("boom"), harmful("boom")])
+  expect io.read_text("harmful.txt") == (left else "") + "boom\nboom\n"
+}
+
+test "a line that another run adds wasn't there when this one began" {
+  io.save("harmful.txt", "first\n")
+  var reporter = opened(), other = opened()
+  other.report([harmful("boom"), harmful("first")])
+  reporter.report([harmful("boom"), harmful("first")])
+  expect io.read_text("harmful.txt") == "first\nboom\nboom\n"
+}
+
+test "a request that couldn't be saved isn't added later if the file has it by then" {
+  var first = with_journal()
+  Fs.denied = ["harmful.txt"]
+  first.report([harmful("boom")])
+  Fs.denied = []
+  _ = take first
+  io.save("harmful.txt", "boom\n")
+  var later = with_journal()
+  later.report([later.recall(1, "boom")])
+  expect io.read_text("harmful.txt") == "boom\n"
+  _ = take later
+  var last = with_journal()
+  expect last.look_up(1, "boom") == :harmful
+}

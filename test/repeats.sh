@@ -38,10 +38,10 @@ check '--depth 1 --journal journal' 'boom\nboom\nboom\ncount\n' \
   "$bad$bad${bad}ok\t5 tries, 3 saved\n" \
   "request 2 is harmful: it failed alone on helper 4, $repeats"
 check '--depth 1 --journal journal' 'boom\nboom\nboom\nboom\ncount\n' \
-  "$bad$bad$bad${bad}ok\t6 tries, 4 saved\n" \
+  "$bad$bad$bad${bad}ok\t6 tries, 3 saved\n" \
   "request 4 is harmful: it failed alone on helper 1, $repeats"
 check '--depth 1 --journal journal --retry-harmful' 'boom\nboom\ncount\n' \
-  "$bad${bad}ok\t10 tries, 6 saved\n" \
+  "$bad${bad}ok\t10 tries, 3 saved\n" \
   'request 1 is harmful: it failed alone on helpers 2, 3'
 
 check_afresh '--depth 1 --strikes 4' 'boom\nboom\ncount\n' \
