@@ -1,0 +1,51 @@
+#!/bin/sh
+# Repeats come while helpers can't start.
+set -eu
+
+cat > helper.sh << 'END'
+[ -e down ] && exit 1
+echo ready
+echo >> started
+while read -r n request; do
+  case "$request" in
+    boom) exit 1 ;;
+    warm) until [ -e all_sent ]; do sleep 0.1; done ;;
+  esac
+  echo "$n $request"
+done
+END
+
+# wait_for COUNT FILE: waits up to twenty seconds for the file to have that many lines.
+wait_for() {
+  for _ in $(seq 200); do
+    if [ -e "$2" ] && [ "$(wc -l < "$2")" -ge "$1" ]; then return; fi
+    sleep 0.1
+  done
+  echo "$2 never had $1 lines" >&2
+  exit 1
+}
+
+# warm_up STARTS HELPERS: once there have been that many starts, gives each helper a request.
+warm_up() {
+  wait_for $1 started
+  sleep 0.5
+  yes warm | head -n $2
+  sleep 0.5
+  touch all_sent
+  wait_for $(($2 + 1)) out
+}
+
+# The first repeat costs a helper, since no start has failed yet. The second mustn't.
+{
+  echo boom
+  warm_up 5 2
+  touch down
+  count=3
+  for request in boom a boom b; do
+    echo $request
+    count=$((count + 1))
+    wait_for $count out
+  done
+} | "$PROGRAM" -n 2 --depth 1 --start-tries 1 sh helper.sh > out 2> err || [ $? = 1 ]
+sort -n out | cut -f 3 | paste -s -d ' ' > found
+echo 'harmful warm warm no_helper a no_helper b' | diff - found
