@@ -71,6 +71,9 @@ fn Request.strikes_needed(self, policy: Policy) -> Int {
 
 data Result { line: Text, is_harmful: Bool }
 
+// How far a start got before it failed. The place has recovered once a helper there gets further.
+type FailedStart = never_ready | never_read
+
 // A helper's failure that has had no verdict yet.
 data Failure { serial: Int, owed: List<Int> }
 
@@ -86,7 +89,43 @@ data World {
   // Each `ok` and `harmful` so far, oldest first.
   results: List<Result> = [],
   useless_helpers: Int = 0,
+  failed_starts: Map<Int, FailedStart> = Map(),
+  has_all_input: Bool = false,
   now: Duration = 0s,
+}
+
+fn World.is_harmful(self, line: Str) -> Bool {
+  @results.last_where(past => past.line == line)?.is_harmful == true
+}
+
+// Whether a request that's no repeat is waiting for its first helper.
+fn World.has_queued(self) -> Bool {
+  @requests.any((_, request) => {
+    not request.was_sent and not request.has_ended and not @is_harmful(request.line)
+  })
+}
+
+// Whether one is waiting to be retried.
+fn World.has_suspect(self) -> Bool {
+  @requests.any((number, request) => {
+    is_owed = @processes.any((_, process) => process.unanswered.has(number))
+    request.was_sent and not request.has_ended and not request.is_repeat and not is_owed
+  })
+}
+
+// While a start has failed, repeats cost the other requests neither a helper nor a wait.
+fn World.check_outage(self, orders: [Order]) {
+  if @failed_starts.is_empty() { return }
+  if orders.any(order => order is :release(_)) {
+    expect @has_suspect() or (@has_all_input and not @has_queued())
+  }
+
+  has_room = @processes.any((_, process) => {
+    is_trusted = process.is_ready and not process.is_stopping
+    is_trusted and not process.has_suspect and process.unanswered.size < @policy.depth
+  })
+
+  if has_room { expect not @has_queued() }
 }
 
 fn World.check_order(edit self, order: Order) {
@@ -97,16 +136,13 @@ fn World.check_order(edit self, order: Order) {
     }
     :send(slot, line) => {
       number = line.cut(' ').0.to_int() else panic("a request has a number")
+      is_harmful = @is_harmful(@requests[number].line)
       edit process = @processes[slot]
       edit request = @requests[number]
       expect line == "{number} {request.line}\n" and not request.has_ended
       expect process.is_ready and not process.has_misbehaved and not process.is_stopping
       expect process.unanswered.size < @policy.depth and not process.has_suspect
-      if not request.was_sent {
-        request.is_repeat =
-          @results.last_where(past => past.line == request.line)?.is_harmful == true
-      }
-
+      if not request.was_sent { request.is_repeat = is_harmful }
       process.has_suspect = request.was_sent or request.is_repeat
       if process.has_suspect { expect process.received.is_empty() }
       expect request.witnesses.size < request.strikes_needed(@policy) and not request.is_recalled
@@ -186,8 +222,10 @@ fn World.note_failure(edit self, process: Process) {
 }
 
 fn World.follow_plan(edit self) {
-  for order in @pool.plan(@now) { @check_order(order) }
+  orders = @pool.plan(@now)
+  for order in orders { @check_order(order) }
   for ending in @pool.take_endings() { @check_ending(ending) }
+  @check_outage(orders)
   @check_verdicts()
 }
 
@@ -219,6 +257,13 @@ fn World.end_process(edit self, slot: Int) {
   }
 
   if not process.has_read { @useless_helpers += 1 }
+  @failed_starts.swap_remove(slot)
+  if not process.is_ready {
+    @failed_starts[slot] = :never_ready
+  } else if not process.has_read and not process.unanswered.is_empty() and not process.has_suspect {
+    @failed_starts[slot] = :never_read
+  }
+
   @note_failure(process)
   @history.note_end(@pool.bury(slot, process.has_read, @now), :exited(1))
 }
@@ -231,6 +276,7 @@ fn World.answer(edit self, slot: Int, number: Int) {
     if process.unanswered.first() == number { process.busy_since = @now }
     process.unanswered.retain(other => other != number)
     process.has_suspect = false
+    @failed_starts.swap_remove(slot)
     @requests[number].was_answered = true
     @results.push(Result { line: @requests[number].line, is_harmful: false })
   }
@@ -245,6 +291,7 @@ fn World.act(edit self, slot: Int, deed: Deed) {
     :behave if not process.is_ready => @act(slot, :get_ready)
     :get_ready => if not process.is_ready {
       @processes[slot].is_ready = true
+      if @failed_starts.get(slot) == :never_ready { @failed_starts.swap_remove(slot) }
       @pool.hear(slot, :ready, @now)
     }
     :behave => if process.unanswered.first() is some(number) { @answer(slot, number) }
@@ -281,6 +328,11 @@ fn World.recall(edit self, line: Str, fate: Fate) {
   @requests[@requests.size + 1] = Request { line, is_poison: false, is_recalled: true }
   @results.push(Result { line, is_harmful: fate is not :ok })
   @pool.recall(copy line.bytes, fate)
+}
+
+fn World.end_input(edit self) {
+  @has_all_input = true
+  @pool.end_input()
 }
 
 fn World.take_step(edit self, step: Step) {
@@ -329,7 +381,7 @@ test "the rules hold whatever the helpers do" (
 
   // A caller may be waiting for its answers before it sends more.
   if finish is :conversation { trial.calm_down() }
-  trial.pool.end_input()
+  trial.end_input()
   trial.calm_down()
   expect trial.pool.is_finished() and trial.processes.is_empty() and trial.failures.is_empty()
 }
@@ -348,7 +400,7 @@ test "a run finishes even if the helpers never mend their ways" (
     for _ in 0..requests { trial.take_step(:submit_copy(:plain, false)) }
   }
 
-  trial.pool.end_input()
+  trial.end_input()
   steps =
     habit.filter(step => step is not :submit(_) | :recall | :submit_copy(_, _) | :recall_copy(_, _))
   for _ in 0..500 {
@@ -404,4 +456,57 @@ test "with sound helpers and open input, only the poisonous copies of a line go 
     (_, request) => request.is_recalled or request.was_answered != request.is_poison
   )
   expect trial.requests.all((_, request) => request.is_harmful == request.is_poison)
+}
+
+// A world whose helpers have each answered a request, and in which the plain line is harmful.
+fn World.warm_up(edit self) {
+  @take_step(:all_act(:get_ready))
+  for _ in 0..@policy.helpers { @take_step(:submit(false)) }
+  @take_step(:all_behave)
+  @take_step(:recall_copy(:plain, :harmful))
+}
+
+// Has the place's helper, which has read nothing yet, fail to start.
+fn World.fail_start(edit self, place: Place, how: FailedStart) {
+  if how is :never_read {
+    @take_step(:act(place, :get_ready))
+
+    // Each helper is sent one of these, and the others answer.
+    for _ in 0..@policy.helpers { @take_step(:submit(false)) }
+  }
+
+  @take_step(:act(place, :vanish))
+}
+
+type Outage = repeat | request | others_behave | gets_ready | gets_ready_and_fails | fails | pause
+
+test "repeats cost no other request a helper or a wait, while one place's starts fail" (
+  sizes: (Small, Small, Small),
+  how: FailedStart,
+  events: List<Outage>,
+  is_batch: Bool,
+) {
+  var trial = world(3, sizes.0, sizes.1, sizes.2)
+  trial.warm_up()
+  trial.take_step(:act(:first, :crash))
+  trial.fail_start(:first, how)
+  for event in events {
+    steps: List<Step> = match event {
+      :repeat => [:submit_copy(:plain, true)]
+      :request => [:submit(false)]
+      :others_behave => [:act(:second, :behave), :act(:third, :behave)]
+      :gets_ready => [:act(:first, :get_ready)]
+      :gets_ready_and_fails => [:act(:first, :get_ready), :act(:first, :vanish)]
+      :fails => [:act(:first, :vanish)]
+      :pause => []
+    }
+
+    trial.now += 30s
+    trial.follow_plan()
+    for step in steps { trial.take_step(step) }
+  }
+
+  // Each request ends once the place has recovered, without any more input.
+  if is_batch { trial.end_input() }
+  trial.calm_down()
 }
