@@ -2,6 +2,7 @@
 
 ## Open questions
 - Does any helper need its standard error to be a terminal? The pool can only tell that standard error is paused by writing to it, so it passes the helpers' logs on through a pipe. A helper that only uses colors on a terminal no longer does.
+- Should there be a limit on the repeats that wait while a start has failed? They may hold up no other request, so the input is read on past them, and they all stay in memory until they're tried or fail.
 
 ## Rules that must always hold
 1. Every request ends with exactly one answer or one recorded failure.
@@ -31,8 +32,9 @@ Rule 8 needs a history that can still be written. Rules 1 and 8 need a run that 
 - A helper that was dismissed during a trial gives no strike if the run is then stopped. Its line gives the reason, and then `it owed request 1` rather than `request 1 failed alone`.
 - A request is harmful once it has failed alone twice, or `--strikes` times, each time on a fresh helper. For a repeat, once is enough.
 - A request is a repeat if, when it's first sent, the run's latest `ok` or `harmful` for the same bytes was `harmful`. A recalled result counts from when its line is read, even for an earlier line that's still queued.
-- A repeat holds up the queue until some helper owes nothing. If no helper is fresh, that one is retired for it, and the queue goes on while the repeat waits for the next fresh helper, ahead of any suspects.
-- No helper is retired as a repeat leaves the queue if others are waiting already, until more than `--helpers` × `--depth` are. But whenever the queue is empty, idle helpers make way for them, unless some place's last start failed and more input may come.
+- Unless some place's last start has failed, a repeat holds up the queue until some helper owes nothing. If no helper is fresh, that one is retired for it, and the queue goes on while the repeat waits for the next fresh helper, ahead of any suspects.
+- No helper is retired as a repeat leaves the queue if others are waiting already, until more than `--helpers` × `--depth` are. But whenever the queue is empty, idle helpers make way for them, unless some place's last start has failed and more input may come.
+- A place's last start counts as failed until a new helper there gets further: until it's ready, or if the one that failed was ready too, until it answers or ends having read a request. If that leaves repeats with no fresh helper on its way, they go back to the front of the queue.
 - A copy that's waiting for a fresh helper goes back to the front of the queue if its line is answered meanwhile.
 - A repeat that its helper never read hasn't had its try. It stays a repeat, and is sent again. It fails as `no_helper` when a suspect would.
 - A helper that fails on a repeat gets no verdict, as in any other trial.

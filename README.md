@@ -59,6 +59,8 @@ What counts is this run's latest `ok` or `harmful` for exactly the same bytes, a
 
 The one try is on a fresh helper, since a used one may fail for reasons of its own. If none is fresh, a helper that owes nothing is replaced, without waiting for more input, and the others carry on. So a repeat costs one or two starts.
 
+While some place in the pool has failed its last start, no helper is retired for a repeat, as long as other requests are queued or more input may come. The repeat holds up no other request. It gets the next fresh helper, or fails as `no_helper` once none is on its way. Helpers that were retired before any start had failed can still be lost.
+
 ## Picking up a run
 With `--journal PATH`, each `ok` and `harmful` is remembered before it's printed. If the run is stopped, killed or left without helpers, repeat the command. You get all the results, and the helpers get only the unfinished work. Here `head` stands in for a stop:
 
@@ -132,7 +134,7 @@ The pool decides what to do from its records, and touches no process itself. The
 - A request only becomes a repeat if this run's latest `ok` or `harmful` for exactly its bytes is `harmful`, counting recalled results. For as long as that's the latest, each copy that's sent goes alone to a fresh helper.
 - A helper that owes a repeat has been given no other request, so its end makes no other a suspect.
 - Each trial that fails is counted against its request, as a strike or as a time that it went unread. The request ends when either count reaches its limit.
-- Requests are only left in the queue while no helper has room for the first one, and some place is in use. For a repeat, room means owing nothing.
+- Requests are only left in the queue while no helper has room for the first one, and some place is in use. For a repeat, room means owing nothing, unless some place's last start has failed.
 - No request fails as `no_helper` while a place that's in use is waiting for a new helper. Nor does one fail while any place is in use, unless a suspect or a repeat is waiting: those need a fresh helper, so they can fail while other helpers are working. The exception to both is a request that keeps going unread.
 - A helper is called hung just when the pool finds that its oldest request has had the whole `--timeout`. That time starts when the request becomes the oldest, or when the pool begins to send it, so none of it is time in which the helper owed nothing. It does include the time that the pool takes to pass on the request and read the answer. So it isn't proved that a hang, or a strike for one, is the fault of the helper or the request.
 - The pool never retires a helper that owes a request, and closing the pool blames no request.

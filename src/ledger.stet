@@ -113,7 +113,7 @@ pub spec fn Ledger.strikes_against(self, number: Int) -> [Strike] {
   if @open.get(number) is some(entry) { entry.strikes } else { [] }
 }
 
-pub spec fn Ledger.is_repeat(self, number: Int) -> Bool {
+pub fn Ledger.is_repeat(self, number: Int) -> Bool {
   @open.get(number) is some(entry) and entry.is_repeat
 }
 

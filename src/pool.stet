@@ -47,6 +47,8 @@ data Slot {
   is_stopping: Bool = false,
   // How many helpers in a row have ended here before they were of any use.
   false_starts: Int = 0,
+  // Whether the last of those had said that it was ready.
+  was_ready_in_vain: Bool = false,
   next_start: Duration = 0s,
 }
 
@@ -224,10 +226,11 @@ spec fn Pool.is_repeat_next(self) -> Bool {
   @queue.items().first() is some(next) and @ledger.has_harmful_line(next)
 }
 
-// Whether no helper has room for the front of the queue. For a repeat, it has to owe nothing.
+// Whether no helper has room for the front of the queue. For a repeat, it has to owe nothing,
+// unless a start has failed.
 spec fn Pool.is_held_up(self) -> Bool {
   every slot in @slots {
-    not slot.has_room(if @is_repeat_next() { 1 } else { @policy.depth })
+    not slot.has_room(if @is_repeat_next() and not @has_failed_start() { 1 } else { @policy.depth })
   }
 }
 
@@ -404,7 +407,8 @@ pub fn Pool.bury(edit self, slot: Int, has_read: Bool, now: Duration) -> Burial 
   is_false_start = not has_read and (ended.stage is :starting or was_needed)
   false_starts = if is_false_start { @slots[slot].false_starts + 1 } else { 0 }
   pause = if has_read { 0s } else { pause_after(false_starts) }
-  @slots[slot] = Slot { false_starts, next_start: now + pause }
+  was_ready_in_vain = is_false_start and ended.stage is not :starting
+  @slots[slot] = Slot { false_starts, was_ready_in_vain, next_start: now + pause }
   Burial { helper: ended, strike }
 }
 
@@ -453,6 +457,7 @@ pub fn Pool.plan(edit self, now: Duration) -> List<Order> {
   @requeue_answered_lines()
   @start_trials(now, edit orders)
   @make_way_for_suspects()
+  @requeue_stranded_repeats()
   @share_out_queue(now, edit orders)
   @give_up_without_helpers()
   @retire_if_out_of_work()
@@ -567,6 +572,24 @@ fn Slot.is_down(self, start_tries: Int) -> Bool {
   not is_up and @false_starts >= start_tries
 }
 
+// A failed start is over once a new helper has got further: it's ready, or if the one that failed
+// was ready too, it has answered.
+fn Slot.has_failed_start(self) -> Bool {
+  current = @helper else return @false_starts > 0
+  if current.is_fresh() or current.has_had_work() {
+    @was_ready_in_vain and current.answer_count == 0
+  } else {
+    @false_starts > 0 or current.dismissal is not none
+  }
+}
+
+fn Pool.has_failed_start(self) -> Bool { @slots.any(slot => slot.has_failed_start()) }
+
+fn Pool.is_queue_over(self) -> Bool { @has_all_input and not @has_queued() }
+
+// A helper that's given up for a repeat may never be replaced, and other requests may need it.
+fn Pool.keeps_helpers_from_repeats(self) -> Bool { @has_failed_start() and not @is_queue_over() }
+
 fn Slot.expects_fresh_helper(self, start_tries: Int) -> Bool {
   if @is_down(start_tries) { return false }
   current = @helper else return true
@@ -577,6 +600,12 @@ fn Pool.count_expected_helpers(self) -> Int {
   @slots.count(slot => slot.expects_fresh_helper(@policy.start_tries))
 }
 
+// A helper on trial will make way for the next suspect, whichever way the trial ends.
+fn Pool.is_fresh_helper_coming(self) -> Bool {
+  has_trial = @slots.any(slot => slot.helper is some(current) and current.stage is :on_trial)
+  has_trial or @count_expected_helpers() > 0
+}
+
 // Each suspect or repeat needs a fresh helper, so a used one has to make way. That's the one that
 // has just finished a trial. The others stay warm for the queue, unless nothing more can join it.
 fn Pool.make_way_for_suspects(edit self) {
@@ -584,14 +613,20 @@ fn Pool.make_way_for_suspects(edit self) {
     if (old self).may_serve_all(slot) { @may_serve_all(slot) }
   }
 
-  is_queue_over = @has_all_input and not @has_queued()
-
   // Repeats don't wait to find that out, unless they'd trade warm helpers for ones that won't
   // start.
-  are_starts_sound = @slots.all(slot => slot.false_starts == 0)
+  are_starts_sound = @slots.all(slot => slot.false_starts == 0) and not @has_failed_start()
   is_lull_for_repeats = not @has_queued() and not @repeats.is_empty() and are_starts_sound
-  can_spare_warm = is_queue_over or is_lull_for_repeats
-  var shortfall = @count_awaiting_trial() - @count_expected_helpers()
+  can_spare_warm = @is_queue_over() or is_lull_for_repeats
+
+  // A repeat that went unread waits among the suspects.
+  needed = if @keeps_helpers_from_repeats() {
+    @suspects.count(number => not @ledger.is_repeat(number))
+  } else {
+    @count_awaiting_trial()
+  }
+
+  var shortfall = needed - @count_expected_helpers()
   for edit slot in @slots {
     edit current = slot.helper else continue
     if current.dismissal is not none or not current.owed.is_empty() { continue }
@@ -601,6 +636,18 @@ fn Pool.make_way_for_suspects(edit self) {
       shortfall -= 1
     }
   }
+}
+
+// A failed start may be over without leaving a fresh helper for the repeats that waited it out.
+// They then need one retired, as if they had just come.
+fn Pool.requeue_stranded_repeats(edit self) {
+  claim if (old self).are_repeats_current() { @are_repeats_current() }
+  claim every slot: Int {
+    if (old self).may_serve_all(slot) { @may_serve_all(slot) }
+  }
+
+  if @repeats.is_empty() or @has_failed_start() or @is_fresh_helper_coming() { return }
+  while @repeats.pop_back() is some(number) { @queue.push_front(number) }
 }
 
 // The slot whose helper has the fewest requests outstanding, among those with room for another.
@@ -648,8 +695,8 @@ fn Pool.share_out_queue(edit self, now: Duration, edit orders: List<Order>) {
     number = @queue[0]
     edit chosen = @slots[index].helper else panic("the least busy slot has a helper")
     if @ledger.has_harmful_line(number) {
-      // If later requests went ahead, there might never be a helper that owes nothing.
-      if not chosen.owed.is_empty() { return }
+      // If later requests went ahead, there might never be a helper that owes nothing to retire.
+      if not chosen.owed.is_empty() and not @has_failed_start() { return }
       @set_aside_repeat(index, now, edit orders)
     } else {
       @queue.pop_front()
@@ -659,14 +706,14 @@ fn Pool.share_out_queue(edit self, now: Duration, edit orders: List<Order>) {
   }
 }
 
-// Takes a repeat off the front of the queue. Unless a fresh helper is ready for it, the idle one in
-// that slot makes way for one.
-fn Pool.set_aside_repeat(edit self, idle_slot: Int, now: Duration, edit orders: List<Order>) {
-  proved require @slots.get(idle_slot) is some(place) and place.has_room(1)
+// Takes a repeat off the front of the queue. Unless a fresh helper is ready for it, the least busy
+// one makes way for one, if it can be spared.
+fn Pool.set_aside_repeat(edit self, least_busy: Int, now: Duration, edit orders: List<Order>) {
+  proved require @slots.get(least_busy) is some(place) and place.has_room(@policy.depth)
   proved require @is_repeat_next() and @are_repeats_current()
   claim @are_repeats_current() and @times_new_work_from(now, old self)
   claim every slot: Int {
-    if (old self).may_serve_all(slot) { @may_serve_all(slot) or @may_serve_all(idle_slot) }
+    if (old self).may_serve_all(slot) { @may_serve_all(slot) or @may_serve_all(least_busy) }
   }
 
   claim (old self).trusts_receivers(old orders, orders)
@@ -677,9 +724,9 @@ fn Pool.set_aside_repeat(edit self, idle_slot: Int, now: Duration, edit orders: 
   @repeats.push_back(@queue.pop_front() else panic("the queue isn't empty"))
   if @slots.find_where(slot => slot.has_fresh_helper()) is some(fresh_slot) {
     @start_repeat(fresh_slot, now, edit orders)
-  } else if not @can_repeats_take_turns() {
-    edit idle = @slots[idle_slot].helper else panic("the idle slot has a helper")
-    idle.dismiss(:retired)
+  } else if not @can_repeats_take_turns() and not @keeps_helpers_from_repeats() {
+    edit chosen = @slots[least_busy].helper else panic("the least busy slot has a helper")
+    if chosen.owed.is_empty() { chosen.dismiss(:retired) }
   }
 }
 
@@ -697,9 +744,9 @@ fn Pool.give_up_without_helpers(edit self) {
   claim if @has_queued() { @is_held_up() == (old self).is_held_up() }
   claim only_adds_excuses(old @ledger.unreported, @ledger.unreported, :no_helper)
 
-  // A helper on trial will make way for the next suspect, whichever way the trial ends.
-  has_trial = @slots.any(slot => slot.helper is some(current) and current.stage is :on_trial)
-  if not has_trial and @count_expected_helpers() == 0 {
+  // With no slot down, repeats are only waiting to see whether a failed start is over.
+  may_recover = @suspects.is_empty() and not @slots.any(slot => slot.is_down(@policy.start_tries))
+  if not @is_fresh_helper_coming() and not may_recover {
     while (@suspects.pop_front() else @repeats.pop_front()) is some(number) {
       invariant @is_repeat_next() == (old self).is_repeat_next()
 

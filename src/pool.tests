@@ -410,3 +410,59 @@ test "a round doesn't take longer for a long line that's waiting, whatever it wa
   _ = pool.plan(0s)
   for _ in 0..100_000 { expect pool.plan(0s).is_empty() }
 }
+
+// A wary pool of two, whose first place has lost its helper and is starting another.
+fn short_handed_pool(start_tries: Count) -> Pool {
+  var pool = wary_pool(Policy { ..usual, helpers: 2, start_tries })
+  pool.ends(0)
+  expect pool.orders() == "start 0"
+  pool
+}
+
+test "after a failed start, a repeat holds up nothing, and gets the next fresh helper" {
+  var pool = short_handed_pool(start_tries: 3)
+  pool.ends_without_reading(0, 0s)
+  pool.reads("r bad r")
+  expect pool.orders() == "send 1: 4 r, send 1: 6 r"
+  for line in ["4 done", "6 done"] { pool.says(1, line) }
+  expect pool.orders() == "" and pool.replace_helper(0, 1s) == "send 0: 5 bad"
+}
+
+test "with that place down, it fails at once, unless nothing else can come" {
+  var pool = short_handed_pool(start_tries: 1)
+  pool.ends_without_reading(0, 0s)
+  pool.reads("bad")
+  expect pool.orders() == "" and pool.endings() == "4 no_helper"
+  pool.reads("bad")
+  pool.end_input()
+  expect pool.orders() == "release 1" and pool.endings() == ""
+}
+
+test "a helper that answers a repeat isn't retired for the next, while another can't start" {
+  var pool = short_handed_pool(start_tries: 3)
+  pool.ends_without_reading(0, 0s)
+  pool.ends(1)
+  pool.recall("worse".bytes, :harmful)
+  pool.reads("bad worse")
+  expect pool.replace_helper(1) == "send 1: 5 bad"
+  pool.says(1, "5 done")
+  expect pool.orders() == "" and pool.replace_helper(0, 1s) == "send 0: 6 worse"
+}
+
+test "after a helper that was ready and never read, a repeat waits for the next one's answer" {
+  var pool = short_handed_pool(start_tries: 1)
+  pool.says(0, "ready")
+  pool.reads("r")
+  pool.ends_without_reading(0, 0s)
+  expect pool.orders(1s) == "send 1: 4 r, start 0"
+  pool.says(0, "ready")
+  pool.reads("r bad")
+  expect pool.orders(1s) == "send 0: 5 r"
+  pool.says(1, "4 done")
+  expect pool.orders(1s) == "" and pool.endings() == "4 answered"
+  pool.says(0, "5 done")
+  pool.reads("r")
+  expect pool.orders(1s) == "send 1: 7 r, release 0"
+  pool.ends(0)
+  expect pool.replace_helper(0, 1s) == "send 0: 6 bad"
+}
