@@ -1,15 +1,16 @@
 #!/bin/sh
-# Repeats come while helpers can't start.
+# Repeats come while helpers can't start, or after they can again.
 set -eu
 
 cat > helper.sh << 'END'
-[ -e down ] && exit 1
+[ -e down ] && { echo >> failed; exit 1; }
 echo ready
 echo >> started
 while read -r n request; do
   case "$request" in
     boom) exit 1 ;;
     warm) until [ -e all_sent ]; do sleep 0.1; done ;;
+    bang) [ -e count ] && { echo >> trying; sleep 2; wc -l < trying >> count; }; exit 1 ;;
   esac
   echo "$n $request"
 done
@@ -49,3 +50,19 @@ warm_up() {
 } | "$PROGRAM" -n 2 --depth 1 --start-tries 1 sh helper.sh > out 2> err || [ $? = 1 ]
 sort -n out | cut -f 3 | paste -s -d ' ' > found
 echo 'harmful warm warm no_helper a no_helper b' | diff - found
+
+# Each place fails its first start. Much later, four repeats are tried at once.
+rm started failed all_sent out
+{
+  wait_for 4 failed
+  rm down
+  wait_for 4 started
+  sleep 0.5
+  echo bang
+  warm_up 7 4
+  touch count
+  yes bang | head -n 4
+  wait_for 9 out
+} | "$PROGRAM" --depth 1 --start-tries 9 sh helper.sh > out 2> err || [ $? = 1 ]
+echo "$(grep -c harmful out) harmful, $(head -n 1 count) at once" > found
+echo '5 harmful, 4 at once' | diff - found
