@@ -510,3 +510,38 @@ test "repeats cost no other request a helper or a wait, while one place's starts
   if is_batch { trial.end_input() }
   trial.calm_down()
 }
+
+// What each place's helper is doing, in the order of the places.
+fn World.doings(self) -> List<Text> {
+  List.filled_by(@policy.helpers, slot => {
+    process = @processes.get(slot) else return "vacant"
+    lines = process.unanswered.map(number => @requests[number].line.cut(' ').0)
+    "ready {process.is_ready}, stopping {process.is_stopping}, owing {lines}"
+  })
+}
+
+test "once its failed starts are over, a pool does just what one that had none would" (
+  sizes: (Small, Small, Small, Small),
+  failed: List<(Place, FailedStart)>,
+  bursts: List<(Small, Bool, List<Place>)>,
+) {
+  var steady = world(sizes.0, sizes.1, sizes.2, sizes.3)
+  var recovered = world(sizes.0, sizes.1, sizes.2, sizes.3)
+  for (place, how) in failed {
+    recovered.fail_start(place, how)
+    recovered.now += 30s
+    recovered.follow_plan()
+  }
+
+  recovered.calm_down()
+  steady.warm_up()
+  recovered.warm_up()
+  for (copies, is_poison, actors) in bursts {
+    repeats = List.filled(copies, Step.submit_copy(:plain, is_poison))
+    for step in repeats + actors.map(place => Step.act(place, :behave)) {
+      steady.take_step(step)
+      recovered.take_step(step)
+      expect recovered.doings() == steady.doings()
+    }
+  }
+}
