@@ -615,8 +615,7 @@ fn Pool.make_way_for_suspects(edit self) {
 
   // Repeats don't wait to find that out, unless they'd trade warm helpers for ones that won't
   // start.
-  are_starts_sound = @slots.all(slot => slot.false_starts == 0) and not @has_failed_start()
-  is_lull_for_repeats = not @has_queued() and not @repeats.is_empty() and are_starts_sound
+  is_lull_for_repeats = not @has_queued() and not @repeats.is_empty() and not @has_failed_start()
   can_spare_warm = @is_queue_over() or is_lull_for_repeats
 
   // A repeat that went unread waits among the suspects.

@@ -466,3 +466,11 @@ test "after a helper that was ready and never read, a repeat waits for the next 
   pool.ends(0)
   expect pool.replace_helper(0, 1s) == "send 0: 6 bad"
 }
+
+test "a start that failed before it was ready is over once the next is ready" {
+  var pool = short_handed_pool(start_tries: 3)
+  pool.ends_without_reading(0, 0s)
+  expect pool.replace_helper(0, 1s) == ""
+  pool.reads("bad bad")
+  expect pool.orders(1s) == "send 0: 4 bad, release 1"
+}
