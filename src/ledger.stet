@@ -74,6 +74,8 @@ pub type Ledger {
   open: Map<Int, Entry> = Map(),
   // The lines whose latest `ok` or `harmful` in this run was `harmful`.
   harmful_lines: Set<List<u8>> = Set(),
+  // How many times one of those has been answered after all.
+  pub readonly pardon_count: Int = 0,
   pub readonly unreported: List<Ending> = [],
   pub readonly reported: ProofOnly<List<Ending>> = proof_only([]),
   // The serial number of each helper that has given a strike.
@@ -100,6 +102,14 @@ pub type Ledger {
   // A request is only a repeat if one with exactly its bytes has ended as harmful in this run.
   claim every _, entry in @open {
     if entry.is_repeat { times_harmful(@reported + @unreported, entry.request) > 0 }
+  }
+  // A line only stops being harmful by a pardon.
+  claim every method {
+    @pardon_count >= old @pardon_count and every number: Int {
+      if (old self).has_harmful_line(number) and @is_open(number) {
+        @has_harmful_line(number) or @pardon_count > old @pardon_count
+      }
+    }
   }
   claim every method except [mark_repeat] {
     every number: Int {
@@ -185,7 +195,12 @@ pub fn Ledger.add(edit self, take request: List<u8>) {
 // Adds a request that ended in an earlier run, and so is never open.
 pub fn Ledger.add_recalled(edit self, take request: List<u8>, fate: Fate) {
   @request_count += 1
-  judge(edit @harmful_lines, edit @open, request, is_harmful: fate is not :ok)
+  if fate is not :ok {
+    condemn(edit @harmful_lines, edit @open, request)
+  } else if pardon(edit @harmful_lines, edit @open, request) {
+    @pardon_count += 1
+  }
+
   @unreported.push(Ending { number: @request_count, request, outcome: :recalled(fate) })
 }
 
@@ -218,15 +233,18 @@ pub fn Ledger.mark_repeat(edit self, number: Int) {
   entry.is_repeat = true
 }
 
-// Notes the line's latest result. A run with no harmful request doesn't pay for hashing its lines.
-fn judge(edit harmful: Set<List<u8>>, edit open: Map<Int, Entry>, line: [u8], is_harmful: Bool) {
-  is_news = if is_harmful {
-    harmful.add(line)
-  } else {
-    not harmful.is_empty() and harmful.swap_remove(line)
-  }
+fn condemn(edit harmful: Set<List<u8>>, edit open: Map<Int, Entry>, line: [u8]) {
+  if harmful.add(line) { tell_copies(edit open, line, is_harmful: true) }
+}
 
-  if not is_news { return }
+// Returns true if the line was harmful. A run with no harmful request doesn't pay for hashing it.
+fn pardon(edit harmful: Set<List<u8>>, edit open: Map<Int, Entry>, line: [u8]) -> Bool {
+  was_harmful = not harmful.is_empty() and harmful.swap_remove(line)
+  if was_harmful { tell_copies(edit open, line, is_harmful: false) }
+  was_harmful
+}
+
+fn tell_copies(edit open: Map<Int, Entry>, line: [u8], is_harmful: Bool) {
   for _, edit entry in open {
     if entry.request == line { entry.has_harmful_line = is_harmful }
   }
@@ -236,7 +254,7 @@ pub fn Ledger.answer(edit self, number: Int, take answer: List<u8>) {
   proved require @is_open(number)
 
   entry = @open.swap_remove(number) else panic("only an open request is answered")
-  judge(edit @harmful_lines, edit @open, entry.request, is_harmful: false)
+  if pardon(edit @harmful_lines, edit @open, entry.request) { @pardon_count += 1 }
   @unreported.push(Ending { number, request: entry.request, outcome: :answered(answer) })
 }
 
@@ -268,7 +286,7 @@ pub fn Ledger.add_strike(edit self, strike: Strike) -> Bool {
   }
 
   grounds: Grounds = if entry.is_repeat { :repeat(strike) } else { :strikes(entry.strikes) }
-  judge(edit @harmful_lines, edit @open, entry.request, is_harmful: true)
+  condemn(edit @harmful_lines, edit @open, entry.request)
   @unreported.push(Ending { number, request: entry.request, outcome: :harmful(grounds) })
   true
 }

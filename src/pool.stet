@@ -62,6 +62,8 @@ pub type Pool {
   suspects: Deque<Int> = Deque(),
   // Copies of harmful lines, which are waiting for that too, but have never been sent.
   repeats: Deque<Int> = Deque(),
+  // The ledger's `pardon_count` when they were last gone through.
+  pardons_seen: Int = 0,
   last_serial: Int = 0,
   has_all_input: Bool = false,
 }
@@ -90,6 +92,8 @@ pub type Pool {
       @queue.items().count_of(number) + @repeats.items().count_of(number) == 0
     }
   }
+  claim @pardons_seen <= @ledger.pardon_count
+  claim if @pardons_seen == @ledger.pardon_count { @are_repeats_current() }
   claim @ledger.strike_limit == @policy.strikes and @slots.size == @policy.helpers
   claim every method { @policy == old @policy }
   // No serial number is used twice, so a helper that has given a strike never gives another.
@@ -521,8 +525,16 @@ fn Pool.requeue_answered_lines(edit self) {
     if (old self).may_serve_all(slot) { @may_serve_all(slot) }
   }
 
-  for at in reverse 0..@repeats.size {
-    if not @ledger.has_harmful_line(@repeats[at]) { @queue.push_front(@repeats.remove(at)) }
+  // After a failed start, any number may be waiting, which is too many to check in every round.
+  if @pardons_seen == @ledger.pardon_count { return }
+  @pardons_seen = @ledger.pardon_count
+  var copies = replace(edit @repeats, Deque())
+  while copies.pop_back() is some(number) {
+    if @ledger.has_harmful_line(number) {
+      @repeats.push_front(number)
+    } else {
+      @queue.push_front(number)
+    }
   }
 }
 

@@ -474,3 +474,11 @@ test "a start that failed before it was ready is over once the next is ready" {
   pool.reads("bad bad")
   expect pool.orders(1s) == "send 0: 4 bad, release 1"
 }
+
+test "a round doesn't take longer for many repeats that are waiting" {
+  var pool = short_handed_pool(start_tries: 3)
+  pool.ends_without_reading(0, 0s)
+  pool.reads("bad ".repeat(50_000) + "r")
+  expect pool.orders() == "send 1: 50004 r"
+  for _ in 0..100_000 { expect pool.plan(0s).is_empty() }
+}
