@@ -55,3 +55,9 @@ check one 'sh helper.sh' a 2 '' "warmpool: the journal is damaged, or isn't one"
 : > journal
 check one "sh helper.sh $(printf '\376')" a 0 "$first" 'a run began'
 check one "sh helper.sh $(printf '\377')" a 2 '' 'warmpool: the journal is for another helper'
+
+# A folder is no journal, even if the helper is in it.
+printf '#!/bin/sh\necho ready\nexec cat\n' > runnable.sh
+chmod +x runnable.sh
+"$PROGRAM" --journal . ./runnable.sh < in 2> err || [ $? = 2 ]
+echo 'warmpool: the journal needs a file of its own' | diff - err
