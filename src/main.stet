@@ -64,9 +64,29 @@ fn Options.policy(self) -> Policy {
   }
 }
 
+fn Options.harmful_file(self) -> Path {
+  if @harmful is some(file) { file.path() } else { "harmful.txt" }
+}
+
+fn Options.history_file(self) -> Path {
+  if @history is some(file) { file.path() } else { "history.log" }
+}
+
+// The runtime won't run a program in a folder that the pool may write to. So this comes before the
+// helper is checked, or the helper would get the blame.
+fn refuse_folders(options: Options) {
+  if options.journal is some(file) and io.stat(file.path())?.kind == :folder {
+    fail Refusal.not_its_own
+  }
+
+  for path in [options.harmful_file(), options.history_file()] {
+    if io.stat(path)?.kind == :folder { fail io.error(path, :is_folder) }
+  }
+}
+
 fn open_reporter(options: Options) -> Reporter {
-  harmful_file: Path = if options.harmful is some(file) { file.path() } else { "harmful.txt" }
-  history_file: Path = if options.history is some(file) { file.path() } else { "history.log" }
+  harmful_file = options.harmful_file()
+  history_file = options.history_file()
 
   // Whatever was added to the input would be read as another request, without end.
   if is_standard_input("/dev/stdout") { fail error.other("the results can't go in the input") }
@@ -116,6 +136,7 @@ fn main() -> u8 {
   }
 
   options = cli.read<Options>("warmpool") catch e { return cli.report(e) }
+  refuse_folders(options) catch e { return io.report(2, "warmpool: {e}") }
   command = processes.helper_command(options.helper.setting(), options.arguments.texts())
   exec.check_exists(command) catch e {
     return io.report(2, "warmpool: can't run {options.helper.text()}: {e}")
