@@ -135,7 +135,7 @@ The pool decides what to do from its records, and touches no process itself. The
 - A helper that owes a repeat has been given no other request, so its end makes no other a suspect.
 - Each trial that fails is counted against its request, as a strike or as a time that it went unread. The request ends when either count reaches its limit.
 - Requests are only left in the queue while no helper has room for the first one, and some place is in use. For a repeat, room means owing nothing, unless some place's last start has failed.
-- No request fails as `no_helper` while a place that's in use is waiting for a new helper. Nor does one fail while any place is in use, unless a suspect or a repeat is waiting: those need a fresh helper, so they can fail while other helpers are working. The exception to both is a request that keeps going unread.
+- No request fails as `no_helper` while a place that's in use is waiting for a new helper. Nor does one fail while any place is in use, unless a suspect is waiting, or a repeat is and some other place has used up its tries: those need a fresh helper, so they can fail while other helpers are working. The exception to both is a request that keeps going unread.
 - A helper is called hung just when the pool finds that its oldest request has had the whole `--timeout`. That time starts when the request becomes the oldest, or when the pool begins to send it, so none of it is time in which the helper owed nothing. It does include the time that the pool takes to pass on the request and read the answer. So it isn't proved that a hang, or a strike for one, is the fault of the helper or the request.
 - The pool never retires a helper that owes a request, and closing the pool blames no request.
 - A helper is only started in a vacant place, and none owes more than `--depth` requests.

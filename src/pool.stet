@@ -242,11 +242,21 @@ spec fn Pool.is_hopeless(self) -> Bool {
   every slot in @slots { not slot.is_worth_waiting_for(@policy.start_tries) }
 }
 
-// Whether the slot may serve every request that's waiting. A trial needs a new helper.
+spec fn Pool.has_waiting_repeat(self) -> Bool {
+  @repeats.size > 0 or any number in @queue.items() { @ledger.has_harmful_line(number) }
+}
+
+spec fn Pool.has_down_slot(self) -> Bool {
+  any slot in @slots { slot.is_down(@policy.start_tries) }
+}
+
+// Whether the slot may serve every request that's waiting. A trial needs a new helper, which a
+// repeat can count on until some slot is down.
 spec fn Pool.may_serve_all(self, slot: Int) -> Bool {
   @slots.get(slot) is some(place)
     and place.is_worth_waiting_for(@policy.start_tries)
-    and (@count_awaiting_trial() == 0 or place.awaits_new_helper())
+    and (place.awaits_new_helper()
+      or (@suspects.is_empty() and not (@has_waiting_repeat() and @has_down_slot())))
 }
 
 spec fn Pool.may_be_served(self) -> Bool {
@@ -530,6 +540,13 @@ fn Pool.requeue_answered_lines(edit self) {
   @pardons_seen = @ledger.pardon_count
   var copies = replace(edit @repeats, Deque())
   while copies.pop_back() is some(number) {
+    invariant every other: Int {
+      @queue.items().count_of(other)
+          + @repeats.items().count_of(other)
+          + copies.items().count_of(other)
+        == (old @queue).items().count_of(other) + (old @repeats).items().count_of(other)
+    }
+
     if @ledger.has_harmful_line(number) {
       @repeats.push_front(number)
     } else {
@@ -545,6 +562,8 @@ fn Pool.start_repeat(edit self, slot: Int, now: Duration, edit orders: List<Orde
   claim @are_repeats_current()
 
   number = @repeats.pop_front() else panic("a repeat is waiting")
+  prove times_owed(@slots, number) == 0
+  prove every place in @slots { not place.owed().has(number) }
   edit fresh = @slots[slot].helper else panic("the slot has a fresh helper")
   @ledger.mark_repeat(number)
   fresh.give_suspect(number, now)
@@ -724,7 +743,7 @@ fn Pool.set_aside_repeat(edit self, least_busy: Int, now: Duration, edit orders:
   proved require @is_repeat_next() and @are_repeats_current()
   claim @are_repeats_current() and @times_new_work_from(now, old self)
   claim every slot: Int {
-    if (old self).may_serve_all(slot) { @may_serve_all(slot) or @may_serve_all(least_busy) }
+    if (old self).may_serve_all(slot) { @may_serve_all(slot) }
   }
 
   claim (old self).trusts_receivers(old orders, orders)
