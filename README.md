@@ -138,6 +138,8 @@ The pool decides what to do from its records, and touches no process itself. The
 - No request fails as `no_helper` while a place that's in use is waiting for a new helper. Nor does one fail while any place is in use, unless a suspect is waiting, or a repeat is and some other place has used up its tries: those need a fresh helper, so they can fail while other helpers are working. The exception to both is a request that keeps going unread.
 - A helper is called hung just when the pool finds that its oldest request has had the whole `--timeout`. That time starts when the request becomes the oldest, or when the pool begins to send it, so none of it is time in which the helper owed nothing. It does include the time that the pool takes to pass on the request and read the answer. So it isn't proved that a hang, or a strike for one, is the fault of the helper or the request.
 - The pool never retires a helper that owes a request, and closing the pool blames no request.
+- While some place's last start has failed and more input may come, no helper is retired, unless a suspect that's no repeat is waiting.
+- Checking whether a waiting request is a repeat takes the same few steps, however long its line is.
 - A helper is only started in a vacant place, and none owes more than `--depth` requests.
 
 These are proved of the loop around the pool:
@@ -160,7 +162,8 @@ These are proved of a run with a journal:
 - Finding out whether a helper read a request, and that one that's being stopped can't take half a request for a whole one.
 - That helpers get started, that suspects and repeats get their trials, even while the input is open, and that a run always finishes.
 - That a copy whose line is harmful when it's first sent is counted as a repeat, and that one that was sent earlier isn't.
-- Which ends count as failed starts, and that a sound helper isn't dismissed for some reason other than hanging. A pool that dismissed every helper would pass the proofs.
+- That helpers are also kept from repeats while requests are queued after the input has ended, and that the rest of a round is no slower for the requests that wait.
+- Which ends count as failed starts, when one is over, and that a sound helper isn't dismissed for some reason other than hanging. A pool that dismissed every helper would pass the proofs.
 - That the pool is told the right times, which leave out a reader's pauses, and when its requests have been sent.
 - That all that the helpers log arrives, without piling up in memory.
 - `--start-timeout`, the pauses between starts, `--max-reply`, `--warm-up` and the verdicts.
@@ -169,7 +172,7 @@ These are proved of a run with a journal:
 - That the history is complete, and that a signal is noticed in time to keep a request from being blamed.
 - That a place is only called vacant once its processes are gone, and that none outlives the pool.
 
-src/rules.tests sets the pool against helpers that misbehave at random, or leave requests unread, and checks each strike, repeat and verdict, and that the run finishes even if they never stop. src/main.tests runs the whole program on a simulated machine, with faults, and audits the history of runs that are stopped at random. The scripts in test/ use real processes, with 200,000 requests and a reply of 256 MiB. test/wiring.py tries every way in which the input, the results and the two files can be shared. test/readers.py pauses pipes, sockets and terminals at each point in a helper's life. src/journal.tests cuts and alters a journal at every byte, and test/journal.py kills real runs and picks them up.
+src/rules.tests sets the pool against helpers that misbehave at random, or leave requests unread, and checks each strike, repeat, outage and verdict, and that the run finishes even if they never stop. src/main.tests runs the whole program on a simulated machine, with faults, and audits the history of runs that are stopped at random. The scripts in test/ use real processes, with 200,000 requests and a reply of 256 MiB. test/wiring.py tries every way in which the input, the results and the two files can be shared. test/readers.py pauses pipes, sockets and terminals at each point in a helper's life. src/journal.tests cuts and alters a journal at every byte, and test/journal.py kills real runs and picks them up.
 
 That a reply or an end comes from a place that has a helper is checked at run time.
 

@@ -137,6 +137,10 @@ pub type Pool {
       }
     }
   }
+  // Repeats don't use up the working helpers while new ones won't start.
+  claim every method except [hear, bury, end_input] {
+    if (old self).is_short_of_helpers() { @is_short_of_helpers() and @retires_none_since(old self) }
+  }
   // Only new work or a reply starts a helper's time, and only a plan finds that it has run out.
   claim every method except [
     plan,
@@ -266,6 +270,23 @@ spec fn Pool.may_be_served(self) -> Bool {
 // Whether each copy that's waiting to be a repeat still has a harmful line.
 spec fn Pool.are_repeats_current(self) -> Bool {
   every number in @repeats.items() { @ledger.has_harmful_line(number) }
+}
+
+// Whether a start has failed, more input may come, and only repeats could want a fresh helper.
+spec fn Pool.is_short_of_helpers(self) -> Bool {
+  @has_failed_start()
+    and not @has_all_input
+    and every number in @suspects.items() { @ledger.is_repeat(number) }
+}
+
+spec fn Pool.is_retiring(self, slot: Int) -> Bool {
+  @slots.get(slot) is some(place)
+    and place.helper is some(current)
+    and current.dismissal is some(:retired)
+}
+
+spec fn Pool.retires_none_since(self, earlier: Pool) -> Bool {
+  every slot: Int { @is_retiring(slot) == earlier.is_retiring(slot) }
 }
 
 spec fn Slot.awaits_new_helper(self) -> Bool {
