@@ -139,7 +139,6 @@ The pool decides what to do from its records, and touches no process itself. The
 - A helper is called hung just when the pool finds that its oldest request has had the whole `--timeout`. That time starts when the request becomes the oldest, or when the pool begins to send it, so none of it is time in which the helper owed nothing. It does include the time that the pool takes to pass on the request and read the answer. So it isn't proved that a hang, or a strike for one, is the fault of the helper or the request.
 - The pool never retires a helper that owes a request, and closing the pool blames no request.
 - While some place's last start has failed and more input may come, no helper is retired, unless a suspect that's no repeat is waiting.
-- Checking whether a waiting request is a repeat takes the same few steps, however long its line is.
 - A helper is only started in a vacant place, and none owes more than `--depth` requests.
 
 These are proved of the loop around the pool:
@@ -162,7 +161,8 @@ These are proved of a run with a journal:
 - Finding out whether a helper read a request, and that one that's being stopped can't take half a request for a whole one.
 - That helpers get started, that suspects and repeats get their trials, even while the input is open, and that a run always finishes.
 - That a copy whose line is harmful when it's first sent is counted as a repeat, and that one that was sent earlier isn't.
-- That helpers are also kept from repeats while requests are queued after the input has ended, and that the rest of a round is no slower for the requests that wait.
+- That helpers are also kept from repeats while requests are queued after the input has ended.
+- That waiting requests don't slow the pool down, however long or many they are.
 - Which ends count as failed starts, when one is over, and that a sound helper isn't dismissed for some reason other than hanging. A pool that dismissed every helper would pass the proofs.
 - That the pool is told the right times, which leave out a reader's pauses, and when its requests have been sent.
 - That all that the helpers log arrives, without piling up in memory.

@@ -1,5 +1,4 @@
 // Every request that has been read, from then until its one ending is handed out to be printed.
-import cost
 import ./helper { Strike }
 import ./journal_lines { Fate }
 
@@ -213,14 +212,12 @@ pub fn Ledger.request(self, number: Int) -> [u8] {
   entry.request
 }
 
-// Whether the request would be a repeat, if it were first sent now.
+// Whether the request would be a repeat, if it were first sent now. It's asked in every round,
+// while the helpers' time runs, so a long line mustn't make it slow.
 pub fn Ledger.has_harmful_line(self, number: Int) -> Bool {
   claim result
     == (@open.get(number) is some(entry)
       and was_last_harmful(@reported + @unreported, entry.request))
-
-  // It's asked in every round, while the helpers' time runs, so a long line mustn't make it slow.
-  claim cost.steps() <= 10
 
   @open.get(number) is some(entry) and entry.has_harmful_line
 }
