@@ -52,7 +52,7 @@ Rule 8 needs a history that can still be written. Rules 1 and 8 need a run that 
 - A line becomes a request once it has been read whole. Input that a signal or an error leaves unread gets no result.
 - A request's `--timeout` starts when it becomes its helper's oldest unanswered one, and not before the pool has begun to send it. A limit may be noticed 0.1 s late.
 - Time in which the pool is suspended or waits for its own output, or in which standard error can't take what has been logged, doesn't count for any helper. That goes for both timeouts, the pause after a failed start and a retired helper's second to exit. So a slow reader of a busy log makes them all longer.
-- A run ends once the helpers' logs have been read, or 5 s after it has finished stopping for a signal. The rest of the log and the closing message are then dropped.
+- A run doesn't end until standard error has taken all that the helpers logged. After a signal it waits only 5 s for that, after the last results, and then drops the rest, and its closing message. A run that's killed loses what it hadn't passed on yet.
 - If the reader of standard error goes away, the logs are dropped and the run carries on.
 - A helper that's dismissed gets SIGTERM, and SIGKILL a second later. One that's merely retired first gets a second to exit, and has its input closed once all of it is written.
 - What a dismissed helper hasn't read is taken back, so a request that it hadn't reached by then gets no strike.

@@ -191,4 +191,8 @@ The journal holds each request and answer, and about 30 bytes more. A run first 
 
 With a helper that takes a second to start, 25 copies of a bad line among 5,000 requests took 20 s and 65 starts. When each copy was investigated, they took 38 s and 131. To recognize repeats, one copy of each harmful line is kept in memory, until that line is answered.
 
+The file of harmful requests is only read once a request is harmful. With ten million lines in 1 GB, that took 3 s and 360 MB. A million repeats that waited while starts failed took 250 MB.
+
+Passing on the helpers' logs through a pipe took 5 s for 2 GB.
+
 Each failure of a helper holds the pool up for 10 ms, to see whether a signal for the whole run is behind it.
