@@ -1,8 +1,7 @@
 # Notes
 
 ## Open questions
-- Does any helper need its standard error to be a terminal? The pool can only tell that standard error is paused by writing to it, so it passes the helpers' logs on through a pipe. A helper that only uses colors on a terminal no longer does.
-- Should there be a limit on the repeats that wait while a start has failed? They may hold up no other request, so the input is read on past them, and they all stay in memory until they're tried or fail.
+- How long a gap between reads of standard error is a pause? I chose 0.2 s, since whatever bridges a gap is also what a pause costs, and rule 17 comes first. So a reader that takes a MiB at once and then rests for a second does lengthen the limits, fivefold. A TCP socket can too, as it makes room in large steps.
 
 ## Rules that must always hold
 1. Every request ends with exactly one answer or one recorded failure.
@@ -21,10 +20,11 @@
 14. A kill never leaves a harmful request recalled and unsaved.
 15. A repeat never takes another request down with it.
 16. A request is only treated as a repeat if its bytes are exactly those of one that ended `harmful` in this run.
-17. No request is blamed, and no helper called hung, because a reader paused or another request was waiting.
+17. No request is blamed, and no helper called hung, because a reader paused, however long for, or because another request was waiting.
 18. Retrying the file of harmful requests as it stands never makes it grow.
+19. While standard error keeps being read, however slowly, a helper that hangs is caught, whatever the helpers log.
 
-Rule 8 needs a history that can still be written. Rules 1 and 8 need a run that isn't killed outright, as it is by a second Ctrl-C, or by a fatal signal other than SIGINT, SIGTERM, SIGHUP, SIGQUIT and SIGXCPU.
+Rule 17 doesn't cover the time that the log itself counts for, which README.md gives. Rule 8 needs a history that can still be written. Rules 1 and 8 need a run that isn't killed outright, as it is by a second Ctrl-C, or by a fatal signal other than SIGINT, SIGTERM, SIGHUP, SIGQUIT and SIGXCPU.
 
 ## Other rules
 - A helper shows that it has started by printing `ready`, or by answering the `--warm-up` request. One that has had only its warm-up counts as fresh.
@@ -51,7 +51,9 @@ Rule 8 needs a history that can still be written. Rules 1 and 8 need a run that 
 - A helper's output is read for at most 0.2 s after it exits, if another program has it open.
 - A line becomes a request once it has been read whole. Input that a signal or an error leaves unread gets no result.
 - A request's `--timeout` starts when it becomes its helper's oldest unanswered one, and not before the pool has begun to send it. A limit may be noticed 0.1 s late.
-- Time in which the pool is suspended or waits for its own output, or in which standard error can't take what has been logged, doesn't count for any helper. That goes for both timeouts, the pause after a failed start and a retired helper's second to exit. So a slow reader of a busy log makes them all longer.
+- Time in which the pool is suspended or waits for its own output doesn't count for any helper. While standard error is behind, a second counts for each MiB that it takes, but never more than has really passed. Both rules go for both timeouts, the pause after a failed start and a retired helper's second to exit.
+- What standard error takes counts toward the time just after it, for at most 0.2 s, or half the shorter timeout if that's less. So that's the most that a pause costs, and it costs nothing if the log was only trickling.
+- The repeats that wait while a start has failed have no limit, and all stay in memory.
 - A run doesn't end until standard error has taken all that the helpers logged. After a signal it waits only 5 s for that, after the last results, and then drops the rest, and its closing message. A run that's killed loses what it hadn't passed on yet.
 - If the reader of standard error goes away, the logs are dropped and the run carries on.
 - A helper that's dismissed gets SIGTERM, and SIGKILL a second later. One that's merely retired first gets a second to exit, and has its input closed once all of it is written.

@@ -148,7 +148,8 @@ fn main() -> u8 {
     max_line_bytes: options.max_reply << 20,
   }
 
-  with Logs = Relay.open() { run_and_report(options, recipe) }
+  shortest_limit = min(options.timeout, options.start_timeout)
+  with Logs = Relay.open(shortest_limit) { run_and_report(options, recipe) }
 }
 
 // Returns the exit code.

@@ -4,6 +4,7 @@ import exec
 import io
 import net
 import tasks
+import ./log_clock { LogClock }
 
 // The most that a pipe can be made to hold. One read takes it all, and so cuts no helper's write.
 const largest_pipe = 1 << 20
@@ -33,18 +34,19 @@ pub type Relay {
   route: Route?,
   // What standard error hasn't taken yet. No more is read until it has.
   backlog: List<u8> = [],
-  stalled_since: MonotonicTime? = none,
-  time_stalled: Duration = 0s,
+  clock: LogClock,
   has_helpers_left: Bool = true,
 }
 
-pub fn Relay.open() -> Relay {
+// `shortest_limit` is the least time that a helper is given for anything.
+pub fn Relay.open(shortest_limit: Duration) -> Relay {
   // If it isn't known what standard error is, it may have a reader.
   can_be_direct = has_no_reader() catch _ { false }
   if can_be_direct { return Relay.direct() }
   :ok(standard_error) = Exec.standard_stream(:error) else return Relay.direct()
   :ok(reader, writer) = Exec.pipe() else return Relay.direct()
-  Relay { route: Route { reader: reader.into_id(), writer: writer.into_id(), standard_error } }
+  route = Route { reader: reader.into_id(), writer: writer.into_id(), standard_error }
+  Relay { route, clock: LogClock.new(Clock.monotonic(), shortest_limit) }
 }
 
 fn has_no_reader() -> Bool {
@@ -52,47 +54,52 @@ fn has_no_reader() -> Bool {
 }
 
 // Has the helpers write to standard error themselves.
-pub fn Relay.direct() -> Relay { Relay { route: none } }
+pub fn Relay.direct() -> Relay {
+  Relay { route: none, clock: LogClock.new(Clock.monotonic(), forever) }
+}
 
 // Where a helper's standard error goes.
 pub fn Relay.destination(self) -> exec.Stdio {
   if @route is some(route) { :conn(route.writer) } else { :inherit }
 }
 
-// The time on a clock that stands still while standard error can't take more.
-pub fn Relay.now(self) -> MonotonicTime { (@stalled_since else Clock.monotonic()) - @time_stalled }
+// The time on a clock that goes only as fast as standard error, while that's behind.
+pub fn Relay.now(self) -> MonotonicTime { @clock.reading(Clock.monotonic()) }
 
-fn Relay.is_stalled(self) -> Bool { @stalled_since is not none }
+fn Relay.is_stalled(self) -> Bool { not @backlog.is_empty() }
 
 // Passes on all that has been logged so far, or as much as standard error takes without a wait.
 pub fn Relay.pass_on(edit self) {
   route = @route else return
-  write_some(route.standard_error, edit @backlog)
+  var taken = write_some(route.standard_error, edit @backlog)
   if @backlog.is_empty() {
     @backlog.reserve(largest_pipe)
     _ = Net.read_some(route.reader, edit @backlog, largest_pipe)
-    write_some(route.standard_error, edit @backlog)
+    taken += write_some(route.standard_error, edit @backlog)
   }
 
-  if @stalled_since.take() is some(since) { @time_stalled += Clock.monotonic() - since }
-  if not @backlog.is_empty() {
-    @stalled_since = Clock.monotonic()
-    changed.wake_all()
-  }
+  @clock.note_taken(Clock.monotonic(), taken, @is_stalled())
+  if @is_stalled() { changed.wake_all() }
 }
 
-fn write_some(standard_error: net.ConnId, edit backlog: List<u8>) {
+// Returns how many bytes standard error took.
+fn write_some(standard_error: net.ConnId, edit backlog: List<u8>) -> Int {
   var written = 0
   while written < backlog.size {
     piece = first_piece(backlog[written..])
 
     // If the reader has gone, the log is dropped, and the helpers carry on.
-    :sent(count) = Net.write_some(standard_error, piece) else return backlog.clear()
+    :sent(count) = Net.write_some(standard_error, piece) else {
+      backlog.clear()
+      return written
+    }
+
     written += count
     if count < piece.size { break }
   }
 
   backlog.remove_range(0, written)
+  written
 }
 
 // It ends where a line does, if it can.

@@ -1,5 +1,6 @@
 import exec { FakeExec, FakeStreams, Scripts }
 import sim
+import ./log_clock { LogClock }
 
 with Exec, Scripts = FakeExec.new(), Net = FakeStreams.new()
 
@@ -14,11 +15,12 @@ fn open_pipe() -> (net.ConnId, net.ConnId) {
   (reader.into_id(), writer.into_id())
 }
 
-fn Bench.new() -> Bench {
+fn Bench.new(limit: Duration = 30s) -> Bench {
   sim.set_max_delay(0ms)
   (reader, writer) = open_pipe()
   (outlet, standard_error) = open_pipe()
-  Bench { relay: Relay { route: Route { reader, writer, standard_error } }, outlet }
+  clock = LogClock.new(Clock.monotonic(), limit)
+  Bench { relay: Relay { route: Route { reader, writer, standard_error }, clock }, outlet }
 }
 
 // The helpers log until they're held up.
@@ -107,6 +109,17 @@ test "a long pause costs no more than a short one, whatever is read around it" (
   })
 
   expect costs[1] == costs[0]
+}
+
+test "a pause costs 0.2 s at most, and no more than half of a short limit" {
+  (limit, cost) = each((30s, 200ms), (400ms, 200ms), (100ms, 50ms), (1us, 1us))
+  var bench = Bench.new(limit)
+  for _ in 0..100 {
+    _ = bench.read(pipe_bytes)
+    bench.flood()
+  }
+
+  expect bench.wait(24h) == cost
 }
 
 test "all the time counts once standard error has caught up" {

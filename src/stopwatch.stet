@@ -1,6 +1,6 @@
 // The time that helpers are held to. It runs only while the pool is listening, since a helper whose
 // pipe is full can't answer until the pool reads. It's given the readings of `Logs.now`, so it also
-// stops while standard error can't take more.
+// slows or stops while standard error is behind.
 
 // The longest that a round of the event loop waits, and so how late a time limit may be noticed.
 pub const tick = 100ms

@@ -27,6 +27,19 @@ printf 'a\nhang\nb\n' |
 sort -n results > found
 printf '1\tok\ta\n2\tfailed\tharmful\n3\tok\tb\n' | diff - found
 
+# Nor does a pause use up a limit, however much the reader takes just before and after it.
+cat > chatty.sh << 'END'
+echo ready
+read -r line
+head -c 8000000 /dev/zero >&2
+echo "$line"
+END
+
+echo a | "$PROGRAM" -n 1 --timeout 2s --history chatty.log sh chatty.sh 2>&1 > found |
+  { head -c 4000000; sleep 3; cat; } > /dev/null
+printf '1\tok\ta\n' | diff - found
+if grep hung chatty.log; then exit 1; fi
+
 # What was logged before a signal still arrives, if the reader soon comes back.
 {
   "$PROGRAM" -n 1 sh -c 'head -c 100000 /dev/zero >&2; touch logged; exec sleep 60' < results &

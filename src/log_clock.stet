@@ -1,0 +1,39 @@
+// A clock that goes at the pace of standard error while that's behind. Each MiB that it takes earns
+// a second of credit, which is spent as time really passes. So the clock never jumps, and charges
+// no request for time from before it was sent.
+
+const bytes_per_second = 1 << 20
+
+// Credit has to last from one of the reader's gulps to the next. But a pause uses up all that there
+// is, so it mustn't pile up.
+const longest_gap = 200ms
+
+pub type LogClock {
+  max_credit: Duration,
+  // These are as they were at `noted_at`.
+  credit: Duration = 0s,
+  is_behind: Bool = false,
+  last_reading: MonotonicTime,
+  noted_at: MonotonicTime,
+}
+
+// However short the shortest time limit is, a pause alone doesn't use it up.
+pub fn LogClock.new(now: MonotonicTime, shortest_limit: Duration) -> LogClock {
+  half_rounded_up = shortest_limit - shortest_limit / 2
+  LogClock { max_credit: min(longest_gap, half_rounded_up), last_reading: now, noted_at: now }
+}
+
+pub fn LogClock.reading(self, now: MonotonicTime) -> MonotonicTime {
+  passed = now - @noted_at
+  @last_reading + if @is_behind { min(passed, @credit) } else { passed }
+}
+
+// Standard error has just taken that many bytes, and is behind if it left any.
+pub fn LogClock.note_taken(edit self, now: MonotonicTime, bytes: Size, is_behind: Bool) {
+  unspent = max(@credit - (now - @noted_at), 0s)
+  earned = 1us * (bytes * 1_000_000).ceil_div(bytes_per_second)
+  @last_reading = @reading(now)
+  @noted_at = now
+  @credit = min(unspent + earned, @max_credit)
+  @is_behind = is_behind
+}
