@@ -52,6 +52,7 @@ Rule 17 doesn't cover the time that the log itself counts for, which README.md g
 - A line becomes a request once it has been read whole. Input that a signal or an error leaves unread gets no result.
 - A request's `--timeout` starts when it becomes its helper's oldest unanswered one, and not before the pool has begun to send it. A limit may be noticed 0.1 s late.
 - Time in which the pool is suspended or waits for its own output doesn't count for any helper. While standard error is behind, a second counts for each MiB that it takes, but never more than has really passed. Both rules go for both timeouts, the pause after a failed start and a retired helper's second to exit.
+- If the results go to the same stream as a log that's behind, the log's time counts even while they wait, up to 0.2 s for each wait.
 - What standard error takes counts toward the time just after it, for at most 0.2 s, or half the shorter timeout if that's less. So that's the most that a pause costs, and it costs nothing if the log was only trickling.
 - The repeats that wait while a start has failed have no limit, and all stay in memory.
 - A run doesn't end until standard error has taken all that the helpers logged. After a signal it waits only 5 s for that, after the last results, and then drops the rest, and its closing message. A run that's killed loses what it hadn't passed on yet.

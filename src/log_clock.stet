@@ -14,6 +14,7 @@ pub type LogClock {
   credit: Duration = 0s,
   is_behind: Bool = false,
   last_reading: MonotonicTime,
+  last_time_behind: Duration = 0s,
   noted_at: MonotonicTime,
 }
 
@@ -28,10 +29,16 @@ pub fn LogClock.reading(self, now: MonotonicTime) -> MonotonicTime {
   @last_reading + if @is_behind { min(passed, @credit) } else { passed }
 }
 
+// How much of the time so far was counted while standard error was behind.
+pub fn LogClock.time_behind(self, now: MonotonicTime) -> Duration {
+  @last_time_behind + if @is_behind { @reading(now) - @last_reading } else { 0s }
+}
+
 // Standard error has just taken that many bytes, and is behind if it left any.
 pub fn LogClock.note_taken(edit self, now: MonotonicTime, bytes: Size, is_behind: Bool) {
   unspent = max(@credit - (now - @noted_at), 0s)
   earned = 1us * (bytes * 1_000_000).ceil_div(bytes_per_second)
+  @last_time_behind = @time_behind(now)
   @last_reading = @reading(now)
   @noted_at = now
   @credit = min(unspent + earned, @max_credit)

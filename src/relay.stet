@@ -20,6 +20,7 @@ const changed = tasks.Notify.new()
 pub shared port Logs = Relay {
   destination,
   now,
+  time_crowding_results,
   pass_on,
   is_stalled,
   awaited,
@@ -35,6 +36,7 @@ pub type Relay {
   // What standard error hasn't taken yet. No more is read until it has.
   backlog: List<u8> = [],
   clock: LogClock,
+  shares_with_results: Bool = false,
   has_helpers_left: Bool = true,
 }
 
@@ -46,7 +48,8 @@ pub fn Relay.open(shortest_limit: Duration) -> Relay {
   :ok(standard_error) = Exec.standard_stream(:error) else return Relay.direct()
   :ok(reader, writer) = Exec.pipe() else return Relay.direct()
   route = Route { reader: reader.into_id(), writer: writer.into_id(), standard_error }
-  Relay { route, clock: LogClock.new(Clock.monotonic(), shortest_limit) }
+  shares_with_results = io.is_same_file("/dev/stdout", "/dev/stderr") catch _ { false }
+  Relay { route, clock: LogClock.new(Clock.monotonic(), shortest_limit), shares_with_results }
 }
 
 fn has_no_reader() -> Bool {
@@ -65,6 +68,11 @@ pub fn Relay.destination(self) -> exec.Stdio {
 
 // The time on a clock that goes only as fast as standard error, while that's behind.
 pub fn Relay.now(self) -> MonotonicTime { @clock.reading(Clock.monotonic()) }
+
+// How much time has counted while the log was behind in a stream that the results go to as well.
+pub fn Relay.time_crowding_results(self) -> Duration {
+  if @shares_with_results { @clock.time_behind(Clock.monotonic()) } else { 0s }
+}
 
 fn Relay.is_stalled(self) -> Bool { not @backlog.is_empty() }
 

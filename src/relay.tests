@@ -122,6 +122,22 @@ test "a pause costs 0.2 s at most, and no more than half of a short limit" {
   expect bench.wait(24h) == cost
 }
 
+test "only a log that's behind in the results' own stream crowds them" {
+  var bench = Bench.new()
+  (is_shared, expected) = each((true, 62500us + 10ms), (false, 0s))
+  bench.relay.shares_with_results = is_shared
+  _ = bench.wait(1m)
+  for gap in [1m, 10ms] {
+    _ = bench.read(pipe_bytes)
+    bench.flood()
+    _ = bench.wait(gap)
+  }
+
+  while bench.read(pipe_bytes) > 0 {}
+  _ = bench.wait(1m)
+  expect bench.relay.time_crowding_results() == expected
+}
+
 test "all the time counts once standard error has caught up" {
   var bench = Bench.new()
   expect bench.wait(1m) == 1m

@@ -58,8 +58,11 @@ fn Runner.serve(edit self, edit reporter: Reporter) {
     @watch.advance_to(Logs.now())
     @pool.note_sent(planned_at, @watch.elapsed)
 
-    // Reporting may wait for a slow reader or a slow disk, which is no helper's fault.
+    // Reporting may wait for a slow reader or a slow disk, which is no helper's fault. But a flood
+    // of logs in the results' own stream has every round wait, so that much has to count.
+    crowded_before = Logs.time_crowding_results()
     reporter.report(@pool.take_endings())
+    @watch.add(Logs.time_crowding_results() - crowded_before)
     @watch.skip_to(Logs.now())
     if @pool.is_finished() or not reporter.troubles.is_empty() { return }
     @wait_and_listen(edit reporter)

@@ -1,6 +1,6 @@
-// The time that helpers are held to. It runs only while the pool is listening, since a helper whose
-// pipe is full can't answer until the pool reads. It's given the readings of `Logs.now`, so it also
-// slows or stops while standard error is behind.
+// The time that helpers are held to. It's stopped while the pool isn't listening, since a helper
+// whose pipe is full can't answer until the pool reads. It's given the readings of `Logs.now`, so
+// it also slows or stops while standard error is behind.
 
 // The longest that a round of the event loop waits, and so how late a time limit may be noticed.
 pub const tick = 100ms
@@ -9,10 +9,12 @@ pub type Stopwatch { pub readonly elapsed: Duration = 0s, last_reading: Monotoni
 
 pub fn Stopwatch.new(now: MonotonicTime) -> Stopwatch { Stopwatch { last_reading: now } }
 
-// A gap much longer than a tick means that the pool was suspended or starved, so it counts for
+// A gap much longer than a tick means that the pool was suspended or held up, so it counts for
 // less.
+pub fn Stopwatch.add(edit self, gap: Duration) { @elapsed += min(gap, tick * 2) }
+
 pub fn Stopwatch.advance_to(edit self, now: MonotonicTime) {
-  @elapsed += min(now - @last_reading, tick * 2)
+  @add(now - @last_reading)
   @last_reading = now
 }
 
