@@ -1,7 +1,9 @@
 import exec { FakeExec, FakeStreams, Script, Scripts }
 import net
 import sim
+import tasks
 import ./relay { Relay }
+import ./stopwatch { tick }
 
 with Exec, Scripts = FakeExec.new(), Net = FakeStreams.new(), Logs = Relay.direct()
 
@@ -70,6 +72,22 @@ test "a helper that's released has its input closed, and a second to exit" {
   processes.obey([:release(0)], 0s)
   _ = processes.hear_out()
   expect Exec.signals.has(:term) == is_signaled and has_waited(began, taken)
+}
+
+type Millis = Int where 0 <= it < 1000
+
+test "a released helper isn't stopped during a pause, wherever in its second that comes" (
+  left_ms: Millis,
+) {
+  var processes = started(Script { steps: [:read_to_end, :sleep(1h)] })
+  processes.obey([:release(0)], 0s)
+  paused_at = 999ms - 1ms * left_ms
+  for _ in 0..20 {
+    processes.obey([], paused_at)
+    tasks.limit_waits(tick, () => processes.wait(paused_at))
+  }
+
+  expect Exec.signals.is_empty()
 }
 
 // What the pool hears from a helper that prints these pieces and exits. A line may have 10 bytes.
