@@ -48,7 +48,15 @@ pub fn Processes.obey(edit self, orders: [Order], now: Duration) {
     }
   }
 
-  for _, edit pipes in @pipes { pipes.feed.write_some() }
+  for slot, edit pipes in @pipes {
+    pipes.feed.write_some()
+
+    // The time to exit goes by the stopwatch, or a paused log would lose a helper's last words.
+    if pipes.released_at is some(since) and now - since >= grace {
+      pipes.released_at = none
+      @children.stop(slot)
+    }
+  }
 }
 
 fn Processes.start(edit self, slot: Int) {
@@ -77,13 +85,7 @@ fn Processes.open_and_start(edit self, slot: Int) -> exec.StartResult {
 }
 
 // Waits until there may be news, or room in a pipe that was full. Canceling it loses nothing.
-pub fn Processes.wait(edit self, now: Duration) {
-  // The time to exit goes by the stopwatch, or a paused log would lose a helper's last words.
-  for slot, pipes in @pipes {
-    time_left = (pipes.released_at else continue) + grace - now
-    if time_left > 0s { @children.set_time_limit(slot, time_left) }
-  }
-
+pub fn Processes.wait(edit self) {
   full = @pipes.filter_map((_, pipes) => pipes.feed.pending_writer())
   if full.is_empty() { return @children.wait() }
 

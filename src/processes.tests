@@ -31,7 +31,8 @@ fn Processes.hear_out(edit self) -> List<Message> {
   var messages = List<Message>()
   began = Clock.monotonic()
   loop {
-    @wait(Clock.monotonic() - began)
+    @obey([], Clock.monotonic() - began)
+    tasks.limit_waits(tick, () => @wait())
     for news in @take_news() {
       :message(_, message) = news else return messages
       messages.push(message)
@@ -84,7 +85,7 @@ test "a released helper isn't stopped during a pause, wherever in its second tha
   paused_at = 999ms - 1ms * left_ms
   for _ in 0..20 {
     processes.obey([], paused_at)
-    tasks.limit_waits(tick, () => processes.wait(paused_at))
+    tasks.limit_waits(tick, () => processes.wait())
   }
 
   expect Exec.signals.is_empty()

@@ -89,10 +89,8 @@ fn Runner.wait_and_listen(edit self, edit reporter: Reporter) {
   claim if Journal.find failed _ { not reporter.troubles.is_empty() }
 
   wants_input = @pool.wants_input()
-  (_, input) = tasks.race(
-    () => @processes.wait(@watch.elapsed),
-    () => tasks.limit_waits(tick, () => read_if(wants_input)),
-  )
+  (_, input) =
+    tasks.race(() => @processes.wait(), () => tasks.limit_waits(tick, () => read_if(wants_input)))
 
   @watch.advance_to(Logs.now())
   now = @watch.elapsed
