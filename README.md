@@ -151,6 +151,11 @@ These are proved of the loop around the pool:
 - A retired helper's input isn't closed while some of it is waiting to be written.
 - A helper's end, and any strike, is only counted after finding that no signal has come.
 
+These are proved of the clock that measures the helpers' time, given what standard error has taken:
+- It never goes back, or counts more than has really passed. While standard error keeps up, it counts all of that.
+- Whatever standard error takes, even a byte, earns some time: a second for each MiB, to the microsecond, but with no more than 0.2 s in hand.
+- A pause counts for at most 0.2 s, and at most half of the limit that the clock was set up for. The log is opened with a limit that's no longer than either timeout.
+
 These are proved of a run with a journal:
 - Each request is looked up by its number and bytes, and is only recalled with the kind of result that was found. One that's found is only queued if it's harmful and the run retries those. Once a lookup has failed, no more requests are sent.
 - A lookup only returns what it read from a line whose checksum, number and request all match. That's checked on every lookup.
@@ -166,7 +171,7 @@ These are proved of a run with a journal:
 - That helpers are also kept from repeats while requests are queued after the input has ended.
 - That waiting requests don't slow the pool down, however long or many they are.
 - Which ends count as failed starts, when one is over, and that a sound helper isn't dismissed for some reason other than hanging. A pool that dismissed every helper would pass the proofs.
-- That the pool is told the right times, which leave out a reader's pauses, and when its requests have been sent.
+- That the clock is told what standard error took and when it's behind, and that the pool is told the right times, and when its requests have been sent. So it's only tested that a hang is caught behind a flood of logs, and that a pause gets no request blamed.
 - That all that the helpers log arrives, without piling up in memory.
 - `--start-timeout`, the pauses between starts, `--max-reply`, `--warm-up` and the verdicts.
 - That the file of harmful requests gains just the lines that it didn't begin with.
@@ -174,7 +179,7 @@ These are proved of a run with a journal:
 - That the history is complete, and that a signal is noticed in time to keep a request from being blamed.
 - That a place is only called vacant once its processes are gone, and that none outlives the pool.
 
-src/rules.tests sets the pool against helpers that misbehave at random, or leave requests unread, and checks each strike, repeat, outage and verdict, and that the run finishes even if they never stop. src/main.tests runs the whole program on a simulated machine, with faults, and audits the history of runs that are stopped at random. The scripts in test/ use real processes, with 200,000 requests and a reply of 256 MiB. test/wiring.py tries every way in which the input, the results and the two files can be shared. test/readers.py pauses pipes, sockets and terminals at each point in a helper's life. src/journal.tests cuts and alters a journal at every byte, and test/journal.py kills real runs and picks them up.
+src/rules.tests sets the pool against helpers that misbehave at random, or leave requests unread, and checks each strike, repeat, outage and verdict, and that the run finishes even if they never stop. src/main.tests runs the whole program on a simulated machine, with faults, and audits the history of runs that are stopped at random. The scripts in test/ use real processes, with 200,000 requests and a reply of 256 MiB. test/wiring.py tries every way in which the input, the results and the two files can be shared. test/readers.py pauses pipes, sockets and terminals at each point in a helper's life, and test/limits.py floods them during each kind of wait. src/relay.tests holds the clock to its rule behind readers that are drawn at random. src/journal.tests cuts and alters a journal at every byte, and test/journal.py kills real runs and picks them up.
 
 That a reply or an end comes from a place that has a helper is checked at run time.
 

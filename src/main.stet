@@ -135,6 +135,12 @@ fn main() -> u8 {
     }
   }
 
+  claim before Relay.open(limit) {
+    any cli.read<Options>(_, _, _, _, _) returned asked {
+      limit <= asked.timeout and limit <= asked.start_timeout
+    }
+  }
+
   options = cli.read<Options>("warmpool") catch e { return cli.report(e) }
   refuse_folders(options) catch e { return io.report(2, "warmpool: {e}") }
   command = processes.helper_command(options.helper.setting(), options.arguments.texts())

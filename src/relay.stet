@@ -5,6 +5,7 @@ import io
 import net
 import tasks
 import ./log_clock { LogClock }
+import ./pool { TimeLimit }
 
 // The most that a pipe can be made to hold. One read takes it all, and so cuts no helper's write.
 const largest_pipe = 1 << 20
@@ -41,7 +42,7 @@ pub type Relay {
 }
 
 // `shortest_limit` is the least time that a helper is given for anything.
-pub fn Relay.open(shortest_limit: Duration) -> Relay {
+pub fn Relay.open(shortest_limit: TimeLimit) -> Relay {
   // If it isn't known what standard error is, it may have a reader.
   can_be_direct = has_no_reader() catch _ { false }
   if can_be_direct { return Relay.direct() }

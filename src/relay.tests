@@ -1,6 +1,7 @@
 import exec { FakeExec, FakeStreams, Scripts }
 import sim
 import ./log_clock { LogClock }
+import ./pool { TimeLimit }
 
 with Exec, Scripts = FakeExec.new(), Net = FakeStreams.new()
 
@@ -15,7 +16,7 @@ fn open_pipe() -> (net.ConnId, net.ConnId) {
   (reader.into_id(), writer.into_id())
 }
 
-fn Bench.new(limit: Duration = 30s) -> Bench {
+fn Bench.new(limit: TimeLimit = 30s) -> Bench {
   sim.set_max_delay(0ms)
   (reader, writer) = open_pipe()
   (outlet, standard_error) = open_pipe()
