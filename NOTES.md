@@ -1,8 +1,5 @@
 # Notes
 
-## Open questions
-- How long a gap between reads of standard error is a pause? I chose 0.2 s, since whatever bridges a gap is also what a pause costs, and rule 17 comes first. So a reader that takes a MiB at once and then rests for a second does lengthen the limits, fivefold. A TCP socket can too, as it makes room in large steps.
-
 ## Rules that must always hold
 1. Every request ends with exactly one answer or one recorded failure.
 2. An answer is a whole line, from a helper that had that request and hadn't answered it yet.

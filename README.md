@@ -118,7 +118,7 @@ Each helper takes 8 file descriptors, so the hard limit on open files, `ulimit -
 
 Requests and answers are any bytes but a newline. Print nothing else on standard output, or the helper is replaced. A request may be run more than once, so it should be safe to repeat.
 
-Standard error is passed on, through a pipe unless it's a file or /dev/null. If its reader is slow, or pauses as a pager or Ctrl-S does, helpers that log soon have to wait. While it's behind, time counts toward `--timeout` and `--start-timeout` as it takes the log: one second for each MiB, but never more than has really passed. So a helper that's stuck logging is still caught. A steady reader of 1 MiB a second or more lengthens no limit, and one half that fast can double them. A pause, or any gap between its reads, counts for at most 0.2 s, however long it is.
+Standard error is passed on, through a pipe unless it's a file or /dev/null. If its reader is slow, or pauses as a pager or Ctrl-S does, helpers that log soon have to wait. While it's behind, time counts toward `--timeout` and `--start-timeout` as it takes the log: one second for each MiB, but never more than has really passed. So a helper that's stuck logging is still caught. A steady reader of 1 MiB a second or more lengthens no limit, and one half that fast can double them. A pause, or any gap between its reads, counts for at most 0.2 s, however long it is. So a reader that rests between large reads can lengthen the time limits, and so can a TCP socket, which makes room in large steps.
 
 Behind a slow reader, sound helpers can be called hung if together they log about 1 MiB for each second of the time limit. Sending the log to a file avoids that.
 
