@@ -1,17 +1,16 @@
 #!/bin/sh
 # Requests that are larger than a pipe, so that a helper only ever has part of one.
 set -eu
+. "$(dirname "$0")/tools.sh"
 
 python3 -c 'print("x" * 3_000_000)' > in
 
 # expect_result RESULT ARGUMENT...: the request fails in that way.
 expect_result() {
-  expected=$1
+  failure=$1
   shift
-  code=0
-  "$PROGRAM" -n 1 --strikes 1 --start-tries 2 "$@" < in > out 2> err || code=$?
-  test $code = 1
-  printf '1\tfailed\t%s\n' "$expected" | diff - out
+  run 1 -n 1 --strikes 1 --start-tries 2 "$@"
+  expect_output "1\tfailed\t$failure\n"
 }
 
 # It's only blamed by a helper that read some of it.
@@ -37,10 +36,7 @@ expect_result harmful sh -c "$begin; echo 999 x; $read_on"
 expect_no_more
 
 # The same goes for one that's stopped with the run. Its parent is the pool's child.
-code=0
-"$PROGRAM" -n 1 sh -c "$begin; kill \$(cut -d' ' -f4 /proc/\$PPID/stat); $read_on" \
-  < in > out 2> err || code=$?
-test $code = 143
+run 143 -n 1 sh -c "$begin; kill \$(cut -d' ' -f4 /proc/\$PPID/stat); $read_on"
 expect_no_more
 
 # A helper that answers early is retired, but its input only ends after the whole request.

@@ -2,14 +2,12 @@
 # Whatever a flood of logs goes through, each wait ends once the reader has taken its worth.
 import itertools
 import os
-import pty
-import socket
 import subprocess
 import tempfile
 import time
-import tty
-from concurrent.futures import ThreadPoolExecutor
 from pathlib import Path
+
+from tools import check_side_by_side, pipe, socket_pair, terminal
 
 MIB = 1 << 20
 
@@ -37,21 +35,6 @@ WAITS = {
     "restart": (0.5, "-n 2", FAILING, "a\n", "in place of"),
     "exit": (1, "-n 1", f"echo ready; cat; {FLOOD}", "a\n", "was retired"),
 }
-
-
-# Each of these returns the end to read and the end to write.
-def pipe():
-    return os.pipe()
-
-
-def socket_pair():
-    return [end.detach() for end in socket.socketpair()]
-
-
-def terminal():
-    ends = pty.openpty()
-    tty.setraw(ends[1])
-    return ends
 
 
 def flooded(channel, wait, mib_per_second, has_results):
@@ -86,11 +69,5 @@ def flooded(channel, wait, mib_per_second, has_results):
         os.close(writing)
 
 
-cases = list(itertools.product([pipe, socket_pair, terminal], WAITS, [0.5, 3], [False, True]))
-with ThreadPoolExecutor(10) as threads:
-    runs = [(case, threads.submit(flooded, *case)) for case in cases]
-
-failures = [(case, run.exception()) for case, run in runs if run.exception()]
-for case, error in failures:
-    print(*(getattr(part, "__name__", part) for part in case), repr(error))
-assert not failures, f"{len(failures)} of {len(cases)} cases failed"
+cases = itertools.product([pipe, socket_pair, terminal], WAITS, [0.5, 3], [False, True])
+check_side_by_side([(flooded, *case) for case in cases], at_once=10)

@@ -1,16 +1,7 @@
 #!/bin/sh
 # Another program holds the lock on one of the pool's files, as a suspended run may.
 set -eu
-
-# wait_for TEST...: waits up to twenty seconds for the test to pass.
-wait_for() {
-  for _ in $(seq 200); do
-    if "$@"; then return; fi
-    sleep 0.1
-  done
-  echo "still not true: $*"
-  exit 1
-}
+. "$(dirname "$0")/tools.sh"
 
 # check FILE FATE ENDING CODE RESULT: FILE is locked during a request's trial, and the helper then
 # meets its FATE. A while later comes the ENDING, and the run exits with CODE and prints RESULT.

@@ -1,16 +1,7 @@
 #!/bin/sh
 # No more helpers run than were asked for, and none outlives the pool, however it ends.
 set -eu
-
-# wait_for TEST...: waits up to twenty seconds for the test to pass.
-wait_for() {
-  for _ in $(seq 200); do
-    if "$@"; then return; fi
-    sleep 0.1
-  done
-  echo "still not true: $*"
-  exit 1
-}
+. "$(dirname "$0")/tools.sh"
 
 # This helper ignores SIGTERM and the end of its input, and so does a child in another session. They
 # share a lock, so a second copy can't get it until both are gone.

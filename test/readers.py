@@ -2,18 +2,16 @@
 # Whoever reads the pool's output, and whenever they pause, a run goes as it would with no pause.
 import itertools
 import os
-import pty
 import re
-import socket
 import subprocess
 import sys
 import tempfile
 import termios
 import threading
 import time
-import tty
-from concurrent.futures import ThreadPoolExecutor
 from pathlib import Path
+
+from tools import check_side_by_side, pipe, socket_pair, terminal
 
 LIMIT, PAUSE = 3, 6
 REQUESTS = 4
@@ -35,21 +33,6 @@ reach("exit")
 """
 
 TIMES_REACHED = {"start": 1, "question": REQUESTS, "answer": REQUESTS, "exit": 1}
-
-
-# Each of these returns the end to read and the end to write.
-def pipe():
-    return os.pipe()
-
-
-def socket_pair():
-    return [end.detach() for end in socket.socketpair()]
-
-
-def terminal():
-    ends = pty.openpty()
-    tty.setraw(ends[1])
-    return ends
 
 
 def stopped_terminal():  # as by Ctrl-S
@@ -127,10 +110,4 @@ channels = [pipe, socket_pair, terminal, stopped_terminal]
 sharers = [None, "results", "history"]
 cases = [(paused, *case) for case in itertools.product(channels, TIMES_REACHED, sharers)]
 cases += [(flooded, channel) for channel in channels]
-with ThreadPoolExecutor(len(cases) // 2) as threads:
-    runs = [(case, threads.submit(*case)) for case in cases]
-
-failures = [(case, run.exception()) for case, run in runs if run.exception()]
-for case, error in failures:
-    print(*(getattr(part, "__name__", part) for part in case), repr(error))
-assert not failures, f"{len(failures)} of {len(cases)} cases failed"
+check_side_by_side(cases, at_once=len(cases) // 2)

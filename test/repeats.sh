@@ -1,6 +1,7 @@
 #!/bin/sh
 # A repeat of a harmful line gets one try, with real helpers that count what they're sent.
 set -eu
+. "$(dirname "$0")/tools.sh"
 
 cat > helper.sh << 'END'
 echo ready
@@ -17,48 +18,46 @@ while read -r n request; do
 done
 END
 
-# check OPTIONS REQUESTS RESULTS MESSAGE, where RESULTS leaves out the numbers.
-check() {
-  code=0
-  printf "$2" > in
-  "$PROGRAM" -n 1 --history /dev/stderr $1 sh helper.sh < in > out 2> err || code=$?
-  [ $code = 1 ] && grep -q -F "$4" err || { echo "$4: exited with $code"; cat err; exit 1; }
-  printf "$3" | nl -w 1 | diff - out
-}
-
-check_afresh() {
-  rm seen harmful.txt
-  check "$@"
-}
-
 bad='failed\tharmful\n'
 repeats='and repeats a harmful request'
 
-check '--depth 1 --journal journal' 'boom\nboom\nboom\ncount\n' \
-  "$bad$bad${bad}ok\t5 tries, 3 saved\n" \
-  "request 2 is harmful: it failed alone on helper 4, $repeats"
-check '--depth 1 --journal journal' 'boom\nboom\nboom\nboom\ncount\n' \
-  "$bad$bad$bad${bad}ok\t6 tries, 3 saved\n" \
-  "request 4 is harmful: it failed alone on helper 1, $repeats"
-check '--depth 1 --journal journal --retry-harmful' 'boom\nboom\ncount\n' \
-  "$bad${bad}ok\t10 tries, 3 saved\n" \
-  'request 1 is harmful: it failed alone on helpers 2, 3'
+run_one_helper 1 'boom\nboom\nboom\ncount\n' --depth 1 --journal journal sh helper.sh
+expect_output "1\t${bad}2\t${bad}3\t${bad}4\tok\t5 tries, 3 saved\n"
+expect_told "request 2 is harmful: it failed alone on helper 4, $repeats"
 
-check_afresh '--depth 1 --strikes 4' 'boom\nboom\ncount\n' \
-  "$bad${bad}ok\t6 tries, 2 saved\n" \
-  "request 2 is harmful: it failed alone on helper 6, $repeats"
-check_afresh '--depth 1' 'boom\nboom \nboom\ncount\n' \
-  "$bad$bad${bad}ok\t7 tries, 3 saved\n" \
-  'request 2 is harmful: it failed alone on helpers 5, 6'
-check_afresh '--depth 2' 'boom\nbang\nboom\ncount\n' \
-  "$bad$bad${bad}ok\t4 tries, 2 saved\n" \
-  "request 3 is harmful: it failed alone on helper 6, $repeats"
-check_afresh '--depth 1' 'flaky\nflaky\nbang\nflaky\n' \
-  "${bad}ok\tflaky\n${bad}ok\tflaky\n" \
-  'request 4 was answered alone'
-check_afresh '--depth 1 --timeout 700ms' 'slow boom\nslow boom\nnoisy boom\nnoisy boom\ncount\n' \
-  "$bad$bad$bad${bad}ok\t8 tries, 4 saved\n" \
-  "request 4 is harmful: it failed alone on helper 8, $repeats"
+run_one_helper 1 'boom\nboom\nboom\nboom\ncount\n' --depth 1 --journal journal sh helper.sh
+expect_output "1\t${bad}2\t${bad}3\t${bad}4\t${bad}5\tok\t6 tries, 3 saved\n"
+expect_told "request 4 is harmful: it failed alone on helper 1, $repeats"
+
+run_one_helper 1 'boom\nboom\ncount\n' --depth 1 --journal journal --retry-harmful sh helper.sh
+expect_output "1\t${bad}2\t${bad}3\tok\t10 tries, 3 saved\n"
+expect_told 'request 1 is harmful: it failed alone on helpers 2, 3'
+
+rm seen harmful.txt
+run_one_helper 1 'boom\nboom\ncount\n' --depth 1 --strikes 4 sh helper.sh
+expect_output "1\t${bad}2\t${bad}3\tok\t6 tries, 2 saved\n"
+expect_told "request 2 is harmful: it failed alone on helper 6, $repeats"
+
+rm seen harmful.txt
+run_one_helper 1 'boom\nboom \nboom\ncount\n' --depth 1 sh helper.sh
+expect_output "1\t${bad}2\t${bad}3\t${bad}4\tok\t7 tries, 3 saved\n"
+expect_told 'request 2 is harmful: it failed alone on helpers 5, 6'
+
+rm seen harmful.txt
+run_one_helper 1 'boom\nbang\nboom\ncount\n' --depth 2 sh helper.sh
+expect_output "1\t${bad}2\t${bad}3\t${bad}4\tok\t4 tries, 2 saved\n"
+expect_told "request 3 is harmful: it failed alone on helper 6, $repeats"
+
+rm seen harmful.txt
+run_one_helper 1 'flaky\nflaky\nbang\nflaky\n' --depth 1 sh helper.sh
+expect_output "1\t${bad}2\tok\tflaky\n3\t${bad}4\tok\tflaky\n"
+expect_told 'request 4 was answered alone'
+
+rm seen harmful.txt
+run_one_helper 1 'slow boom\nslow boom\nnoisy boom\nnoisy boom\ncount\n' \
+  --depth 1 --timeout 700ms sh helper.sh
+expect_output "1\t${bad}2\t${bad}3\t${bad}4\t${bad}5\tok\t8 tries, 4 saved\n"
+expect_told "request 4 is harmful: it failed alone on helper 8, $repeats"
 
 # A whole pool gets 25 copies among 5,000 requests. The first is recalled, so no request is retried.
 rm seen

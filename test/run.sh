@@ -1,15 +1,7 @@
 #!/bin/sh
-# Tests the built program, $PROGRAM, with real helpers. It runs in an empty folder.
+# Whole runs with real helpers: answers, blame, the history and the limit on a reply.
 set -eu
-
-# run CODE ARGUMENT...: runs the pool on the file in, and checks its exit code.
-run() {
-  expected=$1
-  shift
-  code=0
-  "$PROGRAM" "$@" < in > out 2> err || code=$?
-  [ $code = "$expected" ] || { echo "$*: exited with $code: $(cat err)"; exit 1; }
-}
+. "$(dirname "$0")/tools.sh"
 
 # expect_results LINE...: the results in order, with spaces for tabs.
 expect_results() {

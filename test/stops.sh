@@ -1,19 +1,10 @@
 #!/bin/sh
 # What the history says of a run that's cut short, with real signals and pipes.
 set -eu
+. "$(dirname "$0")/tools.sh"
 
 # A helper's parent only watches it, and is the pool's child.
 pool='$(cut -d" " -f4 /proc/$PPID/stat)'
-
-# run CODE INPUT ARGUMENT...: runs one helper at a time, and checks the pool's exit code.
-run() {
-  expected=$1
-  printf "$2" > in
-  shift 2
-  code=0
-  "$PROGRAM" -n 1 --history /dev/stderr "$@" < in > out 2> err || code=$?
-  [ $code = "$expected" ] || { echo "$*: exited with $code: $(cat err)"; exit 1; }
-}
 
 # expect_history LINE...: the history's last lines, without their times.
 expect_history() {
@@ -21,40 +12,31 @@ expect_history() {
   printf '%s\n' "$@" | diff - told
 }
 
-run 143 'a\nb\nc\n' sh -c "echo ready; read -r line; echo \"\$line\"; sleep 0.5; kill $pool; sleep 5"
-printf '1\tok\ta\n2\tfailed\tinterrupted\n3\tfailed\tinterrupted\n' | diff - out
+run_one_helper 143 'a\nb\nc\n' \
+  sh -c "echo ready; read -r line; echo \"\$line\"; sleep 0.5; kill $pool; sleep 5"
+expect_output '1\tok\ta\n2\tfailed\tinterrupted\n3\tfailed\tinterrupted\n'
 expect_history 'helper 1 was stopped with the run after 1 answer; it owed requests 2, 3' \
   'the run was stopped by signal 15; 2 requests interrupted'
 
-run 129 'a\n' sh -c "sleep 0.5; kill -HUP $pool; sleep 5"
-printf '1\tfailed\tinterrupted\n' | diff - out
+run_one_helper 129 'a\n' sh -c "sleep 0.5; kill -HUP $pool; sleep 5"
+expect_output '1\tfailed\tinterrupted\n'
 expect_history 'helper 1 was stopped with the run before it was ready' \
   'the run was stopped by signal 1; 1 request interrupted'
 
-run 143 'a\nb\n' \
+run_one_helper 143 'a\nb\n' \
   sh -c "trap '' TERM; echo ready; read -r line; echo 999 x; sleep 0.3; kill $pool; sleep 5"
-printf '1\tfailed\tinterrupted\n2\tfailed\tinterrupted\n' | diff - out
+expect_output '1\tfailed\tinterrupted\n2\tfailed\tinterrupted\n'
 expect_history \
   'helper 1 sent the unknown or repeated number 999 after 0 answers; it owed requests 1, 2' \
   "request 1 couldn't be retried" "request 2 couldn't be retried" \
   'verdict on helper 1: undecided' 'the run was stopped by signal 15; 2 requests interrupted'
 
 on_trial='echo ready; read -r line; if [ ! -e once ]; then touch once; exit 1; fi'
-run 143 'a\n' --strikes 1 sh -c "$on_trial; sleep 0.5; kill $pool; sleep 5"
-printf '1\tfailed\tinterrupted\n' | diff - out
+run_one_helper 143 'a\n' --strikes 1 sh -c "$on_trial; sleep 0.5; kill $pool; sleep 5"
+expect_output '1\tfailed\tinterrupted\n'
 expect_history 'helper 2 was stopped with the run after 0 answers; it owed request 1' \
   "request 1 couldn't be retried" 'verdict on helper 1: undecided' \
   'the run was stopped by signal 15; 1 request interrupted'
-
-# wait_for TEST...: waits up to twenty seconds for the test to pass.
-wait_for() {
-  for _ in $(seq 200); do
-    if "$@"; then return; fi
-    sleep 0.1
-  done
-  echo "still not true: $*"
-  exit 1
-}
 
 # expect_exit CODE: waits for the pool that's in the background.
 expect_exit() {
@@ -75,7 +57,7 @@ wait_for test ! -e "/proc/$(cat pid)"
 sleep 0.2
 kill -CONT $!
 expect_exit 143
-printf '1\tfailed\tinterrupted\n' | diff - out
+expect_output '1\tfailed\tinterrupted\n'
 test ! -s harmful.txt
 expect_history 'helper 2 was stopped with the run after 0 answers; it owed request 1' \
   "request 1 couldn't be retried" 'verdict on helper 1: undecided' \
