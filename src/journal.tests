@@ -118,3 +118,19 @@ test "a line that's altered or cut off while the journal is open isn't believed"
   if each(true, false) { file.write_at(ends[2] - 20, "?") } else { file.resize(ends[1]) }
   expect journal.find(3, "q") fails io.Error { reason: :changed, .. }
 }
+
+// These bytes came from a real run, so they mustn't be changed to suit the code.
+const earlier_journal = """
+  %warmpool journal 1
+  sh helper.sh\t31698973be131e6b
+  1\tok\t3\ta\tb\ta\tb!\t00329def9204b2d8
+  2\tharmful\t4\tboom\t\te71439a93dbd628d
+  3\tunsaved\t4\tbang\t\t293e2681ef601806
+  """
+
+test "a journal that an earlier version wrote is still read" {
+  io.save("journal", earlier_journal + "\n")
+  journal = Journal.open("journal", ["sh", "helper.sh"])
+  expect journal.answer_text(1, "a\tb") == "a\tb!"
+  expect journal.find(2, "boom")?.fate == :harmful and journal.find(3, "bang")?.fate == :unsaved
+}
