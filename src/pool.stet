@@ -4,9 +4,7 @@ import ./helper { Helper, Strike }
 import ./journal_lines { Fate }
 import ./ledger { Ending, Ledger, is_justified, only_adds_excuses, times_ended }
 import ./protocol { Message }
-
-const first_pause = 500ms
-const longest_pause = 30s
+import ./slot { Slot }
 
 pub type HelperCount = Int where 1 <= it <= 1024
 pub type Count = Int where it >= 1
@@ -39,18 +37,6 @@ pub type Order =
 
 // A helper as it was when it ended, and what that counted against a request.
 pub data Burial { helper: Helper, strike: Strike? }
-
-// A place for one helper. A dismissed helper keeps its slot until its process is gone, so the next
-// one never has to share a lock, a port or a license with it.
-data Slot {
-  helper: Helper? = none,
-  is_stopping: Bool = false,
-  // How many helpers in a row have ended here before they were of any use.
-  false_starts: Int = 0,
-  // Whether the last of those had said that it was ready.
-  was_ready_in_vain: Bool = false,
-  next_start: Duration = 0s,
-}
 
 pub type Pool {
   policy: Policy,
@@ -208,24 +194,6 @@ spec fn Pool.trusts_receivers(self, earlier: [Order], orders: [Order]) -> Bool {
   }
 }
 
-// The requests that the slot's helper has been given and hasn't answered.
-spec fn Slot.owed(self) -> [Int] {
-  if @helper is some(current) { current.owed } else { [] }
-}
-
-// Whether the slot has tries left, or a helper that has got as far as being given work.
-spec fn Slot.is_worth_waiting_for(self, start_tries: Int) -> Bool {
-  @false_starts < start_tries
-    or (@helper is some(current) and current.stage is :on_trial | :cleared | :working)
-}
-
-spec fn Slot.has_room(self, depth: Int) -> Bool {
-  @helper is some(current)
-    and current.dismissal is none
-    and current.stage is not :starting | :on_trial
-    and current.owed.size < depth
-}
-
 spec fn Pool.is_full(self) -> Bool {
   every slot in @slots { not slot.has_room(@policy.depth) }
 }
@@ -289,10 +257,6 @@ spec fn Pool.retires_none_since(self, earlier: Pool) -> Bool {
   every slot: Int { @is_retiring(slot) == earlier.is_retiring(slot) }
 }
 
-spec fn Slot.awaits_new_helper(self) -> Bool {
-  if @helper is some(current) { current.stage is :starting or current.dismissal is not none }
-}
-
 spec fn times_owed(slots: [Slot], number: Int) -> Int {
   claim result >= 0
   claim every slot in slots { slot.owed().count_of(number) <= result }
@@ -303,7 +267,11 @@ spec fn times_owed(slots: [Slot], number: Int) -> Int {
 pub fn Pool.new(policy: Policy) -> Pool {
   claim result.policy == policy and result.ledger.request_count == 0
 
-  Pool { policy, ledger: Ledger.new(policy.strikes), slots: List.filled(policy.helpers, Slot {}) }
+  Pool {
+    policy,
+    ledger: Ledger.new(policy.strikes),
+    slots: List.filled(policy.helpers, Slot.new()),
+  }
 }
 
 pub fn Pool.submit(edit self, take request: List<u8>) {
@@ -394,8 +362,7 @@ pub fn Pool.hear(edit self, slot: Int, take message: Message, now: Duration) {
     }
   }
 
-  edit speaker = @slots[slot].helper else panic("only a slot with a helper has output")
-  if speaker.hear(message, now) and message is :reply(number, answer) {
+  if @slots[slot].hear(message, now) and message is :reply(number, answer) {
     @ledger.answer(number, answer)
   }
 }
@@ -436,26 +403,9 @@ pub fn Pool.bury(edit self, slot: Int, has_read: Bool, now: Duration) -> Burial 
     }
   }
 
-  // A helper that says it's ready and then dies is no better than one that never says so. But one
-  // that nobody needed may just have quit for lack of work.
   was_needed = @has_queued() or @count_awaiting_trial() > 0
-  is_false_start = not has_read and (ended.stage is :starting or was_needed)
-  false_starts = if is_false_start { @slots[slot].false_starts + 1 } else { 0 }
-  pause = if has_read { 0s } else { pause_after(false_starts) }
-  was_ready_in_vain = is_false_start and ended.stage is not :starting
-  @slots[slot] = Slot { false_starts, was_ready_in_vain, next_start: now + pause }
+  @slots[slot] = @slots[slot].vacated(ended, has_read, was_needed, now)
   Burial { helper: ended, strike }
-}
-
-// How long to leave a slot vacant after a helper that read nothing, so that restarts can't spin.
-fn pause_after(false_starts: Int) -> Duration {
-  var pause = first_pause
-  for _ in 1..false_starts {
-    pause = pause * 2
-    if pause >= longest_pause { return longest_pause }
-  }
-
-  pause
 }
 
 pub fn Pool.plan(edit self, now: Duration) -> List<Order> {
@@ -616,37 +566,12 @@ fn Pool.start_trials(edit self, now: Duration, edit orders: List<Order>) {
   }
 }
 
-fn Slot.has_fresh_helper(self) -> Bool { @helper is some(current) and current.is_fresh() }
-
-// A slot that's down goes on trying to start a helper, but no request waits for it.
-fn Slot.is_down(self, start_tries: Int) -> Bool {
-  is_up = @helper is some(current) and (current.is_fresh() or current.has_had_work())
-  not is_up and @false_starts >= start_tries
-}
-
-// A failed start is over once a new helper has got further: it's ready, or if the one that failed
-// was ready too, it has answered.
-fn Slot.has_failed_start(self) -> Bool {
-  current = @helper else return @false_starts > 0
-  if current.is_fresh() or current.has_had_work() {
-    @was_ready_in_vain and current.answer_count == 0
-  } else {
-    @false_starts > 0 or current.dismissal is not none
-  }
-}
-
 fn Pool.has_failed_start(self) -> Bool { @slots.any(slot => slot.has_failed_start()) }
 
 fn Pool.is_queue_over(self) -> Bool { @has_all_input and not @has_queued() }
 
 // A helper that's given up for a repeat may never be replaced, and other requests may need it.
 fn Pool.keeps_helpers_from_repeats(self) -> Bool { @has_failed_start() and not @is_queue_over() }
-
-fn Slot.expects_fresh_helper(self, start_tries: Int) -> Bool {
-  if @is_down(start_tries) { return false }
-  current = @helper else return true
-  current.stage is :starting or current.dismissal is not none
-}
 
 fn Pool.count_expected_helpers(self) -> Int {
   @slots.count(slot => slot.expects_fresh_helper(@policy.start_tries))

@@ -132,15 +132,6 @@ test "when all is answered the helpers are stopped, and none is started" {
   expect pool.orders() == "" and pool.is_finished()
 }
 
-test pause_after {
-  0         => 500ms
-  1         => 500ms
-  2         => 1s
-  6         => 16s
-  7         => 30s
-  1_000_000 => 30s
-}
-
 test "while no helper can start, requests fail without blame, and then the pool recovers" {
   var pool = Pool.new(usual)
   pool.submit("r".bytes)
