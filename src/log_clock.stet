@@ -1,7 +1,7 @@
 // A clock that goes at the pace of standard error while that's behind. Each MiB that it takes earns
 // a second of credit, which is spent as time really passes. So the clock never jumps, and charges
 // no request for time from before it was sent.
-import ./pool { TimeLimit }
+import ./stopwatch { TimeLimit }
 
 const bytes_per_second = 1 << 20
 

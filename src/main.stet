@@ -7,11 +7,13 @@ import sockets
 import system
 import ./journal { Journal, Refusal }
 import ./ledger
-import ./pool { Count, HelperCount, Policy, TimeLimit }
+import ./policy { Count, HelperCount, Policy }
+import ./pool
 import ./processes { Recipe }
 import ./relay { Logs, Relay }
 import ./reporter { Reporter, is_same_regular_file }
 import ./runner
+import ./stopwatch { TimeLimit }
 
 // A request is only answered by a reply that the pool hears, and only blamed for a helper's end.
 claim never uses ledger.Ledger.answer except [pool.Pool.hear]

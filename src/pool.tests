@@ -1,4 +1,5 @@
 // The pool's decisions, one story at a time.
+import ./policy { Count }
 
 const usual = Policy {
   helpers: 1,

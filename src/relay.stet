@@ -5,7 +5,7 @@ import io
 import net
 import tasks
 import ./log_clock { LogClock }
-import ./pool { TimeLimit }
+import ./stopwatch { TimeLimit }
 
 // The most that a pipe can be made to hold. One read takes it all, and so cuts no helper's write.
 const largest_pipe = 1 << 20

@@ -1,7 +1,7 @@
 import exec { FakeExec, FakeStreams, Scripts }
 import sim
 import ./log_clock { LogClock }
-import ./pool { TimeLimit }
+import ./stopwatch { TimeLimit }
 
 with Exec, Scripts = FakeExec.new(), Net = FakeStreams.new()
 

@@ -3,7 +3,8 @@
 import ./history { History }
 import ./journal_lines { Fate }
 import ./ledger { Ending }
-import ./pool { Order, Policy, Pool }
+import ./policy { Policy }
+import ./pool { Order, Pool }
 
 type Place = first | second | third
 

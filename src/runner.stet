@@ -2,7 +2,8 @@
 import io
 import tasks
 import ./journal { Journal }
-import ./pool { Policy, Pool }
+import ./policy { Policy }
+import ./pool { Pool }
 import ./processes { News, Processes, Recipe }
 import ./protocol { Lines }
 import ./relay { Logs }

@@ -2,6 +2,8 @@
 // whose pipe is full can't answer until the pool reads. It's given the readings of `Logs.now`, so
 // it also slows or stops while standard error is behind.
 
+pub type TimeLimit = Duration where it > 0s
+
 // The longest that a round of the event loop waits, and so how late a time limit may be noticed.
 pub const tick = 100ms
 
