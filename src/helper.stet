@@ -4,8 +4,8 @@ import ./protocol { Message }
 pub type Stage =
   | starting  // It hasn't said that it's ready.
   | fresh     // It's ready, and has never had a request.
-  | on_trial  // Its first request was a suspect, which it has to itself until it answers.
-  | cleared   // It has answered that suspect, and has had nothing since.
+  | on_trial  // Its first request is a suspect or a repeat, and it gets no other until it answers.
+  | cleared   // It has answered that request, and has had nothing since.
   | working   // It takes ordinary requests, several at a time.
 
 // Why the pool stopped using a helper.
@@ -69,7 +69,7 @@ pub fn Helper.give(edit self, number: Int, now: Duration) {
   @given = proof_only(@given + [number])
 }
 
-pub fn Helper.give_suspect(edit self, number: Int, now: Duration) {
+pub fn Helper.give_trial(edit self, number: Int, now: Duration) {
   proved require @is_fresh()
   claim @given == [number] and @stage is :on_trial and @busy_since() == now
 

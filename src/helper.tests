@@ -71,9 +71,9 @@ test "a helper that drops one request has hung, even if it answers others" {
   expect helper.is_late(10s) and helper.dismissal == :hung
 }
 
-test "only a suspect that was read and not answered earns a strike" {
+test "only a request on trial that was read and not answered earns a strike" {
   var helper = fresh()
-  helper.give_suspect(5, 0s)
+  helper.give_trial(5, 0s)
   expect not helper.takes_work()
   expect helper.strike(has_read: true) == Strike { request: 5, helper: 1 }
   expect helper.strike(has_read: false) is none

@@ -9,7 +9,7 @@ fn with_two_requests() -> Ledger {
 fn strike_against(number: Int, serial: Int) -> Strike {
   var witness = Helper.new(serial, 0s)
   _ = witness.hear(:ready, 0s)
-  witness.give_suspect(number, 0s)
+  witness.give_trial(number, 0s)
   witness.strike(has_read: true) else panic("it's on trial")
 }
 

@@ -1,6 +1,10 @@
 // Decides which helper gets which request, and when one is started or stopped. It touches no
 // process and no clock: it's told what happened, and `plan` returns what to do about it. This file
 // has its records, and what it's told.
+//
+// A trial is a request's try alone on a fresh helper. Two kinds of request get one: a suspect,
+// which was ordinary work for a helper that failed, and a repeat, which is a copy of a harmful
+// line.
 part pool/plan, pool/trials, pool/specs
 
 import ./helper { Helper, Strike }
@@ -26,9 +30,10 @@ pub type Pool {
   slots: List<Slot>,
   // The requests that are waiting for their first helper.
   queue: Deque<Int> = Deque(),
-  // The requests that are waiting for a fresh helper to themselves.
-  suspects: Deque<Int> = Deque(),
-  // Copies of harmful lines, which are waiting for that too, but have never been sent.
+  // The requests that a helper left unanswered, which are waiting for a trial. They're suspects,
+  // apart from any repeat that's here because its helper never read it.
+  retries: Deque<Int> = Deque(),
+  // Copies of harmful lines, which are waiting for a trial too, but have never been sent.
   repeats: Deque<Int> = Deque(),
   // The ledger's `pardon_count` when they were last gone through.
   pardons_seen: Int = 0,
@@ -38,7 +43,7 @@ pub type Pool {
   // No request is lost or in two places. Until it ends, it's waiting or with one helper.
   claim every number: Int {
     times_queued = @queue.items().count_of(number) + @repeats.items().count_of(number)
-    times_queued + @suspects.items().count_of(number) + times_owed(@slots, number)
+    times_queued + @retries.items().count_of(number) + times_owed(@slots, number)
       == if @ledger.is_open(number) { 1 } else { 0 }
   }
   // Retiring a helper in the middle of a request could get that request blamed.
@@ -259,9 +264,9 @@ pub fn Pool.bury(edit self, slot: Int, has_read: Bool, now: Duration) -> Burial 
 
   if not was_last_trial {
     for at, number in ended.owed {
-      invariant @suspects.items() == (old @suspects).items() + ended.owed[..at]
+      invariant @retries.items() == (old @retries).items() + ended.owed[..at]
 
-      @suspects.push_back(number)
+      @retries.push_back(number)
     }
   }
 
@@ -285,6 +290,6 @@ pub fn Pool.note_sent(edit self, planned_at: Duration, now: Duration) {
 
 fn Pool.has_queued(self) -> Bool { not @queue.is_empty() }
 
-fn Pool.count_awaiting_trial(self) -> Int { @suspects.size + @repeats.size }
+fn Pool.count_awaiting_trial(self) -> Int { @retries.size + @repeats.size }
 
 fn Pool.is_out_of_work(self) -> Bool { @has_all_input and @ledger.is_settled() }

@@ -47,7 +47,7 @@ data Process {
   unanswered: List<Int> = [],
   // When its oldest unanswered request became the oldest.
   busy_since: Duration = 0s,
-  has_suspect: Bool = false,
+  is_on_trial: Bool = false,
   has_misbehaved: Bool = false,
   is_stopping: Bool = false,
   is_retired: Bool = false,
@@ -123,7 +123,7 @@ fn World.check_outage(self, orders: [Order]) {
 
   has_room = @processes.any((_, process) => {
     is_trusted = process.is_ready and not process.is_stopping
-    is_trusted and not process.has_suspect and process.unanswered.size < @policy.depth
+    is_trusted and not process.is_on_trial and process.unanswered.size < @policy.depth
   })
 
   if has_room { expect not @has_queued() }
@@ -142,10 +142,10 @@ fn World.check_order(edit self, order: Order) {
       edit request = @requests[number]
       expect line == "{number} {request.line}\n" and not request.has_ended
       expect process.is_ready and not process.has_misbehaved and not process.is_stopping
-      expect process.unanswered.size < @policy.depth and not process.has_suspect
+      expect process.unanswered.size < @policy.depth and not process.is_on_trial
       if not request.was_sent { request.is_repeat = is_harmful }
-      process.has_suspect = request.was_sent or request.is_repeat
-      if process.has_suspect { expect process.received.is_empty() }
+      process.is_on_trial = request.was_sent or request.is_repeat
+      if process.is_on_trial { expect process.received.is_empty() }
       expect request.witnesses.size < request.strikes_needed(@policy) and not request.is_recalled
 
       process.received.push(number)
@@ -218,7 +218,7 @@ fn World.check_verdicts(edit self) {
 
 // A trial gets no verdict of its own.
 fn World.note_failure(edit self, process: Process) {
-  if process.is_retired or process.has_suspect { return }
+  if process.is_retired or process.is_on_trial { return }
   @failures.push(Failure { serial: process.serial, owed: process.unanswered })
 }
 
@@ -249,7 +249,7 @@ fn World.stop(take self) {
 
 fn World.end_process(edit self, slot: Int) {
   process = @processes.swap_remove(slot) else panic("it's running")
-  if process.has_suspect and process.has_read and process.received is [only] {
+  if process.is_on_trial and process.has_read and process.received is [only] {
     edit request = @requests[only]
     request.witnesses.push(process.serial)
     if request.witnesses.size == request.strikes_needed(@policy) {
@@ -261,7 +261,7 @@ fn World.end_process(edit self, slot: Int) {
   @failed_starts.swap_remove(slot)
   if not process.is_ready {
     @failed_starts[slot] = :never_ready
-  } else if not process.has_read and not process.unanswered.is_empty() and not process.has_suspect {
+  } else if not process.has_read and not process.unanswered.is_empty() and not process.is_on_trial {
     @failed_starts[slot] = :never_read
   }
 
@@ -276,7 +276,7 @@ fn World.answer(edit self, slot: Int, number: Int) {
   if not process.has_misbehaved and not process.is_stopping {
     if process.unanswered.first() == number { process.busy_since = @now }
     process.unanswered.retain(other => other != number)
-    process.has_suspect = false
+    process.is_on_trial = false
     @failed_starts.swap_remove(slot)
     @requests[number].was_answered = true
     @results.push(Result { line: @requests[number].line, is_harmful: false })

@@ -34,7 +34,7 @@ pub fn Pool.plan(edit self, now: Duration) -> List<Order> {
   @dismiss_late_helpers(now)
   @requeue_answered_lines()
   @start_trials(now, edit orders)
-  @make_way_for_suspects()
+  @make_way_for_trials()
   @requeue_stranded_repeats()
   @share_out_queue(now, edit orders)
   @give_up_without_helpers()
@@ -138,9 +138,9 @@ fn Pool.give_up_without_helpers(edit self) {
   claim only_adds_excuses(old @ledger.unreported, @ledger.unreported, :no_helper)
 
   // With no slot down, repeats are only waiting to see whether a failed start is over.
-  may_recover = @suspects.is_empty() and not @slots.any(slot => slot.is_down(@policy.start_tries))
+  may_recover = @retries.is_empty() and not @slots.any(slot => slot.is_down(@policy.start_tries))
   if not @is_fresh_helper_coming() and not may_recover {
-    while (@suspects.pop_front() else @repeats.pop_front()) is some(number) {
+    while (@retries.pop_front() else @repeats.pop_front()) is some(number) {
       invariant @is_repeat_next() == (old self).is_repeat_next()
 
       @ledger.give_up(number, :no_helper)

@@ -86,7 +86,7 @@ spec fn Pool.may_serve_all(self, slot: Int) -> Bool {
   @slots.get(slot) is some(place)
     and place.is_worth_waiting_for(@policy.start_tries)
     and (place.awaits_new_helper()
-      or (@suspects.is_empty() and not (@has_waiting_repeat() and @has_down_slot())))
+      or (@retries.is_empty() and not (@has_waiting_repeat() and @has_down_slot())))
 }
 
 spec fn Pool.may_be_served(self) -> Bool {
@@ -102,7 +102,7 @@ spec fn Pool.are_repeats_current(self) -> Bool {
 spec fn Pool.is_short_of_helpers(self) -> Bool {
   @has_failed_start()
     and not @has_all_input
-    and every number in @suspects.items() { @ledger.is_repeat(number) }
+    and every number in @retries.items() { @ledger.is_repeat(number) }
 }
 
 spec fn Pool.is_retiring(self, slot: Int) -> Bool {

@@ -1,13 +1,26 @@
 // How suspects and repeats each get a fresh helper to themselves, and who is retired for that.
 part of pool
 
-// A helper that's given up for a repeat may never be replaced, and other requests may need it.
-fn Pool.keeps_helpers_from_repeats(self) -> Bool { @has_failed_start() and not @is_queue_over() }
+// A helper that owes nothing, and so could be retired for a fresh one to start in its slot.
+type Candidate =
+  | least_busy  // It would have been sent the repeat that has just left the queue.
+  | cleared     // It has just passed a trial.
+  | working     // It's warm, and takes ordinary requests.
 
-// A repeat can wait its turn in the place that an earlier one cleared, which saves a start. But
-// if more could wait than the helpers may owe, a long input of them would be read into memory.
-fn Pool.can_repeats_take_turns(self) -> Bool {
-  @repeats.size > 1 and @repeats.size.ceil_div(@policy.helpers) <= @policy.depth
+// Whether that helper may be retired for repeats that lack a fresh one. This is the whole rule.
+// `set_aside_repeat` asks as each repeat leaves the queue, and `make_way_for_trials` in each round.
+fn Pool.may_retire_for_repeats(self, candidate: Candidate) -> Bool {
+  is_worth_a_start = match candidate {
+    // Later repeats can take turns in the slot that the first one cleared. But if more could wait
+    // than the helpers may owe, a long input of them would be read into memory.
+    :least_busy => @repeats.size <= 1 or @repeats.size.ceil_div(@policy.helpers) > @policy.depth
+    :cleared => true
+    // Unlike a suspect, a repeat that has yet to be sent doesn't wait for the input to end.
+    :working => not @has_queued() and (@has_all_input or not @repeats.is_empty())
+  }
+
+  // After a failed start, the helper may never be replaced, and other requests may need it.
+  is_worth_a_start and (@is_queue_over() or not @has_failed_start())
 }
 
 // Takes a repeat off the front of the queue. Unless a fresh helper is ready for it, the least busy
@@ -28,36 +41,31 @@ fn Pool.set_aside_repeat(edit self, least_busy: Int, now: Duration, edit orders:
   @repeats.push_back(@queue.pop_front() else panic("the queue isn't empty"))
   if @slots.find_where(slot => slot.has_fresh_helper()) is some(fresh_slot) {
     @start_repeat(fresh_slot, now, edit orders)
-  } else if not @can_repeats_take_turns() and not @keeps_helpers_from_repeats() {
+  } else if @may_retire_for_repeats(:least_busy) {
     edit chosen = @slots[least_busy].helper else panic("the least busy slot has a helper")
     if chosen.owed.is_empty() { chosen.dismiss(:retired) }
   }
 }
 
-// Each suspect or repeat needs a fresh helper, so a used one has to make way. That's the one that
-// has just finished a trial. The others stay warm for the queue, unless nothing more can join it.
-fn Pool.make_way_for_suspects(edit self) {
+// Retires a helper for each trial that has no fresh one on its way. For a suspect, that's one that
+// has just passed a trial. The others stay warm for the queue, unless nothing more can join it.
+fn Pool.make_way_for_trials(edit self) {
   claim every slot: Int {
     if (old self).may_serve_all(slot) { @may_serve_all(slot) }
   }
 
-  // Repeats don't wait to find that out, unless they'd trade warm helpers for ones that won't
-  // start.
-  is_lull_for_repeats = not @has_queued() and not @repeats.is_empty() and not @has_failed_start()
-  can_spare_warm = @is_queue_over() or is_lull_for_repeats
-
-  // A repeat that went unread waits among the suspects.
-  needed = if @keeps_helpers_from_repeats() {
-    @suspects.count(number => not @ledger.is_repeat(number))
-  } else {
+  can_spare_working = @is_queue_over() or @may_retire_for_repeats(:working)
+  needed = if @may_retire_for_repeats(:cleared) {
     @count_awaiting_trial()
+  } else {
+    @count_suspects()
   }
 
   var shortfall = needed - @count_expected_helpers()
   for edit slot in @slots {
     edit current = slot.helper else continue
     if current.dismissal is not none or not current.owed.is_empty() { continue }
-    can_make_way = current.stage is :cleared or (current.stage is :working and can_spare_warm)
+    can_make_way = current.stage is :cleared or (current.stage is :working and can_spare_working)
     if shortfall > 0 and can_make_way {
       current.dismiss(:retired)
       shortfall -= 1
@@ -66,7 +74,7 @@ fn Pool.make_way_for_suspects(edit self) {
 }
 
 // A failed start may be over without leaving a fresh helper for the repeats that waited it out.
-// They then need one retired, as if they had just come.
+// They go back to the queue, so that the rule is asked again, as if they had just come.
 fn Pool.requeue_stranded_repeats(edit self) {
   claim if (old self).are_repeats_current() { @are_repeats_current() }
   claim every slot: Int {
@@ -122,8 +130,8 @@ fn Pool.start_trials(edit self, now: Duration, edit orders: List<Order>) {
     if not current.is_fresh() { continue }
     if not @repeats.is_empty() {
       @start_repeat(index, now, edit orders)
-    } else if @suspects.pop_front() is some(number) {
-      current.give_suspect(number, now)
+    } else if @retries.pop_front() is some(number) {
+      current.give_trial(number, now)
       orders.push(@send_order(index, number))
     }
   }
@@ -140,7 +148,7 @@ fn Pool.start_repeat(edit self, slot: Int, now: Duration, edit orders: List<Orde
   prove every place in @slots { not place.owed().has(number) }
   edit fresh = @slots[slot].helper else panic("the slot has a fresh helper")
   @ledger.mark_repeat(number)
-  fresh.give_suspect(number, now)
+  fresh.give_trial(number, now)
   orders.push(@send_order(slot, number))
 }
 
@@ -148,11 +156,13 @@ fn Pool.has_failed_start(self) -> Bool { @slots.any(slot => slot.has_failed_star
 
 fn Pool.is_queue_over(self) -> Bool { @has_all_input and not @has_queued() }
 
+fn Pool.count_suspects(self) -> Int { @retries.count(number => not @ledger.is_repeat(number)) }
+
 fn Pool.count_expected_helpers(self) -> Int {
   @slots.count(slot => slot.expects_fresh_helper(@policy.start_tries))
 }
 
-// A helper on trial will make way for the next suspect, whichever way the trial ends.
+// A helper on trial will make way for the next trial, whichever way this one ends.
 fn Pool.is_fresh_helper_coming(self) -> Bool {
   has_trial = @slots.any(slot => slot.helper is some(current) and current.stage is :on_trial)
   has_trial or @count_expected_helpers() > 0
