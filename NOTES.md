@@ -29,9 +29,9 @@ Rule 17 doesn't cover the time that the log itself counts for, which README.md g
 - A helper that was dismissed during a trial gives no strike if the run is then stopped. Its line gives the reason, and then `it owed request 1` rather than `request 1 failed alone`.
 - A request is harmful once it has failed alone twice, or `--strikes` times, each time on a fresh helper. For a repeat, once is enough.
 - A request is a repeat if, when it's first sent, the run's latest `ok` or `harmful` for the same bytes was `harmful`. A recalled result counts from when its line is read, even for an earlier line that's still queued.
-- Unless some place's last start has failed, a repeat holds up the queue until some helper owes nothing. If no helper is fresh, that one is retired for it, and the queue goes on while the repeat waits for the next fresh helper, ahead of any suspects.
-- No helper is retired as a repeat leaves the queue if others are waiting already, until more than `--helpers` × `--depth` are. But whenever the queue is empty, idle helpers make way for them, unless some place's last start has failed and more input may come.
-- A place's last start counts as failed until a new helper there gets further: until it's ready, or if the one that failed was ready too, until it answers or ends having read a request. If that leaves repeats with no fresh helper on its way, they go back to the front of the queue.
+- Unless some slot's last start has failed, a repeat holds up the queue until some helper owes nothing. If no helper is fresh, that one is retired for it, and the queue goes on while the repeat waits for the next fresh helper, ahead of any suspects.
+- No helper is retired as a repeat leaves the queue if others are waiting already, until more than `--helpers` × `--depth` are. But whenever the queue is empty, idle helpers make way for them, unless some slot's last start has failed and more input may come.
+- A slot's last start counts as failed until a new helper there gets further: until it's ready, or if the one that failed was ready too, until it answers or ends having read a request. If that leaves repeats with no fresh helper on its way, they go back to the front of the queue.
 - A copy that's waiting for a fresh helper goes back to the front of the queue if its line is answered meanwhile.
 - A repeat that its helper never read hasn't had its try. It stays a repeat, and is sent again. It fails as `no_helper` when a suspect would.
 - A helper that fails on a repeat gets no verdict, as in any other trial.
@@ -40,9 +40,9 @@ Rule 17 doesn't cover the time that the log itself counts for, which README.md g
 - Results come as they arrive, each with its number, and not in the order of the input.
 - Too low a hard `ulimit -n` stops the run with code 3. The pool doesn't make do with fewer helpers.
 - A helper has failed to start if it ends before it's ready, or without reading any request while some are waiting.
-- After a failed start, that place in the pool waits 0.5 s, doubling up to 30 s, and tries again for as long as the run lasts.
-- Queued requests fail as `no_helper` only while every place has used up `--start-tries`. Suspects fail sooner, once no fresh helper is on its way, so that working helpers aren't given up for ones that won't start.
-- A suspect also fails as `no_helper` once it has gone unread in `--start-tries` trials in a row, plus one for each other place in the pool.
+- After a failed start, that slot in the pool waits 0.5 s, doubling up to 30 s, and tries again for as long as the run lasts.
+- Queued requests fail as `no_helper` only while every slot has used up `--start-tries`. Suspects fail sooner, once no fresh helper is on its way, so that working helpers aren't given up for ones that won't start.
+- A suspect also fails as `no_helper` once it has gone unread in `--start-tries` trials in a row, plus one for each other slot in the pool.
 - Suspects go ahead of the queue. While more input may come, only the helper that has just cleared a suspect is replaced for the next one.
 - A helper is replaced only once it, and all that it started, is gone. But if the `stet-exec` process that watches it is killed, what the helper started keeps running.
 - A helper's output is read for at most 0.2 s after it exits, if another program has it open.

@@ -59,7 +59,7 @@ What counts is this run's latest `ok` or `harmful` for exactly the same bytes, a
 
 The one try is on a fresh helper, since a used one may fail for reasons of its own. If none is fresh, a helper that owes nothing is replaced, without waiting for more input, and the others carry on. So a repeat costs one or two starts.
 
-While some place in the pool has failed its last start, no helper is retired for a repeat, as long as other requests are queued or more input may come. The repeat holds up no other request. It gets the next fresh helper, or fails as `no_helper` once none is on its way. Helpers that were retired before any start had failed can still be lost.
+While some slot in the pool has failed its last start, no helper is retired for a repeat, as long as other requests are queued or more input may come. The repeat holds up no other request. It gets the next fresh helper, or fails as `no_helper` once none is on its way. Helpers that were retired before any start had failed can still be lost.
 
 ## Picking up a run
 With `--journal PATH`, each `ok` and `harmful` is remembered before it's printed. If the run is stopped, killed or left without helpers, repeat the command. You get all the results, and the helpers get only the unfinished work. Here `head` stands in for a stop:
@@ -127,7 +127,7 @@ With `--warm-up`, each new helper is sent that request as number 0, and needn't 
 Leave the input pipe at its usual 64 KiB. The pool takes back what a dismissed helper hasn't read, and from a larger pipe that takes several reads. A helper that read at the same instant could get a request with a piece missing. Its answer wouldn't be believed.
 
 ## What's proved
-The pool has a *place* for each of `--helpers`. A place is *in use* while it has `--start-tries` left, or a helper that has been given work. A *suspect* is a request that a failed helper owed, and its *trial* is a retry alone on a fresh helper. A helper is *dismissed* once the pool has decided to stop it, and *retired* if that's for no fault of its own.
+The pool has a *slot* for each of `--helpers`. A slot is *in use* while it has `--start-tries` left, or a helper that has been given work. A *suspect* is a request that a failed helper owed, and its *trial* is a retry alone on a fresh helper. A helper is *dismissed* once the pool has decided to stop it, and *retired* if that's for no fault of its own.
 
 The pool decides what to do from its records, and touches no process itself. These are proved of those records and decisions, whatever the helpers do:
 - Each request that's put in the pool gets exactly one result, by the time that the pool is closed. Until then, it's either waiting or with just one helper. One that's recalled gets its result at once, and goes to no helper.
@@ -136,12 +136,12 @@ The pool decides what to do from its records, and touches no process itself. The
 - A request only becomes a repeat if this run's latest `ok` or `harmful` for exactly its bytes is `harmful`, counting recalled results. For as long as that's the latest, each copy that's sent goes alone to a fresh helper.
 - A helper that owes a repeat has been given no other request, so its end makes no other a suspect.
 - Each trial that fails is counted against its request, as a strike or as a time that it went unread. The request ends when either count reaches its limit.
-- Requests are only left in the queue while no helper has room for the first one, and some place is in use. For a repeat, room means owing nothing, unless some place's last start has failed.
-- No request fails as `no_helper` while a place that's in use is waiting for a new helper. Nor does one fail while any place is in use, unless a suspect is waiting, or a repeat is and some other place has used up its tries: those need a fresh helper, so they can fail while other helpers are working. The exception to both is a request that keeps going unread.
+- Requests are only left in the queue while no helper has room for the first one, and some slot is in use. For a repeat, room means owing nothing, unless some slot's last start has failed.
+- No request fails as `no_helper` while a slot that's in use is waiting for a new helper. Nor does one fail while any slot is in use, unless a suspect is waiting, or a repeat is and some other slot has used up its tries: those need a fresh helper, so they can fail while other helpers are working. The exception to both is a request that keeps going unread.
 - A helper is called hung just when the pool finds that its oldest request has had the whole `--timeout`. That time starts when the request becomes the oldest, or when the pool begins to send it, so none of it is time in which the helper owed nothing. It does include the time that the pool takes to pass on the request and read the answer. So it isn't proved that a hang, or a strike for one, is the fault of the helper or the request.
 - The pool never retires a helper that owes a request, and closing the pool blames no request.
-- While some place's last start has failed and more input may come, no helper is retired, unless a suspect that's no repeat is waiting.
-- A helper is only started in a vacant place, and none owes more than `--depth` requests.
+- While some slot's last start has failed and more input may come, no helper is retired, unless a suspect that's no repeat is waiting.
+- A helper is only started in a vacant slot, and none owes more than `--depth` requests.
 
 These are proved of the loop around the pool:
 - The pool gets the values of `--helpers`, `--depth`, `--strikes`, `--start-tries` and the two timeouts as the command line was read.
@@ -177,11 +177,11 @@ These are proved of a run with a journal:
 - That the file of harmful requests gains just the lines that it didn't begin with.
 - That the results stay out of the input and the file of harmful requests, and how many descriptors a run needs.
 - That the history is complete, and that a signal is noticed in time to keep a request from being blamed.
-- That a place is only called vacant once its processes are gone, and that none outlives the pool.
+- That a slot is only called vacant once its processes are gone, and that none outlives the pool.
 
 src/rules.tests sets the pool against helpers that misbehave at random, or leave requests unread, and checks each strike, repeat, outage and verdict, and that the run finishes even if they never stop. src/main.tests runs the whole program on a simulated machine, with faults, and audits the history of runs that are stopped at random. The scripts in test/ use real processes, with 200,000 requests and a reply of 256 MiB. test/wiring.py tries every way in which the input, the results and the two files can be shared. test/paused_log_at_every_point.py pauses pipes, sockets and terminals at each point in a helper's life, and test/flooded_log_in_every_wait.py floods them during each kind of wait. src/relay.tests holds the clock to its rule behind readers that are drawn at random. src/journal.tests cuts and alters a journal at every byte, and test/journal.py kills real runs and picks them up.
 
-That a reply or an end comes from a place that has a helper is checked at run time.
+That a reply or an end comes from a slot that has a helper is checked at run time.
 
 ## Speed
 With `cat` as the helper, ten million requests took 14 s on four cores, in under 15 MB. A request of 256 MiB with a reply as long took 1 s and 1.6 GB.

@@ -22,7 +22,7 @@ pub Refusal is Shown {
 pub data Memory { fate: Fate, answer: List<u8> }
 
 // Where a line is, without its newline.
-data Place { at: Int, size: Int }
+data Span { at: Int, size: Int }
 
 pub unique type Journal {
   // It holds the file's lock for the whole run.
@@ -32,9 +32,9 @@ pub unique type Journal {
   // Where the last whole line ended when it was opened, or 0 if it didn't name a helper yet.
   sound_size: Size = 0,
   // The last line with each `key`. A run meets no number twice, so its own lines are left out.
-  newest: Map<u64, Place> = Map(),
+  newest: Map<u64, Span> = Map(),
   // For the few lines that share a key, the one before the line at each offset.
-  earlier: Map<Int, Place> = Map(),
+  earlier: Map<Int, Span> = Map(),
 }
 
 fn key(number: Int, request: [u8]) -> u64 { xxh.xxh64(request, u64(number)) }
@@ -81,7 +81,7 @@ fn Journal.read_entries(edit self, edit reader: io.Reader) {
     at = reader.position()
     line = read_whole_line(edit reader) else return
     if at == @sound_size and @seal.parse(line, at) is some(entry) {
-      @index(key(entry.number, entry.request), Place { at, size: line.size })
+      @index(key(entry.number, entry.request), Span { at, size: line.size })
       @sound_size = reader.position()
     } else if not is_stray_refusal(line) {
       fail Refusal.damaged
@@ -92,9 +92,9 @@ fn Journal.read_entries(edit self, edit reader: io.Reader) {
 // `2>> journal` leaves this at the end, and a slip like that shouldn't cost all the results.
 fn is_stray_refusal(line: [u8]) -> Bool { line.ends_with("warmpool: {Refusal.not_its_own}") }
 
-fn Journal.index(edit self, line_key: u64, place: Place) {
-  if @newest.get(line_key) is some(previous) { @earlier[place.at] = previous }
-  @newest[line_key] = place
+fn Journal.index(edit self, line_key: u64, span: Span) {
+  if @newest.get(line_key) is some(previous) { @earlier[span.at] = previous }
+  @newest[line_key] = span
 }
 
 // Drops what a cut left of a line, and gives a new journal its first lines.
@@ -127,16 +127,16 @@ pub fn Journal.find(self, number: Int, request: [u8]) -> Memory? {
     }
   }
 
-  var next: Place? = @newest.get(key(number, request))
-  while next is some(place) {
+  var next: Span? = @newest.get(key(number, request))
+  while next is some(span) {
     // The lock doesn't keep other programs out, so the line is checked again.
-    line = @log.file.read_exact(place.at, place.size) else fail @changed()
-    entry = @seal.parse(line, place.at) else fail @changed()
+    line = @log.file.read_exact(span.at, span.size) else fail @changed()
+    entry = @seal.parse(line, span.at) else fail @changed()
     if entry.number == number and entry.request == request {
       return Memory { fate: entry.fate, answer: entry.answer }
     }
 
-    next = @earlier.get(place.at)
+    next = @earlier.get(span.at)
   }
 
   none

@@ -102,8 +102,8 @@ pub type Pool {
   claim every method except [bury] {
     every index, slot in old @slots {
       if slot.helper is some(before) and before.dismissal is not none {
-        @slots.get(index) is some(place)
-          and place.helper is some(after)
+        @slots.get(index) is some(same)
+          and same.helper is some(after)
           and after.serial == before.serial
           and after.dismissal == before.dismissal
           and after.given == before.given
@@ -222,10 +222,10 @@ pub fn Pool.hear(edit self, slot: Int, take message: Message, now: Duration) {
   }
 
   // The next request's time starts when the oldest is answered, and no other time changes.
-  claim every place: Int {
-    if @busy_since(place) is some(since) {
-      is_next = @slots[place].owed().first() != (old @slots)[place].owed().first()
-      (old self).busy_since(place) is some(before) and since == if is_next { now } else { before }
+  claim every index: Int {
+    if @busy_since(index) is some(since) {
+      is_next = @slots[index].owed().first() != (old @slots)[index].owed().first()
+      (old self).busy_since(index) is some(before) and since == if is_next { now } else { before }
     }
   }
 

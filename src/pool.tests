@@ -311,7 +311,7 @@ test "the first helper to owe nothing makes way for a repeat, and the others car
   expect pool.orders() == "send 0: 7 r, release 1" and pool.wants_input()
 }
 
-test "repeats take turns in one place while the queue goes on, until too many are waiting" {
+test "repeats take turns in one slot while the queue goes on, until too many are waiting" {
   var pool = wary_pool(Policy { ..usual, helpers: 2 })
   pool.reads("bad bad bad bad r")
   expect pool.orders() == "send 1: 8 r, release 0"
@@ -372,7 +372,7 @@ test "when no fresh helper can start, repeats fail without blame and cost no mor
   expect pool.orders() == "" and pool.endings() == "6 answered, 4 no_helper, 5 no_helper"
 }
 
-test "a repeat doesn't count on a place whose helper may never get ready" {
+test "a repeat doesn't count on a slot whose helper may never get ready" {
   var pool = wary_pool(Policy { ..usual, helpers: 2 })
   pool.ends(1)
   expect pool.orders() == "start 1"
@@ -403,7 +403,7 @@ test "a round doesn't take longer for a long line that's waiting, whatever it wa
   for _ in 0..100_000 { expect pool.plan(0s).is_empty() }
 }
 
-// A wary pool of two, whose first place has lost its helper and is starting another.
+// A wary pool of two, whose first slot has lost its helper and is starting another.
 fn short_handed_pool(start_tries: Count) -> Pool {
   var pool = wary_pool(Policy { ..usual, helpers: 2, start_tries })
   pool.ends(0)
@@ -420,7 +420,7 @@ test "after a failed start, a repeat holds up nothing, and gets the next fresh h
   expect pool.orders() == "" and pool.replace_helper(0, 1s) == "send 0: 5 bad"
 }
 
-test "with that place down, it fails at once, unless nothing else can come" {
+test "while a slot is down, a repeat fails at once, unless nothing else can come" {
   var pool = short_handed_pool(start_tries: 1)
   pool.ends_without_reading(0, 0s)
   pool.reads("bad")

@@ -6,7 +6,7 @@ import ./ledger { Ending }
 import ./policy { Policy }
 import ./pool { Order, Pool }
 
-type Place = first | second | third
+type Slot = first | second | third
 
 type Deed =
   | behave
@@ -29,8 +29,8 @@ type Step =
   | recall
   | submit_copy(Common, is_poison: Bool)
   | recall_copy(Common, Fate)
-  | act(Place, Deed)
-  | act_twice(Place, Deed, Deed)  // The pool hears both before it plans.
+  | act(Slot, Deed)
+  | act_twice(Slot, Deed, Deed)  // The pool hears both before it plans.
   | all_act(Deed)
   | all_behave
   | wait
@@ -72,7 +72,7 @@ fn Request.strikes_needed(self, policy: Policy) -> Int {
 
 data Result { line: Text, is_harmful: Bool }
 
-// How far a start got before it failed. The place has recovered once a helper there gets further.
+// How far a start got before it failed. The slot has recovered once a helper there gets further.
 type FailedStart = never_ready | never_read
 
 // A helper's failure that has had no verdict yet.
@@ -342,8 +342,8 @@ fn World.take_step(edit self, step: Step) {
     :recall => @recall("question {@requests.size + 1}", :ok)
     :submit_copy(common, is_poison) => @submit(common.line, is_poison)
     :recall_copy(common, fate) => @recall(common.line, fate)
-    :act(place, deed) => @act(Int(place), deed)
-    :act_twice(place, first, second) => for deed in [first, second] { @act(Int(place), deed) }
+    :act(slot, deed) => @act(Int(slot), deed)
+    :act_twice(slot, first, second) => for deed in [first, second] { @act(Int(slot), deed) }
     :all_act(deed) => for slot in 0..@policy.helpers { @act(slot, deed) }
     :all_behave => for slot in 0..@policy.helpers { @act(slot, :behave) }
     :wait => @now += 40m
@@ -467,21 +467,21 @@ fn World.warm_up(edit self) {
   @take_step(:recall_copy(:plain, :harmful))
 }
 
-// Has the place's helper, which has read nothing yet, fail to start.
-fn World.fail_start(edit self, place: Place, how: FailedStart) {
+// Has the slot's helper, which has read nothing yet, fail to start.
+fn World.fail_start(edit self, slot: Slot, how: FailedStart) {
   if how is :never_read {
-    @take_step(:act(place, :get_ready))
+    @take_step(:act(slot, :get_ready))
 
     // Each helper is sent one of these, and the others answer.
     for _ in 0..@policy.helpers { @take_step(:submit(false)) }
   }
 
-  @take_step(:act(place, :vanish))
+  @take_step(:act(slot, :vanish))
 }
 
 type Outage = repeat | request | others_behave | gets_ready | gets_ready_and_fails | fails | pause
 
-test "repeats cost no other request a helper or a wait, while one place's starts fail" (
+test "repeats cost no other request a helper or a wait, while one slot's starts fail" (
   sizes: (Small, Small, Small),
   how: FailedStart,
   events: List<Outage>,
@@ -507,12 +507,12 @@ test "repeats cost no other request a helper or a wait, while one place's starts
     for step in steps { trial.take_step(step) }
   }
 
-  // Each request ends once the place has recovered, without any more input.
+  // Each request ends once the slot has recovered, without any more input.
   if is_batch { trial.end_input() }
   trial.calm_down()
 }
 
-// What each place's helper is doing, in the order of the places.
+// What each slot's helper is doing, in the order of the slots.
 fn World.doings(self) -> List<Text> {
   List.filled_by(@policy.helpers, slot => {
     process = @processes.get(slot) else return "vacant"
@@ -523,13 +523,13 @@ fn World.doings(self) -> List<Text> {
 
 test "once its failed starts are over, a pool does just what one that had none would" (
   sizes: (Small, Small, Small, Small),
-  failed: List<(Place, FailedStart)>,
-  bursts: List<(Small, Bool, List<Place>)>,
+  failed: List<(Slot, FailedStart)>,
+  bursts: List<(Small, Bool, List<Slot>)>,
 ) {
   var steady = world(sizes.0, sizes.1, sizes.2, sizes.3)
   var recovered = world(sizes.0, sizes.1, sizes.2, sizes.3)
-  for (place, how) in failed {
-    recovered.fail_start(place, how)
+  for (slot, how) in failed {
+    recovered.fail_start(slot, how)
     recovered.now += 30s
     recovered.follow_plan()
   }
@@ -539,7 +539,7 @@ test "once its failed starts are over, a pool does just what one that had none w
   recovered.warm_up()
   for (copies, is_poison, actors) in bursts {
     repeats = List.filled(copies, Step.submit_copy(:plain, is_poison))
-    for step in repeats + actors.map(place => Step.act(place, :behave)) {
+    for step in repeats + actors.map(slot => Step.act(slot, :behave)) {
       steady.take_step(step)
       recovered.take_step(step)
       expect recovered.doings() == steady.doings()

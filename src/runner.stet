@@ -78,7 +78,7 @@ fn Runner.wait_and_listen(edit self, edit reporter: Reporter) {
   claim before Pool.bury(_, slot, has_read, _) {
     any Processes.take_news(_) returned found {
       any news in found {
-        news is :gone(place, _, was_read) and place == slot and was_read == has_read
+        news is :gone(found_slot, _, was_read) and found_slot == slot and was_read == has_read
       }
     }
   }

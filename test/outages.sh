@@ -42,7 +42,7 @@ warm_up() {
 sort -n out | cut -f 3 | paste -s -d ' ' > found
 echo 'harmful warm warm no_helper a no_helper b' | diff - found
 
-# Each place fails its first start. Much later, four repeats are tried at once.
+# Each slot fails its first start. Much later, four repeats are tried at once.
 rm started failed all_sent out
 {
   wait_for has_lines 4 failed

@@ -101,7 +101,7 @@ fn Pool.least_busy_slot(self) -> Int? {
   var best: Int? = none, fewest: Int = @policy.depth
   for index, slot in @slots {
     invariant if best is some(at) {
-      @slots.get(at) is some(place) and fewest == place.owed().size
+      @slots.get(at) is some(leader) and fewest == leader.owed().size
     } else {
       fewest == @policy.depth
     }
@@ -116,17 +116,17 @@ fn Pool.least_busy_slot(self) -> Int? {
 }
 
 // Every request leaves through here.
-fn Pool.send_order(self, slot: Int, number: Int) -> Order {
+fn Pool.send_order(self, index: Int, number: Int) -> Order {
   // A helper that has been dismissed is sent nothing, and what's sent is on the helper's record.
-  proved require @slots.get(slot) is some(place)
-    and place.helper is some(receiver)
+  proved require @slots.get(index) is some(slot)
+    and slot.helper is some(receiver)
     and receiver.dismissal is none
     and receiver.owed.has(number)
 
   // A line that's harmful is never sent as ordinary work.
-  proved require if @ledger.has_harmful_line(number) { @slots[slot].helper?.stage == :on_trial }
+  proved require if @ledger.has_harmful_line(number) { @slots[index].helper?.stage == :on_trial }
 
-  :send(slot, protocol.request_line(number, @ledger.request(number)))
+  :send(index, protocol.request_line(number, @ledger.request(number)))
 }
 
 fn Pool.give_up_without_helpers(edit self) {

@@ -2,17 +2,17 @@
 // the code that it checks, so that one slip can't change both.
 part of pool
 
-spec fn Pool.busy_since(self, slot: Int) -> Duration? {
-  if @slots.get(slot) is some(place) and place.helper is some(current) {
+spec fn Pool.busy_since(self, index: Int) -> Duration? {
+  if @slots.get(index) is some(slot) and slot.helper is some(current) {
     current.busy_since()
   } else {
     none
   }
 }
 
-spec fn Pool.calls_hung(self, slot: Int) -> Bool {
-  @slots.get(slot) is some(place)
-    and place.helper is some(current)
+spec fn Pool.calls_hung(self, index: Int) -> Bool {
+  @slots.get(index) is some(slot)
+    and slot.helper is some(current)
     and current.dismissal is some(:hung)
 }
 
@@ -32,8 +32,8 @@ spec fn Pool.times_new_work_from(self, now: Duration, earlier: Pool) -> Bool {
   }
 }
 
-spec fn Pool.is_vacant(self, slot: Int) -> Bool {
-  @slots.get(slot) is some(place) and place.helper is none
+spec fn Pool.is_vacant(self, index: Int) -> Bool {
+  @slots.get(index) is some(slot) and slot.helper is none
 }
 
 spec fn times_started(orders: [Order], slot: Int) -> Int {
@@ -41,8 +41,8 @@ spec fn times_started(orders: [Order], slot: Int) -> Int {
 }
 
 // Whether the slot has a helper that hasn't been dismissed.
-spec fn Pool.trusts(self, slot: Int) -> Bool {
-  @slots.get(slot) is some(place) and place.helper is some(current) and current.dismissal is none
+spec fn Pool.trusts(self, index: Int) -> Bool {
+  @slots.get(index) is some(slot) and slot.helper is some(current) and current.dismissal is none
 }
 
 // Whether the orders that were added to the earlier ones only send work to trusted helpers.
@@ -82,10 +82,10 @@ spec fn Pool.has_down_slot(self) -> Bool {
 
 // Whether the slot may serve every request that's waiting. A trial needs a new helper, which a
 // repeat can count on until some slot is down.
-spec fn Pool.may_serve_all(self, slot: Int) -> Bool {
-  @slots.get(slot) is some(place)
-    and place.is_worth_waiting_for(@policy.start_tries)
-    and (place.awaits_new_helper()
+spec fn Pool.may_serve_all(self, index: Int) -> Bool {
+  @slots.get(index) is some(slot)
+    and slot.is_worth_waiting_for(@policy.start_tries)
+    and (slot.awaits_new_helper()
       or (@retries.is_empty() and not (@has_waiting_repeat() and @has_down_slot())))
 }
 
@@ -105,9 +105,9 @@ spec fn Pool.is_short_of_helpers(self) -> Bool {
     and every number in @retries.items() { @ledger.is_repeat(number) }
 }
 
-spec fn Pool.is_retiring(self, slot: Int) -> Bool {
-  @slots.get(slot) is some(place)
-    and place.helper is some(current)
+spec fn Pool.is_retiring(self, index: Int) -> Bool {
+  @slots.get(index) is some(slot)
+    and slot.helper is some(current)
     and current.dismissal is some(:retired)
 }
 
@@ -126,13 +126,13 @@ spec fn times_owed(slots: [Slot], number: Int) -> Int {
 // Nothing calls this: it's only here to be proved.
 pub fn is_lull_free(
   take idle: Pool,
-  slot: Int,
+  index: Int,
   planned_at: Duration,
   sent_at: Duration,
   now: Duration,
 ) -> Bool {
-  require idle.slots.get(slot) is some(place)
-    and place.helper is some(current)
+  require idle.slots.get(index) is some(slot)
+    and slot.helper is some(current)
     and current.dismissal is none
     and current.owed.is_empty()
 
@@ -143,5 +143,5 @@ pub fn is_lull_free(
   _ = pool.plan(planned_at)
   pool.note_sent(planned_at, sent_at)
   _ = pool.plan(now)
-  pool.slots[slot].helper?.dismissal != :hung
+  pool.slots[index].helper?.dismissal != :hung
 }

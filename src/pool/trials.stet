@@ -26,7 +26,7 @@ fn Pool.may_retire_for_repeats(self, candidate: Candidate) -> Bool {
 // Takes a repeat off the front of the queue. Unless a fresh helper is ready for it, the least busy
 // one makes way for one, if it can be spared.
 fn Pool.set_aside_repeat(edit self, least_busy: Int, now: Duration, edit orders: List<Order>) {
-  proved require @slots.get(least_busy) is some(place) and place.has_room(@policy.depth)
+  proved require @slots.get(least_busy) is some(slot) and slot.has_room(@policy.depth)
   proved require @is_repeat_next() and @are_repeats_current()
   claim @are_repeats_current() and @times_new_work_from(now, old self)
   claim every slot: Int {
@@ -138,18 +138,18 @@ fn Pool.start_trials(edit self, now: Duration, edit orders: List<Order>) {
 }
 
 // A repeat's one try is a trial, since a used helper may fail for something that it did before.
-fn Pool.start_repeat(edit self, slot: Int, now: Duration, edit orders: List<Order>) {
-  proved require @slots.get(slot) is some(place) and place.has_fresh_helper()
+fn Pool.start_repeat(edit self, index: Int, now: Duration, edit orders: List<Order>) {
+  proved require @slots.get(index) is some(slot) and slot.has_fresh_helper()
   proved require @are_repeats_current()
   claim @are_repeats_current()
 
   number = @repeats.pop_front() else panic("a repeat is waiting")
   prove times_owed(@slots, number) == 0
-  prove every place in @slots { not place.owed().has(number) }
-  edit fresh = @slots[slot].helper else panic("the slot has a fresh helper")
+  prove every slot in @slots { not slot.owed().has(number) }
+  edit fresh = @slots[index].helper else panic("the slot has a fresh helper")
   @ledger.mark_repeat(number)
   fresh.give_trial(number, now)
-  orders.push(@send_order(slot, number))
+  orders.push(@send_order(index, number))
 }
 
 fn Pool.has_failed_start(self) -> Bool { @slots.any(slot => slot.has_failed_start()) }
