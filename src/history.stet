@@ -3,9 +3,9 @@
 import exec
 import io
 import unix
+import ./ending { Ending, Grounds }
 import ./helper { Dismissal, Helper }
 import ./inquiry { Inquiries, Verdict }
-import ./ledger { Ending, Grounds }
 import ./pool { Burial }
 
 // What cut a run short.
@@ -84,14 +84,14 @@ pub fn History.note_ending(edit self, ending: Ending) {
     return
   }
 
-  fate = match ending.outcome {
+  finding = match ending.outcome {
     :answered(_) => "was answered alone"
     :harmful(grounds) => "is harmful: it failed alone on {describe_grounds(grounds)}"
     :unserved(_) => "couldn't be retried"
     :recalled(_) => panic("no helper owes a recalled request")
   }
 
-  @unsaved.push("request {ending.number} {fate}")
+  @unsaved.push("request {ending.number} {finding}")
   if @inquiries.note(ending) is some((serial, verdict)) { @note_verdict(serial, verdict) }
 }
 

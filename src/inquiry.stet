@@ -1,5 +1,5 @@
 // Works out whose fault a helper's failure was, from what becomes of the requests that it owed.
-import ./ledger { Ending }
+import ./ending { Ending }
 
 pub type Verdict =
   | helper_at_fault

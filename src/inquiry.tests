@@ -1,4 +1,4 @@
-import ./ledger { Outcome }
+import ./ending { Outcome }
 
 fn ending(number: Int, outcome: Outcome) -> Ending { Ending { number, request: [], outcome } }
 

@@ -2,10 +2,11 @@
 // kept in memory is where each result is.
 import io
 import xxh
-import ./journal_lines { Entry, Fate, Seal, title }
+import ./ending { Fate }
+import ./journal_lines { Entry, Seal, title }
 
 // A run that has just been killed may take a moment to let go of the journal.
-const lock_wait = 200ms
+const wait_for_killed_run = 200ms
 
 pub table Refusal | message: LogLine {
   not_its_own     | "the journal needs a file of its own"
@@ -44,7 +45,7 @@ fn key(number: Int, request: [u8]) -> u64 { xxh.xxh64(request, u64(number)) }
 pub fn Journal.open(path: Path, words: [Text]) -> Journal {
   claim io.Appender.add never called and io.Appender.cut_to never called
 
-  log = io.open_appender(path, wait: lock_wait) catch io.Error { reason: :busy, .. } {
+  log = io.open_appender(path, wait: wait_for_killed_run) catch io.Error { reason: :busy, .. } {
     fail Refusal.in_use
   }
 

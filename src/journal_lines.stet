@@ -2,14 +2,12 @@
 // No request or answer has a newline, so a cut can only leave a last line without one.
 import crc
 import system
+import ./ending { Fate }
 
 pub const title = "%warmpool journal 1\n"
 
 // A tab and 16 hex digits.
 const seal_size = 17
-
-// How a request ended. One that's `unsaved` is harmful, but couldn't be added to the file of those.
-pub type Fate = ok | harmful | unsaved
 
 // The answer is empty unless the fate is `ok`.
 pub data Entry { number: Int, fate: Fate, request: [u8], answer: [u8] }

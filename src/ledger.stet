@@ -1,20 +1,12 @@
 // Every request that has been read, from then until its one ending is handed out to be printed.
+import ./ending { Ending, Excuse, Fate, Grounds }
 import ./helper { Strike }
-import ./journal_lines { Fate }
 
 // How many times a request has to fail alone to be harmful.
 pub type StrikeLimit = Int where it >= 1
 
-// Why a request got no answer, through no fault of its own.
-pub type Excuse = no_helper | interrupted
-
-// Why a request is harmful. A repeat of a harmful request needs only one strike.
-pub type Grounds = strikes(List<Strike>) | repeat(Strike)
-
-pub type Outcome = answered(List<u8>) | harmful(Grounds) | unserved(Excuse) | recalled(Fate)
-pub data Ending { number: Int, request: List<u8>, outcome: Outcome }
-
-data Entry {
+// The record of a request that hasn't ended yet.
+data OpenRequest {
   request: List<u8>,
   strikes: List<Strike> = [],
   // How many of its trials in a row have ended without the helper reading it.
@@ -70,7 +62,7 @@ pub type Ledger {
   pub readonly strike_limit: StrikeLimit,
   // Requests are numbered from 1 up to this.
   pub readonly request_count: Int = 0,
-  open: Map<Int, Entry> = Map(),
+  open: Map<Int, OpenRequest> = Map(),
   // The lines whose latest `ok` or `harmful` in this run was `harmful`.
   harmful_lines: Set<List<u8>> = Set(),
   // How many times one of those has been answered after all.
@@ -86,21 +78,23 @@ pub type Ledger {
     times_ended(@reported, number) + times_ended(@unreported, number)
       == if 1 <= number <= @request_count and not @open.has(number) { 1 } else { 0 }
   }
-  claim every number, entry in @open {
+  claim every number, record in @open {
     1 <= number <= @request_count
-      and entry.strikes.size < @strike_limit
-      and are_independent(entry.strikes, number)
-      and every strike in entry.strikes { @witnesses.has(strike.helper) }
+      and record.strikes.size < @strike_limit
+      and are_independent(record.strikes, number)
+      and every strike in record.strikes { @witnesses.has(strike.helper) }
   }
   // A request is only harmful with enough strikes against that very request.
   claim every ending in @unreported { is_justified(ending, @strike_limit) }
   claim every line: List<u8> {
     @harmful_lines.has(line) == was_last_harmful(@reported + @unreported, line)
   }
-  claim every _, entry in @open { entry.has_harmful_line == @harmful_lines.has(entry.request) }
+  claim every _, record in @open {
+    record.has_harmful_line == @harmful_lines.has(record.request)
+  }
   // A request is only a repeat if one with exactly its bytes has ended as harmful in this run.
-  claim every _, entry in @open {
-    if entry.is_repeat { times_harmful(@reported + @unreported, entry.request) > 0 }
+  claim every _, record in @open {
+    if record.is_repeat { times_harmful(@reported + @unreported, record.request) > 0 }
   }
   // A line only stops being harmful by a pardon.
   claim every method {
@@ -119,15 +113,15 @@ pub type Ledger {
 pub spec fn Ledger.is_open(self, number: Int) -> Bool { @open.has(number) }
 
 pub spec fn Ledger.strikes_against(self, number: Int) -> [Strike] {
-  if @open.get(number) is some(entry) { entry.strikes } else { [] }
+  if @open.get(number) is some(record) { record.strikes } else { [] }
 }
 
 pub fn Ledger.is_repeat(self, number: Int) -> Bool {
-  @open.get(number) is some(entry) and entry.is_repeat
+  @open.get(number) is some(record) and record.is_repeat
 }
 
 pub spec fn Ledger.misses_of(self, number: Int) -> Int {
-  if @open.get(number) is some(entry) { entry.misses } else { 0 }
+  if @open.get(number) is some(record) { record.misses } else { 0 }
 }
 
 // Whether this is the earlier ledger with one more miss. That's no strike, but a request's last
@@ -155,9 +149,9 @@ spec fn Ledger.agrees_apart_from(self, number: Int, earlier: Ledger) -> Bool {
 }
 
 // Whether its line is harmful is no part of a request's own record, as another copy may change it.
-spec fn is_same_request(first: Entry?, second: Entry?) -> Bool {
+spec fn is_same_request(first: OpenRequest?, second: OpenRequest?) -> Bool {
   one = first else return second is none
-  second is some(other) and one == Entry { ..other, has_harmful_line: one.has_harmful_line }
+  second is some(other) and one == OpenRequest { ..other, has_harmful_line: one.has_harmful_line }
 }
 
 // Whether this is the earlier ledger with one more strike. A request's last strike ends it as
@@ -188,7 +182,7 @@ pub fn Ledger.add(edit self, take request: List<u8>) {
 
   @request_count += 1
   has_harmful_line = not @harmful_lines.is_empty() and @harmful_lines.has(request)
-  @open[@request_count] = Entry { request, has_harmful_line }
+  @open[@request_count] = OpenRequest { request, has_harmful_line }
 }
 
 // Adds a request that ended in an earlier run, and so is never open.
@@ -208,51 +202,51 @@ pub fn Ledger.is_settled(self) -> Bool { @open.is_empty() }
 pub fn Ledger.request(self, number: Int) -> [u8] {
   proved require @is_open(number)
 
-  entry = @open.get(number) else panic("only an open request is sent")
-  entry.request
+  record = @open.get(number) else panic("only an open request is sent")
+  record.request
 }
 
 // Whether the request would be a repeat, if it were first sent now. It's asked in every round,
 // while the helpers' time runs, so a long line mustn't make it slow.
 pub fn Ledger.has_harmful_line(self, number: Int) -> Bool {
   claim result
-    == (@open.get(number) is some(entry)
-      and was_last_harmful(@reported + @unreported, entry.request))
+    == (@open.get(number) is some(record)
+      and was_last_harmful(@reported + @unreported, record.request))
 
-  @open.get(number) is some(entry) and entry.has_harmful_line
+  @open.get(number) is some(record) and record.has_harmful_line
 }
 
 // The request is being sent for the first time. It stays a repeat, whatever becomes of its line.
 pub fn Ledger.mark_repeat(edit self, number: Int) {
   proved require @has_harmful_line(number)
 
-  edit entry = @open.get(number) else panic("only an open request is sent")
-  entry.is_repeat = true
+  edit record = @open.get(number) else panic("only an open request is sent")
+  record.is_repeat = true
 }
 
-fn condemn(edit harmful: Set<List<u8>>, edit open: Map<Int, Entry>, line: [u8]) {
+fn condemn(edit harmful: Set<List<u8>>, edit open: Map<Int, OpenRequest>, line: [u8]) {
   if harmful.add(line) { tell_copies(edit open, line, is_harmful: true) }
 }
 
 // Returns true if the line was harmful. A run with no harmful request doesn't pay for hashing it.
-fn pardon(edit harmful: Set<List<u8>>, edit open: Map<Int, Entry>, line: [u8]) -> Bool {
+fn pardon(edit harmful: Set<List<u8>>, edit open: Map<Int, OpenRequest>, line: [u8]) -> Bool {
   was_harmful = not harmful.is_empty() and harmful.swap_remove(line)
   if was_harmful { tell_copies(edit open, line, is_harmful: false) }
   was_harmful
 }
 
-fn tell_copies(edit open: Map<Int, Entry>, line: [u8], is_harmful: Bool) {
-  for _, edit entry in open {
-    if entry.request == line { entry.has_harmful_line = is_harmful }
+fn tell_copies(edit open: Map<Int, OpenRequest>, line: [u8], is_harmful: Bool) {
+  for _, edit record in open {
+    if record.request == line { record.has_harmful_line = is_harmful }
   }
 }
 
 pub fn Ledger.answer(edit self, number: Int, take answer: List<u8>) {
   proved require @is_open(number)
 
-  entry = @open.swap_remove(number) else panic("only an open request is answered")
-  if pardon(edit @harmful_lines, edit @open, entry.request) { @pardon_count += 1 }
-  @unreported.push(Ending { number, request: entry.request, outcome: :answered(answer) })
+  record = @open.swap_remove(number) else panic("only an open request is answered")
+  if pardon(edit @harmful_lines, edit @open, record.request) { @pardon_count += 1 }
+  @unreported.push(Ending { number, request: record.request, outcome: :answered(answer) })
 }
 
 pub fn Ledger.give_up(edit self, number: Int, excuse: Excuse) {
@@ -263,8 +257,8 @@ pub fn Ledger.give_up(edit self, number: Int, excuse: Excuse) {
     }
   }
 
-  entry = @open.swap_remove(number) else panic("only an open request is given up")
-  @unreported.push(Ending { number, request: entry.request, outcome: :unserved(excuse) })
+  record = @open.swap_remove(number) else panic("only an open request is given up")
+  @unreported.push(Ending { number, request: record.request, outcome: :unserved(excuse) })
 }
 
 // Returns true if that was the request's last strike, which ends it as harmful.
@@ -273,18 +267,18 @@ pub fn Ledger.add_strike(edit self, strike: Strike) -> Bool {
   claim @has_added(strike, old self)
 
   number = strike.request
-  var entry = @open.swap_remove(number) else panic("only an open request is on trial")
-  entry.strikes.push(strike)
-  entry.misses = 0
+  var record = @open.swap_remove(number) else panic("only an open request is on trial")
+  record.strikes.push(strike)
+  record.misses = 0
   @witnesses = proof_only(@witnesses + [strike.helper])
-  if not entry.is_repeat and entry.strikes.size < @strike_limit {
-    @open[number] = entry
+  if not record.is_repeat and record.strikes.size < @strike_limit {
+    @open[number] = record
     return false
   }
 
-  grounds: Grounds = if entry.is_repeat { :repeat(strike) } else { :strikes(entry.strikes) }
-  condemn(edit @harmful_lines, edit @open, entry.request)
-  @unreported.push(Ending { number, request: entry.request, outcome: :harmful(grounds) })
+  grounds: Grounds = if record.is_repeat { :repeat(strike) } else { :strikes(record.strikes) }
+  condemn(edit @harmful_lines, edit @open, record.request)
+  @unreported.push(Ending { number, request: record.request, outcome: :harmful(grounds) })
   true
 }
 
@@ -293,9 +287,9 @@ pub fn Ledger.add_miss(edit self, number: Int, limit: Int) -> Bool {
   proved require @is_open(number)
   claim @has_missed(number, limit, old self)
 
-  edit entry = @open.get(number) else panic("only an open request is on trial")
-  entry.misses += 1
-  if entry.misses < limit { return false }
+  edit record = @open.get(number) else panic("only an open request is on trial")
+  record.misses += 1
+  if record.misses < limit { return false }
   @give_up(number, :no_helper)
   true
 }

@@ -7,9 +7,9 @@
 // line.
 part pool/plan, pool/trials, pool/specs
 
+import ./ending { Ending, Fate }
 import ./helper { Helper, Strike }
-import ./journal_lines { Fate }
-import ./ledger { Ending, Ledger, is_justified, only_adds_excuses, times_ended }
+import ./ledger { Ledger, is_justified, only_adds_excuses, times_ended }
 import ./policy { Policy }
 import ./protocol { Message }
 import ./slot { Slot }

@@ -6,17 +6,17 @@ import system
 import tasks
 import time
 import unix
+import ./ending { Ending, Fate }
 import ./harmful_file { HarmfulFile }
 import ./history { History, Stop }
 import ./journal { Journal, Memory }
-import ./journal_lines { Entry, Fate }
-import ./ledger { Ending }
+import ./journal_lines { Entry }
 
 // After a signal, how long results wait for their reader before the helpers are stopped.
 const brief_wait = 100ms
 
 // After a signal, how long a save waits for another program's lock on its file.
-const lock_wait = 3s
+const lock_wait_after_signal = 3s
 
 // How much is gathered for one write, give or take a result.
 const batch_bytes = 1 << 18
@@ -212,7 +212,10 @@ fn Reporter.save_history(edit self, lines: [Text]) {
 // would hold up the results until the run is killed.
 fn append_lines(file: Path, lines: [u8]) {
   loop {
-    tasks.uncanceled(forever, () => io.append_lines(file, lines, wait: lock_wait)) catch e {
+    tasks.uncanceled(
+      forever,
+      () => io.append_lines(file, lines, wait: lock_wait_after_signal),
+    ) catch e {
       if e.reason is :busy and not e.may_be_partly_done and has_waited_for_lock(file) { continue }
       fail e
     }

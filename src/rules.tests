@@ -1,8 +1,7 @@
 // Sets the pool against helpers that misbehave at random, and checks the rules in NOTES.md from
 // the helpers' side. The bookkeeping here shares nothing with the pool's.
+import ./ending { Ending, Fate }
 import ./history { History }
-import ./journal_lines { Fate }
-import ./ledger { Ending }
 import ./policy { Policy }
 import ./pool { Order, Pool }
 
