@@ -1,10 +1,12 @@
 // The file of harmful requests. A line that it held when the run began isn't added again, or a run
 // that's reading the file through a pipe would never get to its end.
 import io
+import tasks
 import xxh
+import ./appending { append_lines }
 
 pub type HarmfulFile {
-  pub readonly path: Path,
+  path: Path,
   // How large it was when the run began. It's 0 for a file that isn't regular.
   old_size: Size,
   // Where each of those lines starts, by its hash. They're only read once a request is harmful.
@@ -23,7 +25,13 @@ pub fn HarmfulFile.open(path: Path) -> HarmfulFile {
 }
 
 // The requests are saved as they came, so the file can be the input of another run.
-pub fn HarmfulFile.lines_to_add(edit self, requests: [[u8]]) -> List<u8> {
+pub fn HarmfulFile.add(edit self, requests: [[u8]]) {
+  if requests.is_empty() { return }
+  lines = tasks.uncanceled(forever, () => @lines_to_add(requests))
+  if not lines.is_empty() { append_lines(@path, lines) }
+}
+
+fn HarmfulFile.lines_to_add(edit self, requests: [[u8]]) -> List<u8> {
   var lines = List<u8>()
   for request in requests {
     if not @held(request) { lines.extend(concat([request, "\n"])) }

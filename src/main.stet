@@ -185,6 +185,6 @@ fn run_and_report(options: Options, recipe: Recipe) -> u8 {
   // A message that nobody reads would only hold up the stop.
   if not is_log_flowing { return 1 }
   failures = reporter.failure_count.with_noun("request", "requests")
-  hint: LogLine = if reporter.is_history_kept { ", and the history says why" } else { "" }
+  hint: LogLine = if reporter.history_file.is_kept { ", and the history says why" } else { "" }
   io.report(1, "warmpool: {system.unquoted_line(failures)} failed{hint}")
 }

@@ -4,19 +4,16 @@ import error
 import io
 import system
 import tasks
-import time
 import unix
 import ./ending { Ending, Fate }
 import ./harmful_file { HarmfulFile }
 import ./history { History, Stop }
+import ./history_file { HistoryFile }
 import ./journal { Journal, Memory }
 import ./journal_lines { Entry }
 
 // After a signal, how long results wait for their reader before the helpers are stopped.
 const brief_wait = 100ms
-
-// After a signal, how long a save waits for another program's lock on its file.
-const lock_wait_after_signal = 3s
 
 // How much is gathered for one write, give or take a result.
 const batch_bytes = 1 << 18
@@ -26,20 +23,15 @@ type Waiting = line(List<u8>) | recalled_answer(number: Int, request: List<u8>)
 
 pub unique type Reporter {
   harmful: HarmfulFile,
-  history_file: Path,
+  pub readonly history_file: HistoryFile,
   journal: Journal?,
   pub readonly retries_harmful: Bool,
-  pub readonly is_history_kept: Bool,
   pub history: History = History.new(),
   pub readonly failure_count: Int = 0,
   interrupted_count: Int = 0,
   recalled_count: Int = 0,
   // What couldn't be read or written. Any of these ends the run.
   pub readonly troubles: List<io.Error> = [],
-  // Lines that couldn't be saved go ahead of the next ones, so that the history has no gap.
-  unsaved_history: Text = "",
-  // A failed save may have left some of those lines, and another would repeat them.
-  is_history_broken: Bool = false,
   // The results that the reader hasn't taken yet, and those behind them. Only a signal leaves any
   // here.
   unprinted: List<u8> = [],
@@ -60,9 +52,12 @@ pub fn Reporter.open(
     fail error.other("the history can't go in the file of harmful requests")
   }
 
-  is_history_kept = not io.is_same_file(history_file, "/dev/null")
-  io.append_lines(history_file, with_time(["a run began"]))
-  var reporter = Reporter { harmful, history_file, journal, retries_harmful, is_history_kept }
+  var reporter = Reporter {
+    harmful,
+    history_file: HistoryFile.begin(history_file),
+    journal,
+    retries_harmful,
+  }
 
   // Nothing can refuse the run now, so the journal may be changed.
   if edit reporter.journal is some(kept) {
@@ -178,12 +173,7 @@ fn entry_for(ending: Ending, is_saved: Bool) -> Entry? {
 
 // Returns false if any is left unsaved.
 fn Reporter.save_harmful(edit self, endings: [Ending]) -> Bool {
-  requests = endings.filter_map(ending => request_to_save(ending))
-  if requests.is_empty() { return true }
-  {
-    lines = tasks.uncanceled(forever, () => @harmful.lines_to_add(requests))
-    if not lines.is_empty() { append_lines(@harmful.path, lines) }
-  } catch e {
+  @harmful.add(endings.filter_map(ending => request_to_save(ending))) catch e {
     @note_trouble(e)
     return false
   }
@@ -196,49 +186,7 @@ fn request_to_save(ending: Ending) -> [u8]? {
 }
 
 fn Reporter.save_history(edit self, lines: [Text]) {
-  if lines.is_empty() or @is_history_broken { return }
-  @unsaved_history.add(with_time(lines))
-  old_size = size_of(@history_file)
-  append_lines(@history_file, @unsaved_history) catch e {
-    was_undone = old_size is some(before) and size_of(@history_file) is some(now) and now <= before
-    @is_history_broken = not was_undone
-    return @note_trouble(e)
-  }
-
-  @unsaved_history.clear()
-}
-
-// A signal doesn't cut the write short. But it does end a long wait for the file's lock, which
-// would hold up the results until the run is killed.
-fn append_lines(file: Path, lines: [u8]) {
-  loop {
-    tasks.uncanceled(
-      forever,
-      () => io.append_lines(file, lines, wait: lock_wait_after_signal),
-    ) catch e {
-      if e.reason is :busy and not e.may_be_partly_done and has_waited_for_lock(file) { continue }
-      fail e
-    }
-
-    return
-  }
-}
-
-// Returns false if a signal or an error came first.
-fn has_waited_for_lock(file: Path) -> Bool {
-  _lock = io.lock(file) catch _ { return false }
-  true
-}
-
-// This is none if it can't be found out.
-fn size_of(file: Path) -> Int? {
-  stat = tasks.uncanceled(forever, () => io.stat(file)) catch _ { return none }
-  stat?.size else 0
-}
-
-fn with_time(lines: [Text]) -> Text {
-  stamp = time.format_ms(Clock.now())
-  lines.map(line => "{stamp} {line}\n").join("")
+  @history_file.add(lines) catch e { @note_trouble(e) }
 }
 
 // Waits for the reader until a signal comes, and after that only briefly, so that one that has
