@@ -1,17 +1,15 @@
 // warmpool [OPTION...] HELPER [ARGUMENT...] < requests > results
 import cli
-import error
-import exec
 import io
 import sockets
 import system
-import ./journal { Journal, Refusal }
 import ./ledger
 import ./policy { Count, HelperCount, Policy }
 import ./pool
 import ./processes { Recipe }
+import ./refusals { Paths }
 import ./relay { Logs, Relay }
-import ./reporter { Reporter, is_same_regular_file }
+import ./reporter { Reporter }
 import ./runner
 import ./stopwatch { TimeLimit }
 
@@ -66,63 +64,15 @@ fn Options.policy(self) -> Policy {
   }
 }
 
-fn Options.harmful_file(self) -> Path {
-  if @harmful is some(file) { file.path() } else { "harmful.txt" }
-}
-
-fn Options.history_file(self) -> Path {
-  if @history is some(file) { file.path() } else { "history.log" }
-}
-
-// The runtime won't run a program in a folder that the pool may write to. So this comes before the
-// helper is checked, or the helper would get the blame.
-fn refuse_folders(options: Options) {
-  if options.journal is some(file) and io.stat(file.path())?.kind == :folder {
-    fail Refusal.not_its_own
-  }
-
-  for path in [options.harmful_file(), options.history_file()] {
-    if io.stat(path)?.kind == :folder { fail io.error(path, :is_folder) }
+fn Options.paths(self) -> Paths {
+  Paths {
+    harmful: if @harmful is some(file) { file.path() } else { "harmful.txt" },
+    history: if @history is some(file) { file.path() } else { "history.log" },
+    journal: @journal.map(file => file.path()),
   }
 }
 
-fn open_reporter(options: Options) -> Reporter {
-  harmful_file = options.harmful_file()
-  history_file = options.history_file()
-
-  // Whatever was added to the input would be read as another request, without end.
-  if is_standard_input("/dev/stdout") { fail error.other("the results can't go in the input") }
-  if is_standard_input(harmful_file) {
-    fail error.other("the input is the file of harmful requests, so name another with --harmful")
-  }
-
-  if is_standard_input(history_file) {
-    fail error.other("the input is the history file, so name another with --history")
-  }
-
-  // A rerun of that file would take the results for requests.
-  if is_same_regular_file("/dev/stdout", harmful_file) {
-    fail error.other("the results can't go in the file of harmful requests")
-  }
-
-  words = ["{options.helper.text()}"] + options.arguments.texts()
-  opened = options.journal.map(file => open_journal(file.path(), words, harmful_file, history_file))
-  Reporter.open(harmful_file, history_file, opened, options.retry_harmful)
-}
-
-fn open_journal(path: Path, words: [Text], harmful_file: Path, history_file: Path) -> Journal {
-  // Only a file that exists can be recognized under another name.
-  if io.stat(path) is none { _ = io.open_to_write(path, durable: false) }
-  others: List<Path> = ["/dev/stdin", "/dev/stdout", "/dev/stderr", harmful_file, history_file]
-  if io.stat(path)?.kind != :file or others.any(other => is_same_regular_file(other, path)) {
-    fail Refusal.not_its_own
-  }
-
-  Journal.open(path, words)
-}
-
-// `Stdin.stat_file` would miss a file that's partly read, or that's open for writing too.
-fn is_standard_input(path: Path) -> Bool { is_same_regular_file("/dev/stdin", path) }
+fn Options.helper_words(self) -> List<Text> { ["{@helper.text()}"] + @arguments.texts() }
 
 fn main() -> u8 {
   // The run is held to the limits that the command line gave.
@@ -144,10 +94,9 @@ fn main() -> u8 {
   }
 
   options = cli.read<Options>("warmpool") catch e { return cli.report(e) }
-  refuse_folders(options) catch e { return io.report(2, "warmpool: {e}") }
   command = processes.helper_command(options.helper.setting(), options.arguments.texts())
-  exec.check_exists(command) catch e {
-    return io.report(2, "warmpool: can't run {options.helper.text()}: {e}")
+  refusals.check_names(options.paths(), options.helper.setting(), command) catch e {
+    return io.report(2, "warmpool: {e}")
   }
 
   recipe = Recipe {
@@ -164,7 +113,8 @@ fn main() -> u8 {
 fn run_and_report(options: Options, recipe: Recipe) -> u8 {
   // Signals are caught from before the history says that a run began.
   (opened, received) = sockets.until_signal([:int, :term, :hup, :quit, :xcpu], time_to_stop, () => {
-    var reporter = open_reporter(options)
+    files = refusals.open_files(options.paths(), options.helper_words())
+    var reporter = Reporter.begin(files, options.retry_harmful)
     relay.keep_flowing(() => runner.run(options.policy(), recipe, edit reporter))
     reporter
   }) catch e {

@@ -1,6 +1,5 @@
 // What the user gets: a line on standard output for each request, a file of the harmful ones, the
 // history, and any journal.
-import error
 import io
 import system
 import tasks
@@ -11,6 +10,7 @@ import ./history { History, Stop }
 import ./history_file { HistoryFile }
 import ./journal { Journal, Memory }
 import ./journal_lines { Entry }
+import ./refusals { Files }
 
 // After a signal, how long results wait for their reader before the helpers are stopped.
 const brief_wait = 100ms
@@ -40,36 +40,15 @@ pub unique type Reporter {
   is_output_broken: Bool = false,
 }
 
-// Makes the files if they're missing, so that one that can't be written is found before any work.
-pub fn Reporter.open(
-  harmful_file: Path,
-  history_file: Path,
-  take journal: Journal? = none,
-  retries_harmful: Bool = false,
-) -> Reporter {
-  harmful = HarmfulFile.open(harmful_file)
-  if is_same_regular_file(harmful_file, history_file) {
-    fail error.other("the history can't go in the file of harmful requests")
-  }
-
-  var reporter = Reporter {
-    harmful,
-    history_file: HistoryFile.begin(history_file),
-    journal,
-    retries_harmful,
-  }
-
-  // Nothing can refuse the run now, so the journal may be changed.
+// Nothing can refuse the run now, so the journal may be changed.
+pub fn Reporter.begin(take files: Files, retries_harmful: Bool = false) -> Reporter {
+  Files { harmful, history, journal } = take files
+  var reporter = Reporter { harmful, history_file: history, journal, retries_harmful }
   if edit reporter.journal is some(kept) {
     kept.begin() catch e { reporter.note_trouble(e) }
   }
 
   reporter
-}
-
-// A terminal, a pipe or /dev/null keeps nothing, so it does no harm to share one.
-pub fn is_same_regular_file(first: Path, second: Path) -> Bool {
-  io.stat(first)?.kind == :file and io.is_same_file(first, second)
 }
 
 // It's told at once, since the run may be killed before it ends.

@@ -3,7 +3,10 @@ import system { FakeDisk, FakeLog, FakeStdin, FakeStdout }
 with Fs, Disk, FileInfo, FileControl = FakeDisk.new(), Log = FakeLog.new()
 with Stdout, Console = FakeStdout.new(), Stdin = FakeStdin.new("")
 
-fn opened() -> Reporter { Reporter.open("harmful.txt", "history.log") }
+fn opened(journal: Path? = none) -> Reporter {
+  paths = refusals.Paths { harmful: "harmful.txt", history: "history.log", journal }
+  Reporter.begin(refusals.open_files(paths, ["helper"]))
+}
 
 fn answered(number: Int) -> Ending {
   Ending { number, request: [], outcome: :answered("A".bytes) }
@@ -39,9 +42,7 @@ test "each error is told once, and the history names the first" {
   expect io.read_text("history.log").contains(`the run was stopped by an error ("first": `)
 }
 
-fn with_journal() -> Reporter {
-  Reporter.open("harmful.txt", "history.log", Journal.open("journal", ["helper"]))
-}
+fn with_journal() -> Reporter { opened("journal") }
 
 fn Reporter.recall(edit self, number: Int, request: [u8]) -> Ending {
   fate = @look_up(number, request) else panic("it's in the journal")
