@@ -127,14 +127,14 @@ fn run_and_report(options: Options, recipe: Recipe) -> u8 {
   if received is some(signal) { Signals.exit_with_signal(signal) }
   reporter.finish(received)
   is_log_flowing = relay.finish()
-  if not reporter.troubles.is_empty() { return 3 }
+  if reporter.tally.has_trouble() { return 3 }
 
   // With 0, the runtime would take a write that the signal cut short for lost output.
-  if reporter.failure_count == 0 { return received?.exit_code() else 0 }
+  if reporter.tally.failure_count == 0 { return received?.exit_code() else 0 }
 
   // A message that nobody reads would only hold up the stop.
   if not is_log_flowing { return 1 }
-  failures = reporter.failure_count.with_noun("request", "requests")
+  failures = reporter.tally.failure_count.with_noun("request", "requests")
   hint: LogLine = if reporter.history_file.is_kept { ", and the history says why" } else { "" }
   io.report(1, "warmpool: {system.unquoted_line(failures)} failed{hint}")
 }

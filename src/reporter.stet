@@ -4,13 +4,14 @@ import io
 import system
 import tasks
 import unix
-import ./ending { Ending, Fate }
+import ./ending { Ending }
 import ./harmful_file { HarmfulFile }
 import ./history { History, Stop }
 import ./history_file { HistoryFile }
-import ./journal { Journal, Memory }
-import ./journal_lines { Entry }
+import ./journal { Journal }
+import ./recall { Recall }
 import ./refusals { Files }
+import ./tally { Tally }
 
 // After a signal, how long results wait for their reader before the helpers are stopped.
 const brief_wait = 100ms
@@ -24,14 +25,9 @@ type Waiting = line(List<u8>) | recalled_answer(number: Int, request: List<u8>)
 pub unique type Reporter {
   harmful: HarmfulFile,
   pub readonly history_file: HistoryFile,
-  journal: Journal?,
-  pub readonly retries_harmful: Bool,
+  pub readonly recall: Recall,
   pub history: History = History.new(),
-  pub readonly failure_count: Int = 0,
-  interrupted_count: Int = 0,
-  recalled_count: Int = 0,
-  // What couldn't be read or written. Any of these ends the run.
-  pub readonly troubles: List<io.Error> = [],
+  pub tally: Tally,
   // The results that the reader hasn't taken yet, and those behind them. Only a signal leaves any
   // here.
   unprinted: List<u8> = [],
@@ -40,39 +36,11 @@ pub unique type Reporter {
   is_output_broken: Bool = false,
 }
 
-// Nothing can refuse the run now, so the journal may be changed.
 pub fn Reporter.begin(take files: Files, retries_harmful: Bool = false) -> Reporter {
   Files { harmful, history, journal } = take files
-  var reporter = Reporter { harmful, history_file: history, journal, retries_harmful }
-  if edit reporter.journal is some(kept) {
-    kept.begin() catch e { reporter.note_trouble(e) }
-  }
-
-  reporter
-}
-
-// It's told at once, since the run may be killed before it ends.
-pub fn Reporter.note_trouble(edit self, trouble: io.Error) {
-  if @troubles.has(trouble) { return }
-  Log.line("warmpool: {trouble}")
-  @troubles.push(trouble)
-}
-
-pub fn Reporter.has_journal(self) -> Bool { @journal is not none }
-
-// How the request ended in an earlier run, if it's to be recalled. It's none for a trouble too,
-// which ends this run.
-pub fn Reporter.look_up(edit self, number: Int, request: [u8]) -> Fate? {
-  fate = try @find(number, request)?.fate
-  if fate is :ok or not @retries_harmful { fate } else { none }
-}
-
-fn Reporter.find(edit self, number: Int, request: [u8]) -> Memory? {
-  kept = try @journal
-  kept.find(number, request) catch e {
-    @note_trouble(e)
-    none
-  }
+  var tally = Tally.new()
+  recall = Recall.begin(journal, retries_harmful, edit tally)
+  Reporter { harmful, history_file: history, recall, tally }
 }
 
 // An ending is only handed out once, so a signal mustn't lose any of this.
@@ -81,21 +49,19 @@ pub fn Reporter.report(edit self, endings: [Ending]) {
   claim before Reporter.print(_, printed) { Reporter.save_harmful(_, printed) returned _ }
 
   // A kill loses nothing that was printed, and the journal is told whether that save was made.
-  claim before Reporter.print(_, printed) { Reporter.remember(_, printed, _) returned _ }
-  claim before Reporter.remember(_, ended, are_saved) {
+  claim before Reporter.print(_, printed) { Recall.remember(_, printed, _, _) returned _ }
+  claim before Recall.remember(_, ended, are_saved, _) {
     last Reporter.save_harmful(_, ended) returned are_saved
   }
 
-  claim if Journal.find failed _ { not @troubles.is_empty() }
+  claim if Journal.find failed _ { @tally.has_trouble() }
 
   for ending in endings { @history.note_ending(ending) }
   lines = @history.take_lines()
   if endings.is_empty() and lines.is_empty() { return }
-  @failure_count += endings.count(ending => ending.outcome is not :answered(_) | :recalled(:ok))
-  @interrupted_count += endings.count(ending => ending.outcome is :unserved(:interrupted))
-  @recalled_count += endings.count(ending => ending.outcome is :recalled(_))
+  @tally.count(endings)
   are_harmful_saved = @save_harmful(endings)
-  @remember(endings, are_harmful_saved)
+  @recall.remember(endings, are_harmful_saved, edit @tally)
   @save_history(lines)
   @print(endings)
 }
@@ -104,18 +70,16 @@ pub fn Reporter.report(edit self, endings: [Ending]) {
 // the reader of the last results.
 pub fn Reporter.finish(edit self, received: unix.SignalKind?) {
   // After a signal, a long sync could use up the time that's left for the last results.
-  if received is none and edit @journal is some(kept) {
-    kept.sync() catch e { @note_trouble(e) }
-  }
+  if received is none { @recall.sync(edit @tally) }
 
   // Failing to save that line stops a run that had gone well.
-  @history.note_recalled(@recalled_count)
+  @history.note_recalled(@tally.recalled_count)
   if received is none { @save_history(@history.take_lines()) }
   stop = received.map(signal => Stop.signal(signal))
-    else @troubles.first().map(trouble => Stop.error(trouble))
+    else @tally.troubles.first().map(trouble => Stop.error(trouble))
     else return
 
-  @history.note_run_stopped(stop, @interrupted_count)
+  @history.note_run_stopped(stop, @tally.interrupted_count)
 
   // The signal no longer cancels this task, so a deadline that has passed stands in for it.
   time_left = if received is none { forever } else { 0s }
@@ -123,37 +87,10 @@ pub fn Reporter.finish(edit self, received: unix.SignalKind?) {
   @write_unprinted()
 }
 
-fn Reporter.remember(edit self, endings: [Ending], are_harmful_saved: Bool) {
-  edit kept = @journal else return
-  entries = endings.filter_map(ending => entry_for(ending, are_harmful_saved))
-  kept.add(entries) catch e { @note_trouble(e) }
-}
-
-fn entry_for(ending: Ending, is_saved: Bool) -> Entry? {
-  claim if ending.outcome is :answered(_) | :harmful(_) { result is not none }
-  claim if result is some(made) {
-    made.number == ending.number
-      and made.request == ending.request
-      and if made.fate is :ok {
-        ending.outcome is :answered(given) and made.answer == given
-      } else {
-        ending.outcome is :harmful(_) | :recalled(:unsaved) and (made.fate is :harmful) == is_saved
-      }
-  }
-
-  harmful: Fate = if is_saved { :harmful } else { :unsaved }
-  entry = Entry { number: ending.number, fate: harmful, request: ending.request, answer: [] }
-  match ending.outcome {
-    :answered(answer) => Entry { ..entry, fate: :ok, answer }
-    :harmful(_) | :recalled(:unsaved) => entry
-    :unserved(_) | :recalled(:ok | :harmful) => none
-  }
-}
-
 // Returns false if any is left unsaved.
 fn Reporter.save_harmful(edit self, endings: [Ending]) -> Bool {
   @harmful.add(endings.filter_map(ending => request_to_save(ending))) catch e {
-    @note_trouble(e)
+    @tally.note_trouble(e)
     return false
   }
 
@@ -165,7 +102,7 @@ fn request_to_save(ending: Ending) -> [u8]? {
 }
 
 fn Reporter.save_history(edit self, lines: [Text]) {
-  @history_file.add(lines) catch e { @note_trouble(e) }
+  @history_file.add(lines) catch e { @tally.note_trouble(e) }
 }
 
 // Waits for the reader until a signal comes, and after that only briefly, so that one that has
@@ -178,7 +115,7 @@ fn Reporter.print(edit self, endings: [Ending]) {
 }
 
 fn Reporter.write_unprinted(edit self) {
-  claim if Journal.find failed _ or not (old @troubles).is_empty() { not @troubles.is_empty() }
+  claim if Journal.find failed _ or (old @tally).has_trouble() { @tally.has_trouble() }
 
   loop {
     @gather_batch()
@@ -194,7 +131,7 @@ fn Reporter.write_unprinted(edit self) {
 }
 
 fn Reporter.gather_batch(edit self) {
-  claim if Journal.find failed _ or not (old @troubles).is_empty() { not @troubles.is_empty() }
+  claim if Journal.find failed _ or (old @tally).has_trouble() { @tally.has_trouble() }
 
   while @unprinted.size < batch_bytes and @waiting.pop_front() is some(next) {
     line = match take next {
@@ -207,12 +144,11 @@ fn Reporter.gather_batch(edit self) {
 }
 
 fn Reporter.recalled_line(edit self, number: Int, request: [u8]) -> List<u8> {
-  if @find(number, request) is some(memory) { return answer_line(number, memory.answer) }
+  if @recall.find(number, request, edit @tally) is some(memory) {
+    return answer_line(number, memory.answer)
+  }
 
-  // The journal can't be read any longer, so the request isn't recalled after all.
-  @recalled_count -= 1
-  @failure_count += 1
-  @interrupted_count += 1
+  @tally.note_answer_lost()
   failure_line(number, "interrupted")
 }
 
@@ -220,7 +156,7 @@ fn Reporter.give_up_printing(edit self, reason: system.FsError) {
   @is_output_broken = true
   @unprinted = []
   @waiting = Deque()
-  @note_trouble(io.Error { path: "standard output", reason })
+  @tally.note_trouble(io.Error { path: "standard output", reason })
 }
 
 fn result_of(ending: Ending) -> Waiting {

@@ -19,7 +19,7 @@ test "nothing is printed after a write that failed, since it may have left half 
   reporter.report([answered(2)])
   reporter.report([Ending { number: 3, request: [], outcome: :unserved(:interrupted) }])
   reporter.finish(none)
-  expect Stdout.out == "1\tok\tA\n" and reporter.troubles.size == 1
+  expect Stdout.out == "1\tok\tA\n" and reporter.tally.troubles.size == 1
 }
 
 test "a write that's cut short is carried on from where it stopped" {
@@ -27,13 +27,13 @@ test "a write that's cut short is carried on from where it stopped" {
   Stdout.write_unbuffered.answer_next(:torn(3))
   reporter.report([answered(1)])
   reporter.report([answered(2)])
-  expect Stdout.out == "k\tA\n2\tok\tA\n" and reporter.troubles.is_empty()
+  expect Stdout.out == "k\tA\n2\tok\tA\n" and reporter.tally.troubles.is_empty()
 }
 
 test "each error is told once, and the history names the first" {
   var reporter = opened()
   for name in ["first", "first", "second"] {
-    reporter.note_trouble(io.Error { path: name, reason: :full })
+    reporter.tally.note_trouble(io.Error { path: name, reason: :full })
   }
 
   reporter.finish(none)
@@ -44,8 +44,8 @@ test "each error is told once, and the history names the first" {
 
 fn with_journal() -> Reporter { opened("journal") }
 
-fn Reporter.recall(edit self, number: Int, request: [u8]) -> Ending {
-  fate = @look_up(number, request) else panic("it's in the journal")
+fn Reporter.recalled(edit self, number: Int, request: [u8]) -> Ending {
+  fate = @recall.look_up(number, request, edit @tally) else panic("it's in the journal")
   Ending { number, request, outcome: :recalled(fate) }
 }
 
@@ -54,11 +54,11 @@ test "a harmful request that couldn't be saved is recalled, and saved then, once
   Fs.denied = ["harmful.txt"]
   first.report([Ending { number: 1, request: "boom".bytes, outcome: :harmful(:strikes([])) }])
   Fs.denied = []
-  expect first.troubles.size == 1 and io.read_text("harmful.txt") == ""
+  expect first.tally.troubles.size == 1 and io.read_text("harmful.txt") == ""
   _ = take first
   for _ in 0..2 {
     var later = with_journal()
-    later.report([later.recall(1, "boom")])
+    later.report([later.recalled(1, "boom")])
     expect io.read_text("harmful.txt") == "boom\n"
   }
 
@@ -70,11 +70,11 @@ test "an answer that's lost between its recall and its turn counts as interrupte
   first.report([answered(1)])
   _ = take first
   var reporter = with_journal()
-  ending = reporter.recall(1, "")
+  ending = reporter.recalled(1, "")
   io.open_to_write("journal").resize(0)
   reporter.report([ending])
   reporter.finish(none)
-  expect Stdout.out == "1\tok\tA\n1\tfailed\tinterrupted\n" and reporter.failure_count == 1
+  expect Stdout.out == "1\tok\tA\n1\tfailed\tinterrupted\n" and reporter.tally.failure_count == 1
   told = io.read_text("history.log")
   expect told.ends_with("; 1 request interrupted\n") and not told.contains("recalled")
 }
@@ -144,9 +144,9 @@ test "a request that couldn't be saved isn't added later if the file has it by t
   _ = take first
   io.save("harmful.txt", "boom\n")
   var later = with_journal()
-  later.report([later.recall(1, "boom")])
+  later.report([later.recalled(1, "boom")])
   expect io.read_text("harmful.txt") == "boom\n"
   _ = take later
   var last = with_journal()
-  expect last.look_up(1, "boom") == :harmful
+  expect last.recalled(1, "boom").outcome == :recalled(:harmful)
 }

@@ -38,7 +38,7 @@ pub fn run(policy: Policy, recipe: Recipe, edit reporter: Reporter) {
     watch: Stopwatch.new(Logs.now()),
   }
 
-  runner.serve(edit reporter) catch e { reporter.note_trouble(e) }
+  runner.serve(edit reporter) catch e { reporter.tally.note_trouble(e) }
   for stopped in runner.pool.helpers() { reporter.history.note_stopped(stopped) }
   reporter.report((take runner.pool).close())
   runner.processes.stop_all()
@@ -46,8 +46,8 @@ pub fn run(policy: Policy, recipe: Recipe, edit reporter: Reporter) {
 
 fn Runner.serve(edit self, edit reporter: Reporter) {
   // A request whose result couldn't be read from the journal mustn't be planned for.
-  while not has_signal_come() and reporter.troubles.is_empty() {
-    invariant Journal.find never failed or not reporter.troubles.is_empty()
+  while not has_signal_come() and not reporter.tally.has_trouble() {
+    invariant Journal.find never failed or reporter.tally.has_trouble()
 
     planned_at = @watch.elapsed
     orders = @pool.plan(planned_at)
@@ -65,7 +65,7 @@ fn Runner.serve(edit self, edit reporter: Reporter) {
     reporter.report(@pool.take_endings())
     @watch.add(Logs.time_crowding_results() - crowded_before)
     @watch.skip_to(Logs.now())
-    if @pool.is_finished() or not reporter.troubles.is_empty() { return }
+    if @pool.is_finished() or reporter.tally.has_trouble() { return }
     @wait_and_listen(edit reporter)
   }
 }
@@ -87,7 +87,7 @@ fn Runner.wait_and_listen(edit self, edit reporter: Reporter) {
     any Processes.take_news(_) returned found { found.has(:message(slot, message)) }
   }
 
-  claim if Journal.find failed _ { not reporter.troubles.is_empty() }
+  claim if Journal.find failed _ { reporter.tally.has_trouble() }
 
   wants_input = @pool.wants_input()
   (_, input) =
@@ -131,11 +131,11 @@ fn read_if(is_wanted: Bool) -> Stdin.read? {
 }
 
 fn Runner.accept_input(edit self, read: Stdin.read, edit reporter: Reporter) {
-  claim if Journal.find failed _ { not reporter.troubles.is_empty() }
+  claim if Journal.find failed _ { reporter.tally.has_trouble() }
 
   match read {
     :ok(chunk) => for request in take @input.add(chunk) {
-      invariant Journal.find never failed or not reporter.troubles.is_empty()
+      invariant Journal.find never failed or reporter.tally.has_trouble()
 
       @accept(request, edit reporter)
     }
@@ -149,18 +149,20 @@ fn Runner.accept_input(edit self, read: Stdin.read, edit reporter: Reporter) {
   }
 
   // Reading the journal is no helper's fault.
-  if reporter.has_journal() { @watch.skip_to(Logs.now()) }
+  if reporter.recall.has_journal() { @watch.skip_to(Logs.now()) }
 }
 
 fn Runner.accept(edit self, take request: List<u8>, edit reporter: Reporter) {
   // Only `--retry-harmful` queues a request that the journal has, and never one that was answered.
   claim before Pool.submit(pool, queued) {
-    not (old reporter).has_journal()
+    not (old reporter).recall.has_journal()
       or Journal.find failed _
       or any Journal.find(_, number, sought) returned found {
         number == pool.next_number()
           and sought == queued
-          and if found is some(memory) { memory.fate is not :ok and old reporter.retries_harmful }
+          and if found is some(memory) {
+            memory.fate is not :ok and old reporter.recall.retries_harmful
+          }
       }
   }
 
@@ -170,7 +172,7 @@ fn Runner.accept(edit self, take request: List<u8>, edit reporter: Reporter) {
     }
   }
 
-  match reporter.look_up(@pool.next_number(), request) {
+  match reporter.recall.look_up(@pool.next_number(), request, edit reporter.tally) {
     some(fate) => @pool.recall(request, fate)
     none => @pool.submit(request)
   }
