@@ -1,3 +1,4 @@
+import io
 import system { FakeDisk, FakeLog, FakeStdin, FakeStdout }
 
 with Fs, Disk, FileInfo, FileControl = FakeDisk.new(), Log = FakeLog.new()
