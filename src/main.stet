@@ -3,6 +3,7 @@ import cli
 import io
 import sockets
 import system
+import ./helper_time { TimeLimit }
 import ./ledger
 import ./policy { Count, HelperCount, Policy }
 import ./pool
@@ -11,7 +12,6 @@ import ./refusals { Paths }
 import ./relay { Logs, Relay }
 import ./reporter { Reporter }
 import ./runner
-import ./stopwatch { TimeLimit }
 
 // A request is only answered by a reply that the pool hears, and only blamed for a helper's end.
 claim never uses ledger.Ledger.answer except [pool.Pool.hear]

@@ -1,5 +1,5 @@
 // The limits that the pool is held to, as the command line gave them.
-import ./stopwatch { TimeLimit }
+import ./helper_time { TimeLimit }
 
 pub type HelperCount = Int where 1 <= it <= 1024
 pub type Count = Int where it >= 1

@@ -2,8 +2,8 @@ import exec { FakeExec, FakeStreams, Script, Scripts }
 import net
 import sim
 import tasks
+import ./helper_time { tick }
 import ./relay { Relay }
-import ./stopwatch { tick }
 
 with Exec, Scripts = FakeExec.new(), Net = FakeStreams.new(), Logs = Relay.direct()
 

@@ -4,8 +4,7 @@ import exec
 import io
 import net
 import tasks
-import ./log_clock { LogClock }
-import ./stopwatch { TimeLimit }
+import ./helper_time { LogClock, LogTime, TimeLimit }
 
 // The most that a pipe can be made to hold. One read takes it all, and so cuts no helper's write.
 const largest_pipe = 1 << 20
@@ -20,10 +19,9 @@ const changed = tasks.Notify.new()
 
 pub shared port Logs = Relay {
   destination,
-  now,
-  time_crowding_results,
+  time,
   pass_on,
-  is_stalled,
+  is_behind,
   awaited,
   has_helpers,
   note_helpers_gone,
@@ -37,7 +35,6 @@ pub type Relay {
   // What standard error hasn't taken yet. No more is read until it has.
   backlog: List<u8> = [],
   clock: LogClock,
-  shares_with_results: Bool = false,
   has_helpers_left: Bool = true,
 }
 
@@ -50,7 +47,7 @@ pub fn Relay.open(shortest_limit: TimeLimit) -> Relay {
   :ok(reader, writer) = Exec.pipe() else return Relay.direct()
   route = Route { reader: reader.into_id(), writer: writer.into_id(), standard_error }
   shares_with_results = io.is_same_file("/dev/stdout", "/dev/stderr") catch _ { false }
-  Relay { route, clock: LogClock.new(Clock.monotonic(), shortest_limit), shares_with_results }
+  Relay { route, clock: LogClock.new(Clock.monotonic(), shortest_limit, shares_with_results) }
 }
 
 fn has_no_reader() -> Bool {
@@ -59,7 +56,7 @@ fn has_no_reader() -> Bool {
 
 // Has the helpers write to standard error themselves.
 pub fn Relay.direct() -> Relay {
-  Relay { route: none, clock: LogClock.new(Clock.monotonic(), forever) }
+  Relay { route: none, clock: LogClock.new(Clock.monotonic(), forever, shares_with_results: false) }
 }
 
 // Where a helper's standard error goes.
@@ -67,15 +64,10 @@ pub fn Relay.destination(self) -> exec.Stdio {
   if @route is some(route) { :conn(route.writer) } else { :inherit }
 }
 
-// The time on a clock that goes only as fast as standard error, while that's behind.
-pub fn Relay.now(self) -> MonotonicTime { @clock.reading(Clock.monotonic()) }
+pub fn Relay.time(self) -> LogTime { @clock.time(Clock.monotonic()) }
 
-// How much time has counted while the log was behind in a stream that the results go to as well.
-pub fn Relay.time_crowding_results(self) -> Duration {
-  if @shares_with_results { @clock.time_behind(Clock.monotonic()) } else { 0s }
-}
-
-fn Relay.is_stalled(self) -> Bool { not @backlog.is_empty() }
+// Whether standard error has yet to take some of the log.
+fn Relay.is_behind(self) -> Bool { @clock.is_behind }
 
 // Passes on all that has been logged so far, or as much as standard error takes without a wait.
 pub fn Relay.pass_on(edit self) {
@@ -87,8 +79,8 @@ pub fn Relay.pass_on(edit self) {
     taken += write_some(route.standard_error, edit @backlog)
   }
 
-  @clock.note_taken(Clock.monotonic(), taken, @is_stalled())
-  if @is_stalled() { changed.wake_all() }
+  @clock.note_taken(Clock.monotonic(), taken, is_behind: not @backlog.is_empty())
+  if @is_behind() { changed.wake_all() }
 }
 
 // Returns how many bytes standard error took.
@@ -128,7 +120,7 @@ test "a piece is as many whole lines as fit, or else part of one" {
 // What has to be ready for `pass_on` to get any further.
 fn Relay.awaited(self) -> exec.Awaited? {
   route = try @route
-  if @is_stalled() { :writable(route.standard_error) } else { :readable(route.reader) }
+  if @is_behind() { :writable(route.standard_error) } else { :readable(route.reader) }
 }
 
 fn Relay.has_helpers(self) -> Bool { @has_helpers_left }
@@ -160,11 +152,11 @@ pub fn keep_flowing(run_helpers: fn()) {
   )
 
   Logs.pass_on()
-  pass_on_while(() => Logs.is_stalled())
+  pass_on_while(() => Logs.is_behind())
 }
 
 // Gives the reader a last chance at what a signal left. Returns false if it's still paused.
 pub fn finish() -> Bool {
-  tasks.limit_waits(last_wait, () => pass_on_while(() => Logs.is_stalled()))
-  not Logs.is_stalled()
+  tasks.limit_waits(last_wait, () => pass_on_while(() => Logs.is_behind()))
+  not Logs.is_behind()
 }

@@ -1,7 +1,5 @@
 import exec { FakeExec, FakeStreams, Scripts }
 import sim
-import ./log_clock { LogClock }
-import ./stopwatch { TimeLimit }
 
 with Exec, Scripts = FakeExec.new(), Net = FakeStreams.new()
 
@@ -16,11 +14,11 @@ fn open_pipe() -> (net.ConnId, net.ConnId) {
   (reader.into_id(), writer.into_id())
 }
 
-fn Bench.new(limit: TimeLimit = 30s) -> Bench {
+fn Bench.new(limit: TimeLimit = 30s, shares_with_results: Bool = false) -> Bench {
   sim.set_max_delay(0ms)
   (reader, writer) = open_pipe()
   (outlet, standard_error) = open_pipe()
-  clock = LogClock.new(Clock.monotonic(), limit)
+  clock = LogClock.new(Clock.monotonic(), limit, shares_with_results)
   Bench { relay: Relay { route: Route { reader, writer, standard_error }, clock }, outlet }
 }
 
@@ -32,7 +30,7 @@ fn Bench.flood(edit self) {
     @relay.pass_on()
   }
 
-  expect @relay.is_stalled()
+  expect @relay.is_behind()
 }
 
 // Returns how many bytes the reader got.
@@ -46,9 +44,9 @@ fn Bench.read(edit self, most: Int) -> Int {
 
 // Lets that much time pass, and returns how much of it counted.
 fn Bench.wait(self, time: Duration) -> Duration {
-  before = @relay.now()
+  before = @relay.time().reading
   _ = tasks.sleep(time)
-  @relay.now() - before
+  @relay.time().reading - before
 }
 
 type Gulp = Int where 1 <= it <= pipe_bytes
@@ -56,7 +54,7 @@ type Millis = Int where 0 <= it <= 300
 
 test "behind a flood, time counts as the reader takes the log" (steps: [(Gulp, Millis); 12]) {
   var bench = Bench.new(), taken = pipe_bytes
-  (began, counted_from) = (Clock.monotonic(), bench.relay.now())
+  (began, counted_from) = (Clock.monotonic(), bench.relay.time().reading)
   bench.flood()
   for (gulp, gap_ms) in steps {
     expect bench.read(gulp) == gulp
@@ -67,7 +65,7 @@ test "behind a flood, time counts as the reader takes the log" (steps: [(Gulp, M
   }
 
   // Each piece's worth may be rounded up to a microsecond.
-  counted = bench.relay.now() - counted_from
+  counted = bench.relay.time().reading - counted_from
   expect counted <= Clock.monotonic() - began and counted <= 1s * taken / mib + 1us * steps.size
 }
 
@@ -99,14 +97,14 @@ test "a long pause costs no more than a short one, whatever is read around it" (
 ) {
   costs = [200ms, 24h].map(pause => {
     var bench = Bench.new()
-    began = bench.relay.now()
+    began = bench.relay.time().reading
     for step in 0..=gulps_before + gulps_after {
       bench.flood()
       if step == gulps_before { _ = bench.wait(pause) }
       _ = bench.read(pipe_bytes)
     }
 
-    bench.relay.now() - began
+    bench.relay.time().reading - began
   })
 
   expect costs[1] == costs[0]
@@ -124,9 +122,8 @@ test "a pause costs 0.2 s at most, and no more than half of a short limit" {
 }
 
 test "only a log that's behind in the results' own stream crowds them" {
-  var bench = Bench.new()
   (is_shared, expected) = each((true, 62500us + 10ms), (false, 0s))
-  bench.relay.shares_with_results = is_shared
+  var bench = Bench.new(shares_with_results: is_shared)
   _ = bench.wait(1m)
   for gap in [1m, 10ms] {
     _ = bench.read(pipe_bytes)
@@ -136,7 +133,7 @@ test "only a log that's behind in the results' own stream crowds them" {
 
   while bench.read(pipe_bytes) > 0 {}
   _ = bench.wait(1m)
-  expect bench.relay.time_crowding_results() == expected
+  expect bench.relay.time().crowded == expected
 }
 
 test "all the time counts once standard error has caught up" {

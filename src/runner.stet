@@ -1,6 +1,7 @@
 // The event loop, which joins the input, the pool, the processes and the output.
 import io
 import tasks
+import ./helper_time { Activity, Stopwatch, tick }
 import ./journal { Journal }
 import ./policy { Policy }
 import ./pool { Pool }
@@ -8,7 +9,6 @@ import ./processes { News, Processes, Recipe }
 import ./protocol { Lines }
 import ./relay { Logs }
 import ./reporter { Reporter }
-import ./stopwatch { Stopwatch, tick }
 
 // How long after a helper's death the signal that caused it may still be on its way to the pool.
 const signal_lag = 10ms
@@ -35,7 +35,7 @@ pub fn run(policy: Policy, recipe: Recipe, edit reporter: Reporter) {
   var runner = Runner {
     pool: Pool.new(policy),
     processes: Processes.new(recipe),
-    watch: Stopwatch.new(Logs.now()),
+    watch: Stopwatch.new(Logs.time()),
   }
 
   runner.serve(edit reporter) catch e { reporter.tally.note_trouble(e) }
@@ -56,19 +56,17 @@ fn Runner.serve(edit self, edit reporter: Reporter) {
       if order is :start(slot, serial) { reporter.history.note_start(slot, serial) }
     }
 
-    @watch.advance_to(Logs.now())
+    @end_lap(:giving_orders)
     @pool.note_sent(planned_at, @watch.elapsed)
-
-    // Reporting may wait for a slow reader or a slow disk, which is no helper's fault. But a flood
-    // of logs in the results' own stream has every round wait, so that much has to count.
-    crowded_before = Logs.time_crowding_results()
     reporter.report(@pool.take_endings())
-    @watch.add(Logs.time_crowding_results() - crowded_before)
-    @watch.skip_to(Logs.now())
+    @end_lap(:reporting)
     if @pool.is_finished() or reporter.tally.has_trouble() { return }
     @wait_and_listen(edit reporter)
   }
 }
+
+// Tells the stopwatch what the time since its last lap was spent on.
+fn Runner.end_lap(edit self, activity: Activity) { @watch.lap(activity, Logs.time()) }
 
 fn Runner.wait_and_listen(edit self, edit reporter: Reporter) {
   // A helper's end is only held against it, or against a request, if the run isn't being stopped.
@@ -93,7 +91,7 @@ fn Runner.wait_and_listen(edit self, edit reporter: Reporter) {
   (_, input) =
     tasks.race(() => @processes.wait(), () => tasks.limit_waits(tick, () => read_if(wants_input)))
 
-  @watch.advance_to(Logs.now())
+  @end_lap(:listening)
   now = @watch.elapsed
   all_news = @processes.take_news()
 
@@ -101,7 +99,7 @@ fn Runner.wait_and_listen(edit self, edit reporter: Reporter) {
   if not all_news.is_empty() { Logs.pass_on() }
   if all_news.any(news => @is_failure(news)) {
     _ = tasks.sleep(signal_lag)
-    @watch.skip_to(Logs.now())
+    @end_lap(:awaiting_signal)
   }
 
   for news in take all_news {
@@ -148,8 +146,7 @@ fn Runner.accept_input(edit self, read: Stdin.read, edit reporter: Reporter) {
     :malformed => fail io.Error { path: "standard input", reason: :other }
   }
 
-  // Reading the journal is no helper's fault.
-  if reporter.recall.has_journal() { @watch.skip_to(Logs.now()) }
+  if reporter.recall.has_journal() { @end_lap(:reading_journal) }
 }
 
 fn Runner.accept(edit self, take request: List<u8>, edit reporter: Reporter) {
