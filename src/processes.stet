@@ -7,7 +7,10 @@ import ./pool { Order }
 import ./protocol { Lines, Message }
 import ./relay { Logs }
 
-// How long a helper has to exit once its input is closed, and again between SIGTERM and SIGKILL.
+// How long a retired helper has to exit once it's released, by the stopwatch.
+const time_to_exit = 1s
+
+// How long a helper has between SIGTERM and SIGKILL, in real time.
 const grace = 1s
 
 // How long to go on reading after a helper has exited, if another program has its output open.
@@ -48,11 +51,14 @@ pub fn Processes.obey(edit self, orders: [Order], now: Duration) {
     }
   }
 
-  for slot, edit pipes in @pipes {
-    pipes.feed.write_some()
+  for _, edit pipes in @pipes { pipes.feed.write_some() }
+}
 
-    // The time to exit goes by the stopwatch, or a paused log would lose a helper's last words.
-    if pipes.released_at is some(since) and now - since >= grace {
+// Stops each retired helper whose time to exit is over. That goes by the stopwatch, or a paused log
+// would lose a helper's last words.
+pub fn Processes.stop_lingering_helpers(edit self, now: Duration) {
+  for slot, edit pipes in @pipes {
+    if pipes.released_at is some(since) and now - since >= time_to_exit {
       pipes.released_at = none
       @children.stop(slot)
     }

@@ -32,6 +32,7 @@ fn Processes.hear_out(edit self) -> List<Message> {
   began = Clock.monotonic()
   loop {
     @obey([], Clock.monotonic() - began)
+    @stop_lingering_helpers(Clock.monotonic() - began)
     tasks.limit_waits(tick, () => @wait())
     for news in @take_news() {
       :message(_, message) = news else return messages
@@ -85,6 +86,7 @@ test "a released helper isn't stopped during a pause, wherever in its second tha
   paused_at = 999ms - 1ms * left_ms
   for _ in 0..20 {
     processes.obey([], paused_at)
+    processes.stop_lingering_helpers(paused_at)
     tasks.limit_waits(tick, () => processes.wait())
   }
 

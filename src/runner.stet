@@ -52,6 +52,7 @@ fn Runner.serve(edit self, edit reporter: Reporter) {
     planned_at = @watch.elapsed
     orders = @pool.plan(planned_at)
     @processes.obey(orders, planned_at)
+    @processes.stop_lingering_helpers(planned_at)
     for order in orders {
       if order is :start(slot, serial) { reporter.history.note_start(slot, serial) }
     }
