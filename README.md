@@ -179,7 +179,7 @@ These are proved of a run with a journal:
 - That the history is complete, and that a signal is noticed in time to keep a request from being blamed.
 - That a slot is only called vacant once its processes are gone, and that none outlives the pool.
 
-src/rules.tests sets the pool against helpers that misbehave at random, or leave requests unread, and checks each strike, repeat, outage and verdict, and that the run finishes even if they never stop. src/main.tests runs the whole program on a simulated machine, with faults, and audits the history of runs that are stopped at random. The scripts in test/ use real processes, with 200,000 requests and a reply of 256 MiB. test/wiring.py tries every way in which the input, the results and the two files can be shared. test/paused_log_at_every_point.py pauses pipes, sockets and terminals at each point in a helper's life, and test/flooded_log_in_every_wait.py floods them during each kind of wait. src/relay.tests holds the clock to its rule behind readers that are drawn at random. src/journal.tests cuts and alters a journal at every byte, and test/journal.py kills real runs and picks them up.
+src/rules.tests sets the pool against helpers that misbehave at random, or leave requests unread, and checks each strike, repeat, outage and verdict, and that the run finishes even if they never stop. src/scenarios/ runs the whole program on a simulated machine, with faults, and audits the history of runs that are stopped at random. The scripts in test/ use real processes, with 200,000 requests and a reply of 256 MiB. test/wiring.py tries every way in which the input, the results and the two files can be shared. test/paused_log_at_every_point.py pauses pipes, sockets and terminals at each point in a helper's life, and test/flooded_log_in_every_wait.py floods them during each kind of wait. src/relay.tests holds the clock to its rule behind readers that are drawn at random. src/journal.tests cuts and alters a journal at every byte, and test/journal.py kills real runs and picks them up.
 
 That a reply or an end comes from a slot that has a helper is checked at run time.
 

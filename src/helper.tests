@@ -44,7 +44,7 @@ test "a line that isn't a reply dismisses a helper" {
   expect helper.dismissal == :nonsense
 }
 
-test "so does a line that's too long" {
+test "a line that's too long dismisses a helper" {
   var helper = owing([1])
   expect not helper.hear(:overlong_line, 0s) and helper.dismissal == :overlong_line
 }

@@ -86,7 +86,7 @@ test "a journal with a byte changed, added or removed is refused, unless that's 
   expect io.read("journal") == altered
 }
 
-test "so is one with a line removed, repeated or moved" {
+test "a journal with a line removed, repeated or moved is refused" {
   _ = fill()
   saved = io.read_text("journal")
   order = each("0 2 3 4", "0 1 3 4", "0 1 2 3 4 2", "0 1 3 2 4")
@@ -94,7 +94,7 @@ test "so is one with a line removed, repeated or moved" {
   expect begun() fails Refusal.damaged
 }
 
-test "refusals that landed at its end count as a cut, but not in its middle" {
+test "refusals that landed at a journal's end count as a cut, but not in its middle" {
   ends = fill()
   saved = io.read("journal")
   stray = "warmpool: the journal needs a file of its own\n"
