@@ -25,8 +25,9 @@ pub type Slot {
 
 pub fn Slot.new() -> Slot { Slot {} }
 
-// Returns true if the message is an answer to believe.
-pub fn Slot.hear(edit self, message: Message, now: Duration) -> Bool {
+// Returns true if the message is an answer to believe. It's inline to keep the proof of `Pool.hear`
+// short.
+pub inline fn Slot.hear(edit self, message: Message, now: Duration) -> Bool {
   edit speaker = @helper else panic("only a slot with a helper has output")
   is_answer = speaker.hear(message, now)
   has_got_further = match @failed_start {
