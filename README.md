@@ -46,7 +46,7 @@ Options go before the helper's name. All that follows the name is passed to the 
 | Option | Default | Meaning |
 |-|-|-|
 | `-n`, `--helpers N` | 4 | How many copies to keep running, up to 1,024 |
-| `--depth N` | 4 | How many requests may be outstanding on each |
+| `--depth N` | 4 | How many requests may be outstanding on each, with no upper limit |
 | `--timeout TIME` | 30s | How long a helper may take over one request |
 | `--start-timeout TIME` | 60s | How long a helper may take to get ready |
 | `--start-tries N` | 3 | How many failed starts in a row it takes to give up |
@@ -126,7 +126,7 @@ If no helper is fresh, one that owes nothing is retired for the repeat, without 
 The pool has a *slot* for each of `--helpers`, and starts a new helper in a slot when the last one is gone. While some slot's last start has failed, no helper is retired for a repeat, as long as other requests are queued or more input may come. The repeat then holds up no other request. It gets the next fresh helper, or fails as `no_helper` once none is on its way. Helpers that were retired before any start had failed can still be lost.
 
 ## Picking up a run
-With `--journal PATH`, each `ok` and `harmful` is remembered before it's printed. If the run is stopped, killed or left without helpers, repeat the command. You get all the results, and the helpers get only the unfinished work. Here `head` stands in for a stop:
+With `--journal PATH`, each `ok` and `harmful` is remembered before it's printed. If the run is stopped, killed or left without helpers, repeat the command. You get all the results, and the helpers, which are started even if everything is recalled, get only the unfinished work. Here `head` stands in for a stop:
 
     $ printf 'one\nboom\nthree\n' > tmp/requests
     $ head -n 2 tmp/requests | tmp/warmpool -n 1 --journal tmp/journal examples/shout.sh 2> /dev/null
@@ -259,7 +259,7 @@ With a helper that takes a second to start, 25 copies of a bad line among 5,000 
 
 The file of harmful requests is only read once a request is harmful. With ten million lines in 1 GB, that took 3 s and 360 MB.
 
-Each failure of a helper holds the pool up for 10 ms, to see whether a signal for the whole run is behind it.
+Each reply takes time in proportion to the requests that its helper owes, so a very large `--depth` is slow. Each failure of a helper holds the pool up for 10 ms, to see whether a signal for the whole run is behind it.
 
 ## Working on it
 `stet prove --thorough` proves the claims, and `stet test --thorough --scripts` runs all the tests.
